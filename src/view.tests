@@ -1,0 +1,14 @@
+// A Session runs the view with no terminal.
+
+// Returns the text on the screen after these keys are typed.
+fn screen_after(keys: Str) -> Text {
+  var app = App.new(), session = ui.Session.new((80, 24))
+  session.send_keys(keys)
+  frame = session.render((edit provider) => with ui.View = edit provider { show(edit app) })
+  frame.text()
+}
+
+test "the keys walk around the tower, and the map follows" {
+  screen = screen_after("+++-=")
+  expect screen.contains("Flat 3B") and screen.contains(" 3 ·█ ··")
+}
