@@ -3,10 +3,12 @@
 // Runs the game on the terminal until the player leaves.
 import cli
 import io
+import random
 import screen_io { ScreenIo }
 import terminal
 import extra/term_ui as ui
 import ./app { App }
+import ./census
 import ./view
 
 // Deliver parcels in a Cairo tower, to people described only by their relatives, trades and
@@ -31,7 +33,7 @@ fn run_on_screen(edit app: App) -> ui.Ending {
 
 fn main() -> u8 {
   _ = cli.read<Options>("parcels") catch e { return cli.report(e) }
-  var app = App.new()
+  var app = App.new(census.invent_tower(random.new(1)))
   ending = run_on_screen(edit app) catch e {
     return io.report(1, "parcels: can't use the terminal: {e}")
   }

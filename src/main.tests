@@ -16,7 +16,7 @@ test "Ctrl-Q quits, and the terminal is put back" {
   Stdin.after(1s, "+")
   Stdin.after(2s, "\x11")
   expect main() == 0 and Terminal.mode is :normal
-  expect Stdout.out.contains("Flat")
+  expect Stdout.out.contains("Residents' book")
 }
 
 test "Ctrl-C isn't a success" {

@@ -28,9 +28,9 @@ fn main() {
   :started(child) = exec.start(program, options) else panic("it didn't start")
   terminal = Exec.stream(child, :input) else panic("it has no terminal")
   var screen = tui.Pane.new(80, 24, 0)
-  wait_for(terminal, edit screen, "Flat 1A")
-  terminal.add("+".bytes)
-  wait_for(terminal, edit screen, "Flat 2A")
+  wait_for(terminal, edit screen, "Residents' book")
+  terminal.add("dentist".bytes)
+  wait_for(terminal, edit screen, "Find: dentist")
   terminal.add("\x11".bytes)
 
   // Read to the end, since it can't end while the terminal's buffer is full.

@@ -1,0 +1,74 @@
+// The open page of the residents' book, and the card of whoever is selected on it.
+import extra/term_ui as ui
+import extra/tui { Run }
+import ./app { App }
+import ./resident { Kin, Resident }
+import ./styles
+import ./tower_map
+
+const page_width = 46
+const card_width = 24
+
+// A narrow terminal loses the map, and then the card.
+pub fn show(edit app: App) {
+  ui.with_size((columns, _) => ui.row(() => {
+    page(edit app)
+    selected = app.selected()
+    if columns >= page_width + card_width { card(app, selected) }
+    if columns >= page_width + card_width + tower_map.width { tower_map.show(selected?.flat) }
+  }))
+}
+
+fn page(edit app: App) {
+  entries = app.entries()
+  ui.panel("Residents' book", width: :weighted(2), () => {
+    search_line(app.query, entries.size)
+    app.row = ui.list("page", entries.size, app.row, row => entry_line(entries[row]))
+  })
+}
+
+fn search_line(query: Str, count: Size) {
+  ui.row(() => {
+    ui.label(" Find: ", style: styles.faint)
+    ui.label("{query}_", style: styles.key)
+    if query.is_empty() { ui.label(" a name, trade or flat", style: styles.faint) }
+    ui.spacer()
+    ui.label("{count} found", style: styles.faint)
+  })
+}
+
+fn entry_line(one: Resident) {
+  name = one.full_name().pad_end(15)
+  age = "{one.age}".pad_start(2)
+  trade = (one.trade else "").pad_end(10)
+  ui.label(" {name} {age} {trade} {one.flat.number().pad_start(3)}")
+}
+
+fn card(app: App, selected: Resident?) {
+  one = selected else return ui.panel("", width: :fixed(card_width), () => {
+    ui.text("Nobody in the book fits that.", style: styles.faint)
+  })
+
+  ui.panel(one.full_name(), width: :fixed(card_width), () => {
+    ui.label("{sex_and_age(one)}, flat {one.flat.number()}")
+    if one.trade is some(trade) { ui.label(trade, style: styles.strong) }
+    ui.separator()
+    for kin in Kin.all {
+      for relative in app.tower.relatives(one.id, kin) { relative_line(kin.name, relative) }
+    }
+  })
+}
+
+fn relative_line(role: Str, relative: Resident) {
+  name = Run { text: "{relative.name.pad_end(9)}{relative.flat.number().pad_start(3)}" }
+  ui.styled_text([Run { text: role.pad_end(9), style: styles.faint }, name], wraps: false)
+}
+
+fn sex_and_age(one: Resident) -> Text {
+  noun = match one.sex {
+    :woman => if one.age < 18 { "girl" } else { "woman" }
+    :man => if one.age < 18 { "boy" } else { "man" }
+  }
+
+  "{noun}, {one.age}"
+}
