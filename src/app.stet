@@ -1,22 +1,83 @@
 // The state of the interface, and what the player can do to it.
-import ./book
+import ./book { Entry, Page }
+import ./floor_plan { Direction }
 import ./resident { Resident }
 import ./tower { Tower }
 
-pub type App { pub readonly tower: Frozen<Tower>, pub readonly query: Text = "", pub row: Size = 0 }
+// A page of the book, and the row that's selected on it.
+pub data Place { page: Page = :search(""), row: Size = 0 }
+
+pub type App {
+  pub readonly tower: Frozen<Tower>,
+  pub readonly place: Place = Place {},
+  // The places that led here, the latest last.
+  trail: List<Place> = [],
+  // Why the last key led nowhere.
+  pub readonly notice: Text = "",
+}
 
 pub fn App.new(take tower: Tower) -> App { App { tower: Frozen.of(tower) } }
 
-pub fn App.entries(self) -> List<Resident> { book.search(@tower, @query) }
+pub fn App.entries(self) -> List<Entry> { book.entries(@tower, @place.page) }
 
-// The resident whom the keys act on. There's none if the search has found nobody.
-pub fn App.selected(self) -> Resident? { @entries().get(@row) }
+// The resident whom the keys act on. There's none if the page is empty.
+pub fn App.selected(self) -> Resident? { @entries().get(@place.row)?.resident }
 
+pub fn App.select(edit self, row: Size) {
+  if row != @place.row { @show(Place { page: @place.page, row }) }
+}
+
+// On any page but a search, this begins a new one.
 pub fn App.type_letter(edit self, letter: Char) {
-  @query.push_char(letter)
-  @row = 0
+  :search(query) = @place.page else return @open(:search("{letter}"))
+  @show(Place { page: :search("{query}{letter}") })
 }
 
 pub fn App.erase_letter(edit self) {
-  if @query.pop() is not none { @row = 0 }
+  :search(query) = @place.page else return @go_back()
+  var shorter = copy query
+  if shorter.pop() is not none { @show(Place { page: :search(shorter) }) }
+}
+
+pub fn App.open_household(edit self) {
+  one = @selected() else return
+  @open(:household(one.flat))
+  @place.row = @entries().find_where(entry => entry.resident.id == one.id)
+    else panic("everyone is in their own household")
+}
+
+pub fn App.open_relatives(edit self) {
+  one = @selected() else return
+  if book.entries(@tower, :relatives(one.id)).is_empty() {
+    @notice = "{one.full_name()} has no relatives in the tower."
+  } else {
+    @open(:relatives(one.id))
+  }
+}
+
+pub fn App.open_neighbors(edit self, direction: Direction) {
+  one = @selected() else return
+  if one.flat.toward(direction) is some(flat) { return @open(:household(flat)) }
+  outside = if direction is :above { "the roof" } else { "your own bench in the lobby" }
+  @notice = "There's only {outside} {direction.phrase} {one.flat.number()}."
+}
+
+pub fn App.go_back(edit self) {
+  if @trail.pop() is some(place) { @show(place) }
+}
+
+// Goes to the whole book, and forgets the way back.
+pub fn App.start_over(edit self) {
+  @trail.clear()
+  @show(Place {})
+}
+
+fn App.open(edit self, take page: Page) {
+  if page != @place.page { @trail.push(@place) }
+  @show(Place { page })
+}
+
+fn App.show(edit self, take place: Place) {
+  @place = place
+  @notice.clear()
 }

@@ -2,7 +2,8 @@
 import extra/term_ui as ui
 import extra/tui { Run }
 import ./app { App }
-import ./resident { Kin, Resident }
+import ./book { Entry }
+import ./resident { Resident }
 import ./styles
 import ./tower_map
 
@@ -21,10 +22,18 @@ pub fn show(edit app: App) {
 
 fn page(edit app: App) {
   entries = app.entries()
-  ui.panel("Residents' book", width: :weighted(2), () => {
-    search_line(app.query, entries.size)
-    app.row = ui.list("page", entries.size, app.row, row => entry_line(entries[row]))
+  ui.panel(title(app), width: :fill, () => {
+    if app.place.page is :search(query) { search_line(query, entries.size) }
+    app.select(ui.list("page", entries.size, app.place.row, row => entry_line(entries[row])))
   })
+}
+
+fn title(app: App) -> Text {
+  match app.place.page {
+    :search(_) => "Residents' book"
+    :household(flat) => "Household of flat {flat.number()}"
+    :relatives(id) => "Relatives of {app.tower.residents[id].full_name()}"
+  }
 }
 
 fn search_line(query: Str, count: Size) {
@@ -37,11 +46,13 @@ fn search_line(query: Str, count: Size) {
   })
 }
 
-fn entry_line(one: Resident) {
+fn entry_line(entry: Entry) {
+  one = entry.resident
+  role = if entry.role.is_empty() { "" } else { entry.role.pad_end(9) }
   name = one.full_name().pad_end(15)
   age = "{one.age}".pad_start(2)
   trade = (one.trade else "").pad_end(10)
-  ui.label(" {name} {age} {trade} {one.flat.number().pad_start(3)}")
+  ui.label(" {role}{name} {age} {trade} {one.flat.number().pad_start(3)}")
 }
 
 fn card(app: App, selected: Resident?) {
@@ -53,8 +64,8 @@ fn card(app: App, selected: Resident?) {
     ui.label("{sex_and_age(one)}, flat {one.flat.number()}")
     if one.trade is some(trade) { ui.label(trade, style: styles.strong) }
     ui.separator()
-    for kin in Kin.all {
-      for relative in app.tower.relatives(one.id, kin) { relative_line(kin.name, relative) }
+    for entry in book.entries(app.tower, :relatives(one.id)) {
+      relative_line(entry.role, entry.resident)
     }
   })
 }

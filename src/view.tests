@@ -1,6 +1,11 @@
 // A Session runs the view with no terminal.
 import ./sample { small_tower }
 
+const down = "\x1b[B"
+const right = "\x1b[C"
+const left = "\x1b[D"
+const escape = "\x1b"
+
 // Returns the text on the screen after these keys are typed.
 fn screen_after(keys: Str) -> Text {
   var app = App.new(small_tower()), session = ui.Session.new((80, 24))
@@ -17,7 +22,40 @@ test "typing narrows the book, and Backspace widens it" {
 }
 
 test "the card and the map follow the selection" {
-  screen = screen_after("karim\x1b[B")
+  screen = screen_after("karim{down}")
   expect screen.contains("boy, 9, flat 2B") and screen.contains("mother   Mona      2B")
   expect screen.contains(" 2 ·█ ··")
+}
+
+test "Tab opens a household, with the same person selected" {
+  screen = screen_after("dina\t")
+  expect screen.contains("Household of flat 3A") and screen.contains("woman, 21")
+  expect screen.contains("Hoda Zaki") and not screen.contains("Mona")
+}
+
+test "relatives can be followed from flat to flat" {
+  expect screen_after("adel{right}").contains("mother   Samia Riad")
+  expect screen_after("adel{right}{down}{right}").contains("Relatives of Nabil Fahmy")
+  expect screen_after("laila{right}").contains("Laila Habib has no relatives in the tower.")
+}
+
+test "the flats above, below and across the landing open" {
+  expect screen_after("adel+").contains("Household of flat 3A")
+  expect screen_after("adel+=").contains("Household of flat 3B")
+  expect screen_after("adel+=-").contains("Household of flat 2B")
+  expect screen_after("laila-").contains("only your own bench in the lobby below 1B")
+}
+
+test "going back returns to the same row, and Esc to the whole book" {
+  expect screen_after("dent{down}+={left}{left}") == screen_after("dent{down}")
+  expect screen_after("dent+{escape}") == screen_after("")
+}
+
+test "typing on any page begins a search" {
+  expect screen_after("adel+mona") == screen_after("mona")
+  expect screen_after("adel+mona{left}") == screen_after("adel+")
+}
+
+test "the keys do nothing when nobody is selected" {
+  expect screen_after("zz\t{right}+-=") == screen_after("zz")
 }
