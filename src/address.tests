@@ -1,0 +1,46 @@
+import ./sample { adel, dina, hoda, karim, laila, little_karim, mona, nabil, samia, small_tower }
+
+const notes: List<Note> = [
+  Note { lore: :flood, people: [mona, little_karim] },
+  Note { lore: :feud, people: [samia, laila] },
+]
+
+fn read_out(take links: List<Link>, take landmark: Landmark) -> (Text, List<ResidentId>) {
+  part = Part { links, landmark }
+  (part.wording(), part.matches(small_tower(), notes))
+}
+
+test "a part is worded as it's meant" {
+  expect read_out([:kin(:mother)], :name("Karim")) == ("the mother of Karim", [hoda, mona])
+  expect read_out([:lives(:above)], :trade("dentist"))
+    == ("above the dentist", [hoda, nabil, karim, dina, mona, little_karim])
+  expect read_out([:lives(:below), :kin(:mother)], :name("Karim"))
+    == ("below the mother of Karim", [adel, laila])
+  expect read_out([:kin(:brother), :lives(:across)], :name("Samia"))
+    == ("the brother of someone across the landing from Samia", [karim, adel])
+}
+
+test "lore can be a landmark or a link" {
+  expect read_out([:lives(:above)], :known_for(:flood)) == ("above the flooded flat", [samia])
+  expect read_out([:kin(:son)], :known_for(:flood))
+    == ("the son of someone in the flooded flat", [little_karim])
+  expect read_out([:kin(:son), :bond(:feud)], :trade("dentist"))
+    == ("the son of the sworn enemy of the dentist", [nabil, adel])
+  expect read_out([:bond(:feud)], :name("Samia")).1 == [laila]
+}
+
+test "lore that hasn't been heard fits nobody" {
+  expect read_out([:lives(:above)], :known_for(:countess)).1.is_empty()
+}
+
+test "an address fits only those whom every part fits" {
+  address = Address {
+    parts: [
+      Part { links: [:kin(:mother)], landmark: :name("Karim") },
+      Part { links: [:lives(:across)], landmark: :trade("dentist") },
+    ],
+  }
+
+  id = each(0..9)
+  expect address.fits(small_tower(), [], id) == (id == mona)
+}
