@@ -16,15 +16,58 @@ pub data Part { links: List<Link>, landmark: Landmark }
 // Every part describes the recipient.
 pub data Address { parts: List<Part> }
 
+// What a part means: a chain of residents leads from this one, link by link, to the landmark.
+spec fn leads_to(tower: Tower, notes: [Note], id: Int, links: [Link], landmark: Landmark) -> Bool {
+  people = tower.residents
+  if not 0 <= id < people.size { return false }
+  if links.size == 0 { return landmark.fits(people[id], notes) }
+  any next in 0..people.size {
+    links[0].joins(people[id], people[next], notes)
+      and leads_to(tower, notes, next, links[1..], landmark)
+  }
+}
+
+pub spec fn Part.fits(self, tower: Tower, notes: [Note], id: Int) -> Bool {
+  leads_to(tower, notes, id, @links, @landmark)
+}
+
+pub spec fn Address.fits(self, tower: Tower, notes: [Note], id: Int) -> Bool {
+  0 <= id < tower.residents.size and every part in @parts { part.fits(tower, notes, id) }
+}
+
 // The residents whom this part fits, going only by the book and these notes.
 pub fn Part.matches(self, tower: Tower, notes: [Note]) -> List<ResidentId> {
-  var found = tower.residents.filter(one => @landmark.fits(one, notes)).map(one => one.id)
-  for link in @links.reversed() { found = link.follow_back(tower, notes, found) }
+  claim every id: ResidentId { result.has(id) == @fits(tower, notes, id) }
+
+  var found = tower.ids().filter(id => @landmark.fits(tower.residents[id], notes))
+  for at, link in reverse @links {
+    invariant every id: ResidentId {
+      found.has(id) == leads_to(tower, notes, id, @links[at..], @landmark)
+    }
+
+    found = link.follow_back(tower, notes, found)
+  }
+
   found
 }
 
-pub fn Address.fits(self, tower: Tower, notes: [Note], id: ResidentId) -> Bool {
-  @parts.all(part => part.matches(tower, notes).has(id))
+// The residents whom every part fits.
+pub fn Address.matches(self, tower: Tower, notes: [Note]) -> List<ResidentId> {
+  claim every id: ResidentId { result.has(id) == @fits(tower, notes, id) }
+
+  var found = tower.ids()
+  for done, part in @parts {
+    invariant every id: ResidentId {
+      found.has(id)
+        == (id < tower.residents.size
+          and every earlier in @parts[..done] { earlier.fits(tower, notes, id) })
+    }
+
+    fitting = part.matches(tower, notes)
+    found.retain(id => fitting.has(id))
+  }
+
+  found
 }
 
 // The residents who have this link to any of `others`.
@@ -34,12 +77,15 @@ pub fn Link.follow_back(
   notes: [Note],
   others: [ResidentId],
 ) -> List<ResidentId> {
-  var found = List<ResidentId>()
-  for one in tower.residents {
-    if others.any(other => @joins(one, tower.residents[other], notes)) { found.push(one.id) }
+  require others.all(other => other < tower.residents.size)
+  claim every id: ResidentId {
+    result.has(id)
+      == (id < tower.residents.size
+        and any other in others { @joins(tower.residents[id], tower.residents[other], notes) })
   }
 
-  found
+  people = tower.residents
+  tower.ids().filter(id => others.any(other => @joins(people[id], people[other], notes)))
 }
 
 fn Link.joins(self, one: Resident, other: Resident, notes: [Note]) -> Bool {

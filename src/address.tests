@@ -41,6 +41,5 @@ test "an address fits only those whom every part fits" {
     ],
   }
 
-  id = each(0..9)
-  expect address.fits(small_tower(), [], id) == (id == mona)
+  expect address.matches(small_tower(), []) == [mona]
 }

@@ -3,9 +3,12 @@
 //     3A  Hoda and Nabil, with Karim and Dina     3B  Samia, Nabil's widowed mother
 //     2A  Adel, a dentist and Nabil's brother     2B  Mona, with another Karim
 //     1A  empty                                   1B  Laila, a dentist
+import ./address { Address, Landmark, Link, Part }
 import ./floor_plan { Door, Flat, Floor }
+import ./lore { Note }
 import ./resident { Age, Couple, Resident, Sex }
 import ./tower { Tower }
+import ./week { Parcel, Week }
 
 pub const hoda = 0
 pub const nabil = 1
@@ -46,3 +49,25 @@ pub fn residents() -> List<Resident> {
 }
 
 pub fn small_tower() -> Tower { Tower.of(residents()) else panic("the sample is sound") }
+
+pub fn part(take links: List<Link>, take landmark: Landmark) -> Part { Part { links, landmark } }
+
+// Fits everyone in 3A.
+pub fn across_from_samia() -> Part { part([:lives(:across)], :name("Samia")) }
+
+pub fn parcels() -> List<Parcel> {
+  mothers = part([:kin(:mother), :lives(:above)], :trade("dentist"))  // Hoda, Samia and Mona
+  sons = part([:kin(:son)], :known_for(:pigeons))  // Nabil, Adel and little Karim
+  [
+    Parcel { address: Address { parts: [mothers, across_from_samia()] }, recipient: hoda },
+    Parcel { address: Address { parts: [sons, across_from_samia()] }, recipient: nabil },
+  ]
+}
+
+pub fn notes() -> List<Note> {
+  [Note { lore: :pigeons, people: [samia, mona, laila] }, Note { lore: :supper, people: [nabil] }]
+}
+
+pub fn short_week() -> Week {
+  Week.of(small_tower(), parcels(), notes()) else panic("the sample is fair")
+}

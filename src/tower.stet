@@ -28,6 +28,12 @@ fn can_coexist(a: Resident, b: Resident) -> Bool {
   a.sex != b.sex and a.flat == b.flat and not a.has_tie(:sibling, b)
 }
 
+pub fn Tower.ids(self) -> List<ResidentId> {
+  claim every id: ResidentId { result.has(id) == (id < @residents.size) }
+
+  List.filled_by(@residents.size, id => id)
+}
+
 // The people who live in a flat, the oldest first.
 pub fn Tower.household(self, flat: Flat) -> List<Resident> {
   @residents.filter(one => one.flat == flat).sorted_by(one => -one.age)
