@@ -1,0 +1,159 @@
+// Writes the week's addresses. This only searches, and `Week.of` judges what it finds.
+import random { Rng }
+import ./address { Address, Part }
+import ./calendar { Day, day_of, parcel_count }
+import ./census
+import ./clues { Clue }
+import ./lore { Lore, Note }
+import ./resident { Resident, ResidentId }
+import ./tower { Tower }
+import ./week { Parcel, Week }
+
+const youngest_recipient = 18
+const youngest_in_lore = 30
+
+// How long to search before trying other people for a note, and before trying another tower.
+const tries_per_clue = 60
+const tries_per_note = 60
+
+type Search {
+  tower: Tower,
+  rng: Rng,
+  // The clues that need only the book, by their number of links.
+  book_clues: Map<Int, List<Clue>>,
+  parcels: List<Parcel> = [],
+  notes: List<Note> = [],
+}
+
+// The same number always gives the same tower and parcels.
+pub fn invent_week(tower_number: Int) -> Week {
+  var attempt = 0
+  loop {
+    tower = census.invent_tower(random.stream(tower_number, 2 * attempt))
+    if find_week(tower, random.stream(tower_number, 2 * attempt + 1)) is some(found) {
+      return found
+    }
+
+    attempt += 1
+  }
+}
+
+fn find_week(take tower: Tower, take rng: Rng) -> Week? {
+  book_clues = Map.of_pairs([(1, clues.from_book(tower, 1)), (2, clues.from_book(tower, 2))])
+  var search = Search { tower, rng, book_clues }
+  first = try search.first_parcel()
+  search.parcels.push(first)
+  for lore in Lore.all[..parcel_count - 1] {
+    (note, parcel) = try search.note_and_parcel(lore)
+    search.notes.push(note)
+    search.parcels.push(parcel)
+  }
+
+  last_note = search.cast(Lore.all[parcel_count - 1])
+  search.notes.push(last_note)
+  Week.of(search.tower, search.parcels, search.notes)
+    else panic("the search wrote an unfair parcel")
+}
+
+// The first address is always like "the mother of Karim, above the dentist".
+fn Search.first_parcel(edit self) -> Parcel? {
+  short = @book_clues[1]
+  relatives = short.filter(clue => clue.part.links[0] is :kin(_) and clue.part.landmark is :name(_))
+  neighbors =
+    short.filter(clue => clue.part.links[0] is :lives(_) and clue.part.landmark is :trade(_))
+  @combine(relatives, [neighbors])
+}
+
+// Decides whom the lore is about, along with the next parcel, which has to need it.
+fn Search.note_and_parcel(edit self, lore: Lore) -> (Note, Parcel)? {
+  day = day_of(@parcels.size)
+  var pools = day.links[1..].map(count => @book_clues[count])
+  if day.recalls {
+    pools[0] = @notes.flat_map(note => clues.from_note(@tower, note, day.links[1]))
+  }
+
+  for _ in 0..tries_per_note {
+    note = @cast(lore)
+    if @combine(clues.from_note(@tower, note, day.links[0]), pools) is some(parcel) {
+      return (note, parcel)
+    }
+  }
+
+  none
+}
+
+// Picks the people for a piece of lore, from the adults who aren't yet known for anything.
+fn Search.cast(edit self, lore: Lore) -> Note {
+  var free = @tower.residents.filter(one => {
+    one.age >= youngest_in_lore and not @notes.any(note => note.people.has(one.id))
+  })
+
+  @rng.shuffle(edit free)
+
+  first = free.pop() else panic("there are more adults than the lore needs")
+  elsewhere = free.filter(one => one.flat != first.flat)
+  people: List<Resident> = match lore.subject {
+    :nickname(sex) => copy free.filter(one => one.sex == sex)[..1]
+    :habit => [first] + elsewhere[..2]
+    :bond => [first, elsewhere[0]]
+    :flat => @tower.household(first.flat)
+    :teller => [@tower.residents[@parcels[@parcels.size - 1].recipient]]
+  }
+
+  Note { lore, people: people.map(one => one.id) }
+}
+
+// Looks for an address made of one of `leads` and one clue from each pool.
+fn Search.combine(edit self, take leads: List<Clue>, pools: [List<Clue>]) -> Parcel? {
+  @rng.shuffle(edit leads)
+  for lead in leads {
+    // In an address of three parts, any two have to leave at least two people.
+    partners = pools.map(pool => pool.filter(clue => {
+      clue.fits.count(id => lead.fits.has(id)) >= pools.size
+    }))
+
+    for _ in 0..tries_per_clue {
+      chosen = [lead] + partners.filter_map(pool => @rng.choice(pool))
+      if chosen.size <= pools.size { break }
+      recipient = only_fit(chosen) else continue
+      parts = chosen.map(clue => clue.part)
+      if is_varied(parts) and @may_receive(recipient) {
+        return Parcel { address: Address { parts: parts.sorted_by(is_place) }, recipient }
+      }
+    }
+  }
+
+  none
+}
+
+fn Search.may_receive(self, id: ResidentId) -> Bool {
+  @tower.residents[id].age >= youngest_recipient and @parcels.all(parcel => parcel.recipient != id)
+}
+
+// The one resident whom all of the clues fit, provided that every clue is needed to say so.
+fn only_fit(chosen: [Clue]) -> ResidentId? {
+  [recipient] = common_fits(chosen) else return none
+  for skipped in 0..chosen.size {
+    if common_fits(chosen[..skipped] + chosen[skipped + 1..]).size < 2 { return none }
+  }
+
+  recipient
+}
+
+fn common_fits(chosen: [Clue]) -> List<ResidentId> {
+  chosen[0].fits.filter(id => chosen.all(clue => clue.fits.has(id)))
+}
+
+// An address should take the player both through a family and around the floors, and its parts
+// shouldn't echo each other.
+fn is_varied(parts: [Part]) -> Bool {
+  links = parts.flat_map(part => part.links)
+  links.any(link => link is :kin(_))
+    and links.any(link => link is :lives(_))
+    and parts.all(part => {
+      parts.count(other => other.landmark == part.landmark or other.links[0] == part.links[0]) == 1
+    })
+}
+
+// An address says who someone is before it says where.
+fn is_place(part: Part) -> Bool { part.links[0] is :lives(_) }
