@@ -113,7 +113,7 @@ fn Search.combine(edit self, take leads: List<Clue>, pools: [List<Clue>]) -> Par
     }))
 
     for _ in 0..tries_per_clue {
-      chosen = [lead] + partners.filter_map(pool => @rng.choice(pool))
+      chosen = [copy lead] + partners.filter_map(pool => @rng.choice(pool))
       if chosen.size <= pools.size { break }
       recipient = only_fit(chosen) else continue
       parts = chosen.map(clue => clue.part)
