@@ -1,14 +1,18 @@
 // The state of the interface, and what the player can do to it.
 import ./book { Entry, Page }
 import ./floor_plan { Direction }
+import ./game { Game, Miss }
+import ./lore { Note }
 import ./resident { Resident }
-import ./tower { Tower }
 
 // A page of the book, and the row that's selected on it.
 pub data Place { page: Page = :search(""), row: Size = 0 }
 
+pub type Dialog = knock(Resident) | refused(Miss) | accepted(Resident, Note) | ending
+
 pub type App {
-  pub readonly tower: Frozen<Tower>,
+  pub readonly game: Game,
+  pub readonly dialog: Dialog? = none,
   pub readonly place: Place = Place {},
   // The places that led here, the latest last.
   trail: List<Place> = [],
@@ -16,9 +20,9 @@ pub type App {
   pub readonly notice: Text = "",
 }
 
-pub fn App.new(take tower: Tower) -> App { App { tower: Frozen.of(tower) } }
+pub fn App.new(take game: Game) -> App { App { game } }
 
-pub fn App.entries(self) -> List<Entry> { book.entries(@tower, @place.page) }
+pub fn App.entries(self) -> List<Entry> { book.entries(@game.tower(), @place.page) }
 
 // The resident whom the keys act on. There's none if the page is empty.
 pub fn App.selected(self) -> Resident? { @entries().get(@place.row)?.resident }
@@ -48,7 +52,7 @@ pub fn App.open_household(edit self) {
 
 pub fn App.open_relatives(edit self) {
   one = @selected() else return
-  if book.entries(@tower, :relatives(one.id)).is_empty() {
+  if book.entries(@game.tower(), :relatives(one.id)).is_empty() {
     @notice = "{one.full_name()} has no relatives in the tower."
   } else {
     @open(:relatives(one.id))
@@ -70,6 +74,25 @@ pub fn App.go_back(edit self) {
 pub fn App.start_over(edit self) {
   @trail.clear()
   @show(Place {})
+}
+
+// Enter is easy to press by habit after a search, so a delivery is asked about first.
+pub fn App.knock(edit self) {
+  if @selected() is some(one) { @dialog = :knock(one) }
+}
+
+pub fn App.deliver(edit self, one: Resident) {
+  match @game.deliver(one.id) {
+    :refused(miss) => @dialog = :refused(miss)
+    :accepted(note) => {
+      @dialog = :accepted(one, note)
+      @start_over()
+    }
+  }
+}
+
+pub fn App.close_dialog(edit self) {
+  @dialog = if @game.is_over() { :ending } else { none }
 }
 
 fn App.open(edit self, take page: Page) {

@@ -24,7 +24,7 @@ fn page(edit app: App) {
   entries = app.entries()
   ui.panel(title(app), width: :fill, () => {
     if app.place.page is :search(query) { search_line(query, entries.size) }
-    app.select(ui.list("page", entries.size, app.place.row, row => entry_line(entries[row])))
+    app.select(ui.list("page", entries.size, app.place.row, row => entry_line(app, entries[row])))
   })
 }
 
@@ -32,7 +32,7 @@ fn title(app: App) -> Text {
   match app.place.page {
     :search(_) => "Residents' book"
     :household(flat) => "Household of flat {flat.number()}"
-    :relatives(id) => "Relatives of {app.tower.residents[id].full_name()}"
+    :relatives(id) => "Relatives of {app.game.tower().residents[id].full_name()}"
   }
 }
 
@@ -46,13 +46,20 @@ fn search_line(query: Str, count: Size) {
   })
 }
 
-fn entry_line(entry: Entry) {
+fn entry_line(app: App, entry: Entry) {
   one = entry.resident
   role = if entry.role.is_empty() { "" } else { entry.role.pad_end(9) }
   name = one.full_name().pad_end(15)
   age = "{one.age}".pad_start(2)
   trade = (one.trade else "").pad_end(10)
-  ui.label(" {role}{name} {age} {trade} {one.flat.number().pad_start(3)}")
+  is_missed = app.game.misses.any(miss => miss.resident == one.id)
+  ui.styled_text(
+    [
+      Run { text: if is_missed { "✗" } else { " " }, style: styles.wrong },
+      Run { text: "{role}{name} {age} {trade} {one.flat.number().pad_start(3)}" },
+    ],
+    wraps: false,
+  )
 }
 
 fn card(app: App, selected: Resident?) {
@@ -64,7 +71,7 @@ fn card(app: App, selected: Resident?) {
     ui.label("{sex_and_age(one)}, flat {one.flat.number()}")
     if one.trade is some(trade) { ui.label(trade, style: styles.strong) }
     ui.separator()
-    for entry in book.entries(app.tower, :relatives(one.id)) {
+    for entry in book.entries(app.game.tower(), :relatives(one.id)) {
       relative_line(entry.role, entry.resident)
     }
   })

@@ -3,12 +3,12 @@
 // Runs the game on the terminal until the player leaves.
 import cli
 import io
-import random
 import screen_io { ScreenIo }
 import terminal
 import extra/term_ui as ui
 import ./app { App }
-import ./census
+import ./game { Game }
+import ./senders
 import ./view
 
 // Deliver parcels in a Cairo tower, to people described only by their relatives, trades and
@@ -21,9 +21,12 @@ const time_to_stop = 5s
 // Takes over the terminal, runs the view until it ends, and then puts the terminal back.
 fn run_on_screen(edit app: App) -> ui.Ending {
   (ending, received) = terminal.full_screen(time_to_stop, screen => with ScreenIo = screen.io() {
-    ui.run(edit app, (edit draft, edit provider) => with ui.View = edit provider {
-      view.show(edit draft)
-    })
+    // Esc clears the search, and the next word may follow it at once.
+    ui.run(
+      edit app,
+      ui.Options { uses_alt: false },
+      (edit draft, edit provider) => with ui.View = edit provider { view.show(edit draft) },
+    )
   })
 
   // If a signal stopped the program, it exits by that signal once main has returned.
@@ -33,7 +36,7 @@ fn run_on_screen(edit app: App) -> ui.Ending {
 
 fn main() -> u8 {
   _ = cli.read<Options>("parcels") catch e { return cli.report(e) }
-  var app = App.new(census.invent_tower(random.new(1)))
+  var app = App.new(Game.new(senders.invent_week(1)))
   ending = run_on_screen(edit app) catch e {
     return io.report(1, "parcels: can't use the terminal: {e}")
   }

@@ -1,16 +1,24 @@
 // What the screen shows, and what each key does.
 import extra/term_ui as ui
-import extra/tui { Run }
 import ./app { App }
 import ./book_view
+import ./dialogs
+import ./key_line
+import ./parcel_view
 import ./styles
 
 // This runs again after every key, so it changes the state only inside a handler.
 pub fn show(edit app: App) {
+  quit_on_ctrl_q()
+  if not app.game.is_over() { desk(edit app) }
+  if app.dialog is some(dialog) { dialogs.show(edit app, dialog) }
+}
+
+fn desk(edit app: App) {
+  parcel_view.show(app.game, app.selected())
   book_view.show(edit app)
-  handle_keys(edit app)
   ui.label(" {app.notice}", style: styles.lit)
-  key_line([
+  key_line.show([
     ("Tab", "household"),
     ("→", "relatives"),
     ("+", "above"),
@@ -18,17 +26,17 @@ pub fn show(edit app: App) {
     ("=", "across"),
     ("←", "back"),
   ])
-  key_line([("Esc", "new search"), ("^Q", "quit")])
+  key_line.show([("Enter", "deliver"), ("Esc", "new search"), ("^Q", "quit")])
+  handle_keys(edit app)
 }
 
-fn key_line(keys: [(Str, Str)]) {
-  var runs = List<Run>()
-  for (key, action) in keys {
-    runs.push(Run { text: " {key} ", style: styles.key })
-    runs.push(Run { text: "{action} " })
-  }
-
-  ui.styled_text(runs, wraps: false)
+// This works even while a dialog is open.
+fn quit_on_ctrl_q() {
+  ui.intercept_keys(event => {
+    if event is not :key(:char('q'), :ctrl) { return false }
+    ui.quit()
+    true
+  })
 }
 
 // Letters and digits always search, so every command is on some other key.
@@ -41,7 +49,7 @@ fn handle_keys(edit app: App) {
   if ui.is_pressed(:left) { app.go_back() }
   if ui.is_pressed(:escape) { app.start_over() }
   if ui.is_pressed(:backspace) { app.erase_letter() }
-  if ui.is_pressed(:char('q'), mods: :ctrl) { ui.quit() }
+  if ui.is_pressed(:enter) { app.knock() }
   ui.on_event(event => {
     :key(:char(letter), :plain) = event else return false
     app.type_letter(letter)

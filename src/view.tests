@@ -1,5 +1,6 @@
 // A Session runs the view with no terminal.
-import ./sample { small_tower }
+import ./game { Game }
+import ./sample { short_week }
 
 const down = "\x1b[B"
 const right = "\x1b[C"
@@ -8,8 +9,8 @@ const escape = "\x1b"
 
 // Returns the text on the screen after these keys are typed.
 fn screen_after(keys: Str) -> Text {
-  var app = App.new(small_tower()), session = ui.Session.new((80, 24))
-  session.send_keys(keys)
+  var app = App.new(Game.new(short_week())), session = ui.Session.new((80, 24))
+  session.send_keys(keys, uses_alt: false)
   frame = session.render((edit provider) => with ui.View = edit provider { show(edit app) })
   frame.text()
 }
@@ -58,4 +59,33 @@ test "typing on any page begins a search" {
 
 test "the keys do nothing when nobody is selected" {
   expect screen_after("zz\t{right}+-=") == screen_after("zz")
+}
+
+test "the parcel's address is always in view" {
+  screen = screen_after(each("", "adel+", "adel{right}"))
+  expect screen.contains("• the mother of someone above the dentist")
+  expect screen.contains("• across the landing from Samia")
+}
+
+test "a delivery is asked about first" {
+  expect screen_after("mona\r").contains("Hand the parcel to Mona Ghali?")
+  expect screen_after("mona\r{escape}") == screen_after("mona")
+  expect screen_after("zz\r") == screen_after("zz")
+}
+
+test "a wrong delivery shows which part failed, then and afterward" {
+  screen = screen_after(each("mona\r\r", "mona\r\r\r", "mona\r\r\r{escape}2b{down}"))
+  expect screen.contains("✓ the mother of someone above the dentist")
+  expect screen.contains("✗ across the landing from Samia")
+  expect screen_after("mona\r\r\r{escape}").contains("✗Mona Ghali")
+}
+
+test "the right delivery tells some lore, which the next address uses" {
+  expect not screen_after("hoda").contains("pigeon")
+  expect screen_after("hoda\r\r").contains("Samia Riad (3B), Mona Ghali (2B) and Laila Habib (1B)")
+  expect screen_after("hoda\r\r\r").contains("• the son of the pigeon keeper")
+}
+
+test "the last delivery ends the week" {
+  expect screen_after("hoda\r\r\rnabil\r\r\r").contains("Friday")
 }

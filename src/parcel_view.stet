@@ -1,0 +1,38 @@
+// The parcel in hand, and its address.
+import extra/term_ui as ui
+import extra/tui { Style }
+import ./address { Address }
+import ./calendar { day_of, parcel_count }
+import ./game { Game, Miss }
+import ./resident { Resident }
+import ./story
+import ./styles
+
+// If the selected resident has turned this parcel down, the label shows again which parts failed.
+pub fn show(game: Game, selected: Resident?) {
+  ui.row(padding: (1, 0), () => {
+    ui.label("Hoopoe Tower", style: styles.strong)
+    ui.spacer()
+    ui.label("{day_of(game.delivered).title} · parcel {game.delivered + 1} of {parcel_count}")
+  })
+
+  miss: Miss? = game.misses.first_where(tried => tried.resident == selected?.id)
+  title = "{story.parcels[game.delivered].title}, for someone who is"
+  ui.panel(title, border_style: styles.lit, () => address_lines(game.address(), miss))
+}
+
+// A line for each part, with a tick or a cross if there's a wrong delivery to explain.
+pub fn address_lines(address: Address, miss: Miss?) {
+  for i, part in address.parts {
+    (sign, style): (Str, Style) = match miss.map(tried => tried.fitted[i]) {
+      none => ("•", styles.strong)
+      some(true) => ("✓", styles.right)
+      some(false) => ("✗", styles.wrong)
+    }
+
+    ui.row(() => {
+      ui.label(" {sign} ", style: style, width: :fixed(3))
+      ui.text(part.wording(), style: style, width: :fill)
+    })
+  }
+}
