@@ -22,7 +22,11 @@ pub type App {
 
 pub fn App.new(take game: Game) -> App { App { game } }
 
-pub fn App.entries(self) -> List<Entry> { book.entries(@game.tower(), @place.page) }
+pub fn App.entries_on(self, page: Page) -> List<Entry> {
+  book.entries(@game.tower(), @game.notebook(), page)
+}
+
+pub fn App.entries(self) -> List<Entry> { @entries_on(@place.page) }
 
 // The resident whom the keys act on. There's none if the page is empty.
 pub fn App.selected(self) -> Resident? { @entries().get(@place.row)?.resident }
@@ -52,7 +56,7 @@ pub fn App.open_household(edit self) {
 
 pub fn App.open_relatives(edit self) {
   one = @selected() else return
-  if book.entries(@game.tower(), :relatives(one.id)).is_empty() {
+  if @entries_on(:relatives(one.id)).is_empty() {
     @notice = "{one.full_name()} has no relatives in the tower."
   } else {
     @open(:relatives(one.id))
@@ -64,6 +68,14 @@ pub fn App.open_neighbors(edit self, direction: Direction) {
   if one.flat.toward(direction) is some(flat) { return @open(:household(flat)) }
   outside = if direction is :above { "the roof" } else { "your own bench in the lobby" }
   @notice = "There's only {outside} {direction.phrase} {one.flat.number()}."
+}
+
+pub fn App.open_notebook(edit self) {
+  if @game.notebook().is_empty() {
+    @notice = "Your notebook is empty until you deliver something."
+  } else {
+    @open(:notebook)
+  }
 }
 
 pub fn App.go_back(edit self) {

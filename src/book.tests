@@ -1,12 +1,22 @@
+import ./lore { Lore }
 import ./names
-import ./sample { small_tower }
+import ./sample { hoda, laila, samia, small_tower }
+
+const notes: List<Note> = [
+  Note { lore: :countess, people: [hoda] },
+  Note { lore: :feud, people: [samia, laila] },
+]
+
+fn listed(page: Page) -> Text {
+  entries(small_tower(), notes, page).map(entry => "{entry.role} {entry.resident.name}").join(", ")
+}
 
 fn found(query: Str) -> Text {
-  search(small_tower(), query).map(one => one.full_name()).join(", ")
+  search(small_tower(), notes, query).map(one => one.full_name()).join(", ")
 }
 
 test "each word narrows the book by name, trade or flat" {
-  expect search(small_tower(), "").size == 9
+  expect search(small_tower(), [], "").size == 9
   expect found("kar") == "Karim Fahmy, Karim Sabry"
   expect found("KARIM s") == "Karim Sabry"
   expect found("the dentist ") == "Adel Fahmy, Laila Habib"
@@ -15,6 +25,23 @@ test "each word narrows the book by name, trade or flat" {
 }
 
 test "a whole word finds no other word" {
-  words = (names.women + names.men + names.families + names.trades).map(word => word.lower_ascii())
+  keywords = Lore.all.map(lore => "{lore.keyword}")
+  words =
+    search_words((names.women + names.men + names.families + names.trades + keywords).join(" "))
   for word in words { expect words.count(other => other.starts_with(word)) == 1 }
+}
+
+test "lore is found by the words that addresses use, once it's been heard" {
+  expect found("the countess") == "Hoda Zaki"
+  expect found("the sworn enemy of") == "Laila Habib, Samia Riad"
+  expect found("pigeon") == ""
+}
+
+test "a bond is listed among relatives, from both ends" {
+  expect listed(:relatives(samia)) == "son Nabil, son Adel, enemy Laila"
+  expect listed(:relatives(laila)) == "enemy Samia"
+}
+
+test "the notebook has the latest note first" {
+  expect listed(:notebook) == "enemy Samia, enemy Laila, Countess Hoda"
 }

@@ -33,6 +33,7 @@ fn title(app: App) -> Text {
     :search(_) => "Residents' book"
     :household(flat) => "Household of flat {flat.number()}"
     :relatives(id) => "Relatives of {app.game.tower().residents[id].full_name()}"
+    :notebook => "Your notebook"
   }
 }
 
@@ -40,7 +41,10 @@ fn search_line(query: Str, count: Size) {
   ui.row(() => {
     ui.label(" Find: ", style: styles.faint)
     ui.label("{query}_", style: styles.key)
-    if query.is_empty() { ui.label(" a name, trade or flat", style: styles.faint) }
+    if query.is_empty() {
+      ui.label(" a name, trade, flat or note", style: styles.faint)
+    }
+
     ui.spacer()
     ui.label("{count} found", style: styles.faint)
   })
@@ -53,10 +57,13 @@ fn entry_line(app: App, entry: Entry) {
   age = "{one.age}".pad_start(2)
   trade = (one.trade else "").pad_end(10)
   is_missed = app.game.misses.any(miss => miss.resident == one.id)
+  margin =
+    book.notes_about(app.game.notebook(), one.id).map(note => " {note.lore.keyword}").join("")
   ui.styled_text(
     [
       Run { text: if is_missed { "✗" } else { " " }, style: styles.wrong },
       Run { text: "{role}{name} {age} {trade} {one.flat.number().pad_start(3)}" },
+      Run { text: if role.is_empty() { margin } else { "" }, style: styles.lore },
     ],
     wraps: false,
   )
@@ -68,12 +75,20 @@ fn card(app: App, selected: Resident?) {
   })
 
   ui.panel(one.full_name(), width: :fixed(card_width), () => {
+    notes = book.notes_about(app.game.notebook(), one.id)
+    if app.place.page is :notebook {
+      for note in notes.reversed() { ui.text(note.text(app.game.tower()), style: styles.lore) }
+      return
+    }
+
     ui.label("{sex_and_age(one)}, flat {one.flat.number()}")
     if one.trade is some(trade) { ui.label(trade, style: styles.strong) }
-    ui.separator()
-    for entry in book.entries(app.game.tower(), :relatives(one.id)) {
-      relative_line(entry.role, entry.resident)
+    for note in notes {
+      ui.label(note.lore.phrase.trim_suffix(" of"), style: styles.lore)
     }
+
+    ui.separator()
+    for entry in app.entries_on(:relatives(one.id)) { relative_line(entry.role, entry.resident) }
   })
 }
 

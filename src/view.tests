@@ -89,3 +89,14 @@ test "the right delivery tells some lore, which the next address uses" {
 test "the last delivery ends the week" {
   expect screen_after("hoda\r\r\rnabil\r\r\r").contains("Friday")
 }
+
+test "what's been learned can be searched for, and read again" {
+  expect screen_after("pigeon").contains("0 found")
+  expect screen_after("#").contains("Your notebook is empty")
+
+  found = screen_after("hoda\r\r\rpigeon")
+  expect found.contains("3 found") and found.contains("2B pigeon")
+
+  notebook = screen_after("hoda\r\r\r#")
+  expect notebook.contains("pigeon   Mona Ghali") and notebook.contains("swears")
+}
