@@ -3,7 +3,7 @@ import ./book { Entry, Page }
 import ./floor_plan { Direction }
 import ./game { Game, Miss }
 import ./lore { Note }
-import ./resident { Resident }
+import ./resident { Resident, ResidentId }
 
 // A page of the book, and the row that's selected on it.
 pub data Place { page: Page = :search(""), row: Size = 0 }
@@ -16,6 +16,8 @@ pub type App {
   pub readonly place: Place = Place {},
   // The places that led here, the latest last.
   trail: List<Place> = [],
+  // The people whom the player has starred as suspects for this parcel.
+  pub readonly starred: List<ResidentId> = [],
   // Why the last key led nowhere.
   pub readonly notice: Text = "",
 }
@@ -78,6 +80,11 @@ pub fn App.open_notebook(edit self) {
   }
 }
 
+pub fn App.toggle_star(edit self) {
+  one = @selected() else return
+  if @starred.has(one.id) { @starred.retain(id => id != one.id) } else { @starred.push(one.id) }
+}
+
 pub fn App.go_back(edit self) {
   if @trail.pop() is some(place) { @show(place) }
 }
@@ -98,6 +105,7 @@ pub fn App.deliver(edit self, one: Resident) {
     :refused(miss) => @dialog = :refused(miss)
     :accepted(note) => {
       @dialog = :accepted(one, note)
+      @starred.clear()
       @start_over()
     }
   }

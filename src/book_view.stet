@@ -16,7 +16,9 @@ pub fn show(edit app: App) {
     page(edit app)
     selected = app.selected()
     if columns >= page_width + card_width { card(app, selected) }
-    if columns >= page_width + card_width + tower_map.width { tower_map.show(selected?.flat) }
+    if columns >= page_width + card_width + tower_map.width {
+      tower_map.show(selected?.flat, app.starred.map(id => app.game.tower().residents[id].flat))
+    }
   }))
 }
 
@@ -56,17 +58,24 @@ fn entry_line(app: App, entry: Entry) {
   name = one.full_name().pad_end(15)
   age = "{one.age}".pad_start(2)
   trade = (one.trade else "").pad_end(10)
-  is_missed = app.game.misses.any(miss => miss.resident == one.id)
   margin =
     book.notes_about(app.game.notebook(), one.id).map(note => " {note.lore.keyword}").join("")
   ui.styled_text(
     [
-      Run { text: if is_missed { "✗" } else { " " }, style: styles.wrong },
+      mark(app, one),
       Run { text: "{role}{name} {age} {trade} {one.flat.number().pad_start(3)}" },
       Run { text: if role.is_empty() { margin } else { "" }, style: styles.lore },
     ],
     wraps: false,
   )
+}
+
+fn mark(app: App, one: Resident) -> Run {
+  if app.game.misses.any(miss => miss.resident == one.id) {
+    return Run { text: "✗", style: styles.wrong }
+  }
+
+  if app.starred.has(one.id) { Run { text: "*", style: styles.star } } else { Run { text: " " } }
 }
 
 fn card(app: App, selected: Resident?) {
@@ -88,13 +97,17 @@ fn card(app: App, selected: Resident?) {
     }
 
     ui.separator()
-    for entry in app.entries_on(:relatives(one.id)) { relative_line(entry.role, entry.resident) }
+    for entry in app.entries_on(:relatives(one.id)) { relative_line(app, entry) }
   })
 }
 
-fn relative_line(role: Str, relative: Resident) {
+fn relative_line(app: App, entry: Entry) {
+  relative = entry.resident
   name = Run { text: "{relative.name.pad_end(9)}{relative.flat.number().pad_start(3)}" }
-  ui.styled_text([Run { text: role.pad_end(9), style: styles.faint }, name], wraps: false)
+  ui.styled_text(
+    [Run { text: entry.role.pad_end(8), style: styles.faint }, mark(app, relative), name],
+    wraps: false,
+  )
 }
 
 fn sex_and_age(one: Resident) -> Text {

@@ -8,3 +8,4 @@ pub const lit = Style { color: :yellow }
 pub const lore = Style { color: :magenta, bold: true }
 pub const right = Style { color: :green }
 pub const wrong = Style { color: :red, bold: true }
+pub const star = Style { color: :green, bold: true }

@@ -13,8 +13,8 @@ table door_column(door: Door) -> Int {
   :d => 8
 }
 
-// Draws the tower with the window of `current` lit.
-pub fn show(current: Flat?) {
+// Draws the tower with the window of `current` lit, and a star on each of `starred`.
+pub fn show(current: Flat?, starred: [Flat]) {
   ui.canvas(width: :fixed(width), (edit frame) => {
     for door in Door.all { frame.put(door_column(door), 0, door.letter, styles.faint) }
 
@@ -23,6 +23,8 @@ pub fn show(current: Flat?) {
       frame.put(1, row, "{flat.floor}".pad_start(2), styles.faint)
       if flat == current {
         frame.put(door_column(flat.door), row, "█", styles.lit)
+      } else if starred.has(flat) {
+        frame.put(door_column(flat.door), row, "*", styles.star)
       } else {
         frame.put(door_column(flat.door), row, "·", styles.faint)
       }

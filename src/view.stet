@@ -26,7 +26,13 @@ fn desk(edit app: App) {
     ("=", "across"),
     ("←", "back"),
   ])
-  key_line.show([("Enter", "deliver"), ("#", "notebook"), ("Esc", "new search"), ("^Q", "quit")])
+  key_line.show([
+    ("Enter", "deliver"),
+    ("*", "star"),
+    ("#", "notebook"),
+    ("Esc", "new search"),
+    ("^Q", "quit"),
+  ])
   handle_keys(edit app)
 }
 
@@ -47,6 +53,7 @@ fn handle_keys(edit app: App) {
   if ui.is_pressed(:char('-')) { app.open_neighbors(:below) }
   if ui.is_pressed(:char('=')) { app.open_neighbors(:across) }
   if ui.is_pressed(:char('#')) { app.open_notebook() }
+  if ui.is_pressed(:char('*')) { app.toggle_star() }
   if ui.is_pressed(:left) { app.go_back() }
   if ui.is_pressed(:escape) { app.start_over() }
   if ui.is_pressed(:backspace) { app.erase_letter() }

@@ -100,3 +100,11 @@ test "what's been learned can be searched for, and read again" {
   notebook = screen_after("hoda\r\r\r#")
   expect notebook.contains("pigeon   Mona Ghali") and notebook.contains("swears")
 }
+
+test "a star follows a suspect through the book, until the parcel is delivered" {
+  expect screen_after("mona*{escape}").contains("*Mona Ghali")
+  expect screen_after("mona*{escape}sabry").contains("mother  *Mona")
+  expect screen_after("mona*{escape}hoda").contains(" 2 ·* ··")
+  expect screen_after("mona**") == screen_after("mona")
+  expect screen_after("mona*{escape}hoda\r\r\r") == screen_after("hoda\r\r\r")
+}
