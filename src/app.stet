@@ -1,5 +1,6 @@
 // The state of the interface, and what the player can do to it.
 import ./book { Entry, Page }
+import ./calendar { parcels_per_day }
 import ./floor_plan { Direction }
 import ./game { Game, Miss }
 import ./lore { Note }
@@ -8,11 +9,17 @@ import ./resident { Resident, ResidentId }
 // A page of the book, and the row that's selected on it.
 pub data Place { page: Page = :search(""), row: Size = 0 }
 
-pub type Dialog = knock(Resident) | refused(Miss) | accepted(Resident, Note) | ending
+pub type Dialog =
+  | morning
+  | help
+  | knock(Resident)
+  | refused(Miss)
+  | accepted(Resident, Note, tip: Size)
+  | ending
 
 pub type App {
   pub readonly game: Game,
-  pub readonly dialog: Dialog? = none,
+  pub readonly dialog: Dialog? = :morning,
   pub readonly place: Place = Place {},
   // The places that led here, the latest last.
   trail: List<Place> = [],
@@ -101,18 +108,22 @@ pub fn App.knock(edit self) {
 }
 
 pub fn App.deliver(edit self, one: Resident) {
+  tip = @game.next_tip()
   match @game.deliver(one.id) {
     :refused(miss) => @dialog = :refused(miss)
     :accepted(note) => {
-      @dialog = :accepted(one, note)
+      @dialog = :accepted(one, note, tip)
       @starred.clear()
       @start_over()
     }
   }
 }
 
+pub fn App.open_help(edit self) { @dialog = :help }
+
 pub fn App.close_dialog(edit self) {
-  @dialog = if @game.is_over() { :ending } else { none }
+  is_new_day = @dialog is some(:accepted(_, _, _)) and @game.delivered % parcels_per_day == 0
+  @dialog = if @game.is_over() { :ending } else if is_new_day { :morning } else { none }
 }
 
 fn App.open(edit self, take page: Page) {

@@ -1,6 +1,8 @@
-// What interrupts the search: a knock at a door, and what comes of it.
+// What interrupts the search: the uncle, the help, and a knock at a door.
 import extra/term_ui as ui
+import extra/tui { Run, Style }
 import ./app { App, Dialog }
+import ./calendar { day_of }
 import ./game { Miss }
 import ./key_line
 import ./lore { Note }
@@ -9,13 +11,53 @@ import ./resident { Resident }
 import ./story
 import ./styles
 
+const keys: List<(Str, Str)> = [
+  ("a-z 0-9", "search by name, trade, flat or something you've learned"),
+  ("↑ ↓", "select a resident"),
+  ("Tab →", "open their household, or their relatives"),
+  ("+ - =", "open the flat above, below or across the landing"),
+  ("← Esc", "go back a page, or back to the whole book"),
+  ("* #", "star a suspect, or open your notebook"),
+  ("Enter", "deliver the parcel to them"),
+]
+
 pub fn show(edit app: App, dialog: Dialog) {
   match dialog {
+    :morning => morning(edit app)
+    :help => help(edit app)
     :knock(one) => knock(edit app, one)
     :refused(miss) => refused(edit app, miss)
-    :accepted(one, note) => accepted(edit app, one, note)
-    :ending => ending()
+    :accepted(one, note, tip) => accepted(edit app, one, note, tip)
+    :ending => ending(app.game.tips)
   }
+}
+
+fn morning(edit app: App) {
+  day = day_of(app.game.delivered)
+  box(day.title, () => {
+    for i, paragraph in story.morning(day) {
+      ui.text(paragraph, style: if i == 0 { Style {} } else { styles.lit })
+    }
+
+    if is_dismissed("open the book") { app.close_dialog() }
+  })
+}
+
+fn help(edit app: App) {
+  box("How to find someone", () => {
+    ui.text(
+      "Every line on the label describes the same person. Work through a line from its end: for \"above the mother of Karim\", type karim, press → for his relatives, select his mother and press +. Then try the next Karim."
+    )
+    ui.text(
+      "Above and below mean one floor, at the same letter. A faces B across the landing, and C faces D."
+    )
+    ui.column(
+      () => for (key, action) in keys {
+        ui.styled_text([Run { text: key.pad_end(9), style: styles.key }, Run { text: action }])
+      }
+    )
+    if is_dismissed("close") { app.close_dialog() }
+  })
 }
 
 fn knock(edit app: App, one: Resident) {
@@ -36,8 +78,8 @@ fn refused(edit app: App, miss: Miss) {
   })
 }
 
-fn accepted(edit app: App, one: Resident, note: Note) {
-  box("Delivered", () => {
+fn accepted(edit app: App, one: Resident, note: Note, tip: Size) {
+  box("Delivered, for a tip of {tip} pounds", () => {
     ui.text("{one.full_name()} {story.parcels[app.game.delivered - 1].thanks}")
     ui.column(() => {
       ui.label("Before you go, you learn something for your notebook:", style: styles.faint)
@@ -48,9 +90,13 @@ fn accepted(edit app: App, one: Resident, note: Note) {
   })
 }
 
-fn ending() {
+fn ending(tips: Size) {
   box("Friday", () => {
-    ui.text("Every parcel is delivered.")
+    ui.text(
+      "Your uncle steps out of a taxi with four bags and no voice left. He looks at the empty shelf, and counts the tips: {tips} pounds."
+    )
+    ui.text("\"{story.verdict(tips)}\"", style: styles.lit)
+    ui.text("Then he lifts the cover from the plate, and hands you half of the bread.")
     if is_dismissed("go home") { ui.quit() }
   })
 }

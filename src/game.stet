@@ -5,6 +5,8 @@ import ./resident { ResidentId }
 import ./tower { Tower }
 import ./week { Week }
 
+pub const best_tip = 20  // pounds
+
 // A wrong delivery. `fitted` says, for each part of the address, whether it fits that resident.
 pub data Miss { resident: ResidentId, fitted: List<Bool> }
 
@@ -14,16 +16,17 @@ pub type Outcome = accepted(Note) | refused(Miss)
 pub type Game {
   week: Frozen<Week>,
   pub readonly delivered: Size,
+  pub readonly tips: Size,
   // The wrong deliveries of the parcel in hand, the latest last.
   pub readonly misses: List<Miss> = [],
 }
   claim @delivered <= @week.parcels.size
 
 // Begins as if the first `delivered` parcels had gone to their owners.
-pub fn Game.new(take week: Week, delivered: Size = 0) -> Game {
+pub fn Game.new(take week: Week, delivered: Size = 0, tips: Size = 0) -> Game {
   require delivered <= week.parcels.size
 
-  Game { week: Frozen.of(week), delivered }
+  Game { week: Frozen.of(week), delivered, tips }
 }
 
 pub fn Game.tower(self) -> read Tower { @week.tower }
@@ -37,6 +40,15 @@ pub fn Game.address(self) -> read Address {
   require not @is_over()
 
   @week.parcels[@delivered].address
+}
+
+// What the parcel in hand will earn. Word gets around if it has been to other doors first.
+pub fn Game.next_tip(self) -> Size {
+  match @misses.size {
+    0 => best_tip
+    1 => best_tip / 2
+    else => best_tip / 4
+  }
 }
 
 pub fn Game.deliver(edit self, id: ResidentId) -> Outcome {
@@ -65,6 +77,7 @@ pub fn Game.deliver(edit self, id: ResidentId) -> Outcome {
 
   if id == @week.parcels[@delivered].recipient {
     @delivered += 1
+    @tips += @next_tip()
     @misses.clear()
     return :accepted(@week.notes[@delivered - 1])
   }

@@ -29,3 +29,12 @@ test "a game that begins later has the earlier notes" {
   var game = Game.new(short_week(), 1)
   expect game.deliver(adel) == :refused(Miss { resident: adel, fitted: [true, false] })
 }
+
+test "each wrong door halves the tip, down to five pounds" {
+  wrong_doors = each(0..=3)
+  var game = Game.new(short_week())
+  for id in [mona, dina, laila][..wrong_doors] { _ = game.deliver(id) }
+  expect game.tips == 0
+  _ = game.deliver(hoda)
+  expect game.tips == [20, 10, 5, 5][wrong_doors] and game.next_tip() == 20
+}

@@ -16,7 +16,7 @@ test "Ctrl-Q quits, and the terminal is put back" {
   Stdin.after(1s, "+")
   Stdin.after(2s, "\x11")
   expect main() == 0 and Terminal.mode is :normal
-  expect Stdout.out.contains("Residents' book")
+  expect Stdout.out.contains("Your uncle Abdo")
 }
 
 test "Ctrl-C isn't a success" {

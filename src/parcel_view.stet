@@ -12,8 +12,9 @@ import ./styles
 pub fn show(game: Game, selected: Resident?) {
   ui.row(padding: (1, 0), () => {
     ui.label("Hoopoe Tower", style: styles.strong)
+    ui.label(" · {day_of(game.delivered).title} · parcel {game.delivered + 1} of {parcel_count}")
     ui.spacer()
-    ui.label("{day_of(game.delivered).title} · parcel {game.delivered + 1} of {parcel_count}")
+    ui.label("{game.tips} pounds in tips")
   })
 
   miss: Miss? = game.misses.first_where(tried => tried.resident == selected?.id)

@@ -1,5 +1,6 @@
-// The words around the puzzles: what's in each parcel, and how it's received.
-import ./calendar { parcel_count }
+// The words around the puzzles: what's in each parcel, and what the uncle has to say.
+import ./calendar { Day, parcel_count }
+import ./game { best_tip }
 
 // `thanks` follows the recipient's name.
 pub data Contents { title: Str, thanks: Str }
@@ -66,3 +67,65 @@ pub const parcels: [Contents; parcel_count] = [
     thanks: "reads the card, laughs, and hands you a covered plate.",
   },
 ]
+
+// How each day begins, a paragraph at a time.
+pub fn morning(day: Day) -> List<Text> {
+  match day {
+    :saturday => [
+      "Your uncle Abdo, doorman of Hoopoe Tower in Cairo for thirty-one years, has gone home to "
+        + "Aswan for a wedding. He has left you his bench, the residents' book and a note:",
+      "\"Nobody here writes a name or a number on a parcel. They write 'the dentist' as if we had "
+        + "only one. Several people fit each line, but just one fits them all.",
+      "\"Type the name or trade at the END of a line, and work backward through relatives and "
+        + "neighbors. Listen to whatever they tell you at the door. Back on Friday.\"",
+    ]
+    :sunday => [
+      "Your uncle rings from the train, which has stopped in a field.",
+      "\"Children marry and move four floors away, so don't look for a man's mother only in his own "
+        + "flat. And 'above' means straight above, one floor.\"",
+    ]
+    :monday => [
+      "Your uncle rings from the henna night. You can hardly hear him for the drums.",
+      "\"The tower forgets nothing! What you heard on Saturday will be on a label by Monday. If it "
+        + "has slipped your mind, type it into the book, or open your notebook with #.\"",
+    ]
+    :tuesday => [
+      "Your uncle rings to say that the groom has been found.",
+      "\"Three lines to a label now? Then they've begun to trust you. Star everyone who fits one "
+        + "line with *, and see which stars you meet again on the next.\"",
+    ]
+    :wednesday => [
+      "Your uncle rings on the second day of the wedding, with his mouth full.",
+      "\"Begin with the line that has gossip in it, since fewer people fit. And if you're stuck, "
+        + "knock. It costs you half a tip, but they'll tell you what you got wrong.\"",
+    ]
+    :thursday => [
+      "Your uncle rings from the post office. He sounds almost shy.",
+      "\"Today's labels would make a lawyer weep. One of them is mine. Take it up yourself, and "
+        + "don't shake it.\"",
+    ]
+  }
+}
+
+// What the uncle says on Friday, when he has counted the tips.
+pub fn verdict(tips: Int) -> Str {
+  most = best_tip * parcel_count
+  if tips == most {
+    return "Not one wrong door. Move along the bench, there's room for two."
+  }
+
+  if tips * 4 >= most * 3 {
+    return "It took me a year to learn what you did in a week. Tell no one."
+  }
+
+  if tips * 2 >= most {
+    return "A few doors too many, but they're all asking after you."
+  }
+
+  "I hear that you knocked on every door in the tower. Well, that's how I began."
+}
+
+test "the uncle's verdict depends on the tips" {
+  expect verdict(360).starts_with("Not one") and verdict(350).starts_with("It took")
+  expect verdict(265).starts_with("A few") and verdict(90).starts_with("I hear")
+}

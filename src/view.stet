@@ -31,6 +31,7 @@ fn desk(edit app: App) {
     ("*", "star"),
     ("#", "notebook"),
     ("Esc", "new search"),
+    ("?", "help"),
     ("^Q", "quit"),
   ])
   handle_keys(edit app)
@@ -54,6 +55,7 @@ fn handle_keys(edit app: App) {
   if ui.is_pressed(:char('=')) { app.open_neighbors(:across) }
   if ui.is_pressed(:char('#')) { app.open_notebook() }
   if ui.is_pressed(:char('*')) { app.toggle_star() }
+  if ui.is_pressed(:char('?')) { app.open_help() }
   if ui.is_pressed(:left) { app.go_back() }
   if ui.is_pressed(:escape) { app.start_over() }
   if ui.is_pressed(:backspace) { app.erase_letter() }

@@ -7,10 +7,10 @@ const right = "\x1b[C"
 const left = "\x1b[D"
 const escape = "\x1b"
 
-// Returns the text on the screen after these keys are typed.
+// Returns the text on the screen after the uncle's note is closed and these keys are typed.
 fn screen_after(keys: Str) -> Text {
   var app = App.new(Game.new(short_week())), session = ui.Session.new((80, 24))
-  session.send_keys(keys, uses_alt: false)
+  session.send_keys("\r{keys}", uses_alt: false)
   frame = session.render((edit provider) => with ui.View = edit provider { show(edit app) })
   frame.text()
 }
@@ -87,7 +87,14 @@ test "the right delivery tells some lore, which the next address uses" {
 }
 
 test "the last delivery ends the week" {
-  expect screen_after("hoda\r\r\rnabil\r\r\r").contains("Friday")
+  screen = screen_after("hoda\r\r\rdina\r\r\r{escape}nabil\r\r\r")
+  expect screen.contains("Friday") and screen.contains("30 pounds")
+}
+
+test "the help fits on the screen, and leaves the search as it was" {
+  expect screen_after("adel?").contains("Every line")
+    and screen_after("adel?").contains("Enter close")
+  expect screen_after("adel?x{escape}") == screen_after("adel")
 }
 
 test "what's been learned can be searched for, and read again" {
