@@ -18,6 +18,7 @@ pub type Dialog =
   | ending
 
 pub type App {
+  pub readonly tower_number: Int,
   pub readonly game: Game,
   pub readonly dialog: Dialog? = :morning,
   pub readonly place: Place = Place {},
@@ -29,7 +30,7 @@ pub type App {
   pub readonly notice: Text = "",
 }
 
-pub fn App.new(take game: Game) -> App { App { game } }
+pub fn App.new(tower_number: Int, take game: Game) -> App { App { tower_number, game } }
 
 pub fn App.entries_on(self, page: Page) -> List<Entry> {
   book.entries(@game.tower(), @game.notebook(), page)

@@ -36,3 +36,35 @@ test "it says so if there's no terminal" {
   Terminal.attached = false
   expect main() == 1 and Log.lines.any(line => line.contains("can't use the terminal"))
 }
+
+// Runs main with these arguments, types the keys and then Ctrl-Q.
+fn play(args: Str, keys: Str) -> u8 {
+  run_as_written()
+  Env.arguments = args.words().map(word => "{word}")
+  Stdin.after(1s, keys)
+  Stdin.after(2s, "\x11")
+  main()
+}
+
+test "leaving prints the way back" {
+  week = senders.invent_week(1)
+  recipient = week.tower.residents[week.parcels[0].recipient]
+  expect play("--tower 1", "\r{recipient.full_name()}\r\r") == 0
+  expect Stdout.out.contains("--tower 1 --parcel 2 --tips 20")
+}
+
+test "the way back leads to the same parcel, with the notes so far" {
+  expect play("--tower 1 --parcel 3 --tips 30", "\r") == 0
+  expect Stdout.out.contains("below the Countess") and Stdout.out.contains("30 pounds")
+}
+
+test "a place that no game could reach is refused" {
+  args = each(
+    "--parcel 2",
+    "--tower 1 --parcel 0",
+    "--tower 1 --parcel 19",
+    "--tower 1 --parcel 2 --tips 21",
+    "--tips -1",
+  )
+  expect play(args, "\r") == 2
+}

@@ -2,16 +2,18 @@
 import extra/term_ui as ui
 import extra/tui { Style }
 import ./address { Address }
+import ./app { App }
 import ./calendar { day_of, parcel_count }
-import ./game { Game, Miss }
-import ./resident { Resident }
+import ./game { Miss }
 import ./story
 import ./styles
 
 // If the selected resident has turned this parcel down, the label shows again which parts failed.
-pub fn show(game: Game, selected: Resident?) {
+pub fn show(app: App) {
+  game = app.game
+  selected = app.selected()
   ui.row(padding: (1, 0), () => {
-    ui.label("Hoopoe Tower", style: styles.strong)
+    ui.label("Hoopoe Tower {app.tower_number}", style: styles.strong)
     ui.label(" · {day_of(game.delivered).title} · parcel {game.delivered + 1} of {parcel_count}")
     ui.spacer()
     ui.label("{game.tips} pounds in tips")

@@ -15,7 +15,7 @@ pub fn show(edit app: App) {
 }
 
 fn desk(edit app: App) {
-  parcel_view.show(app.game, app.selected())
+  parcel_view.show(app)
   book_view.show(edit app)
   ui.label(" {app.notice}", style: styles.lit)
   key_line.show([

@@ -9,7 +9,7 @@ const escape = "\x1b"
 
 // Returns the text on the screen after the uncle's note is closed and these keys are typed.
 fn screen_after(keys: Str) -> Text {
-  var app = App.new(Game.new(short_week())), session = ui.Session.new((80, 24))
+  var app = App.new(1, Game.new(short_week())), session = ui.Session.new((80, 24))
   session.send_keys("\r{keys}", uses_alt: false)
   frame = session.render((edit provider) => with ui.View = edit provider { show(edit app) })
   frame.text()
