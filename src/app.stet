@@ -23,7 +23,7 @@ pub type App {
   pub readonly dialog: Dialog? = :morning,
   pub readonly place: Place = Place {},
   // The places that led here, the latest last.
-  trail: List<Place> = [],
+  pub readonly trail: List<Place> = [],
   // The people whom the player has starred as suspects for this parcel.
   pub readonly starred: List<ResidentId> = [],
   // Why the last key led nowhere.
@@ -105,7 +105,9 @@ pub fn App.start_over(edit self) {
 
 // Enter is easy to press by habit after a search, so a delivery is asked about first.
 pub fn App.knock(edit self) {
-  if @selected() is some(one) { @dialog = :knock(one) }
+  one = @selected() else return
+  @dialog = :knock(one)
+  @notice.clear()
 }
 
 pub fn App.deliver(edit self, one: Resident) {

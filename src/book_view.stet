@@ -43,9 +43,7 @@ fn search_line(query: Str, count: Size) {
   ui.row(() => {
     ui.label(" Find: ", style: styles.faint)
     ui.label("{query}_", style: styles.key)
-    if query.is_empty() {
-      ui.label(" a name, trade, flat or note", style: styles.faint)
-    }
+    if query.is_empty() { ui.label(" name, trade or note", style: styles.faint) }
 
     ui.spacer()
     ui.label("{count} found", style: styles.faint)

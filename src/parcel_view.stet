@@ -33,8 +33,8 @@ pub fn address_lines(address: Address, miss: Miss?) {
       some(false) => ("✗", styles.wrong)
     }
 
-    ui.row(() => {
-      ui.label(" {sign} ", style: style, width: :fixed(3))
+    ui.row(gap: 1, padding: (1, 0), () => {
+      ui.label(sign, style: style, width: :fixed(1))
       ui.text(part.wording(), style: style, width: :fill)
     })
   }

@@ -74,7 +74,7 @@ pub fn morning(day: Day) -> List<Text> {
     :saturday => [
       "Your uncle Abdo, doorman of Hoopoe Tower in Cairo for thirty-one years, has gone home to "
         + "Aswan for a wedding. He has left you his bench, the residents' book and a note:",
-      "\"Nobody here writes a name or a number on a parcel. They write 'the dentist' as if we had "
+      "\"Nobody puts a flat number on a parcel. They write 'above the dentist', as if we had "
         + "only one. Several people fit each line, but just one fits them all.",
       "\"Type the name or trade at the END of a line, and work backward through relatives and "
         + "neighbors. Listen to whatever they tell you at the door. Back on Friday.\"",

@@ -1,23 +1,34 @@
 // What the screen shows, and what each key does.
 import extra/term_ui as ui
 import ./app { App }
+import ./book { Page }
 import ./book_view
 import ./dialogs
 import ./key_line
 import ./parcel_view
 import ./styles
 
+// On a wider screen than this, the card would be too far from the list.
+const widest_desk = 100
+const pages_shown = 4
+
 // This runs again after every key, so it changes the state only inside a handler.
 pub fn show(edit app: App) {
   quit_on_ctrl_q()
-  if not app.game.is_over() { desk(edit app) }
+  if not app.game.is_over() {
+    ui.with_size((columns, _) => {
+      margin = max(columns - widest_desk, 0) / 2
+      ui.column(height: :fill, padding: (margin, 0), () => desk(edit app))
+    })
+  }
+
   if app.dialog is some(dialog) { dialogs.show(edit app, dialog) }
 }
 
 fn desk(edit app: App) {
   parcel_view.show(app)
   book_view.show(edit app)
-  ui.label(" {app.notice}", style: styles.lit)
+  status_line(app)
   key_line.show([
     ("Tab", "household"),
     ("→", "relatives"),
@@ -35,6 +46,23 @@ fn desk(edit app: App) {
     ("^Q", "quit"),
   ])
   handle_keys(edit app)
+}
+
+// Shows the last few pages, since it's easy to lose one's place in a long line of an address.
+fn status_line(app: App) {
+  if not app.notice.is_empty() { return ui.label(" {app.notice}", style: styles.lit) }
+  pages = app.trail.last_items(pages_shown - 1).map(place => place.page) + [app.place.page]
+  steps = pages.map(page => page_name(app, page)).filter(name => not name.is_empty())
+  ui.label(" {steps.join(" › ")}", style: styles.faint)
+}
+
+fn page_name(app: App, page: Page) -> Text {
+  match page {
+    :search(query) => query
+    :household(flat) => flat.number()
+    :relatives(id) => "{app.game.tower().residents[id].name}'s relatives"
+    :notebook => "notebook"
+  }
 }
 
 // This works even while a dialog is open.

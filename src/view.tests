@@ -52,8 +52,13 @@ test "going back returns to the same row, and Esc to the whole book" {
   expect screen_after("dent+{escape}") == screen_after("")
 }
 
+test "the way here is shown" {
+  expect screen_after("adel+{right}").contains("adel › 3A › Nabil's relatives")
+}
+
 test "typing on any page begins a search" {
-  expect screen_after("adel+mona") == screen_after("mona")
+  expect screen_after("adel+mona").replace("adel › 3A › mona", "mona").words().list()
+    == screen_after("mona").words().list()
   expect screen_after("adel+mona{left}") == screen_after("adel+")
 }
 
