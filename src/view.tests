@@ -120,3 +120,39 @@ test "a star follows a suspect through the book, until the parcel is delivered" 
   expect screen_after("mona**") == screen_after("mona")
   expect screen_after("mona*{escape}hoda\r\r\r") == screen_after("hoda\r\r\r")
 }
+
+const any_keys: List<Text> = [
+  "\r",
+  "\t",
+  "+",
+  "-",
+  "=",
+  "*",
+  "#",
+  "?",
+  "\x7f",
+  " ",
+  "é",
+  "hoda",
+  "nabil",
+  "\x1b[A",
+  "\x1b[6~",
+  down,
+  right,
+  left,
+  escape,
+]
+
+test "any keys on any screen leave a resident or a dialog to act on" (
+  choices: List<u8>,
+  columns: u8,
+  rows: u8,
+) {
+  var app = App.new(1, Game.new(short_week())), session = ui.Session.new((columns, rows / 4))
+  for choice in choices.first_items(60) {
+    session.send_keys(any_keys[choice % any_keys.size], uses_alt: false)
+    _ = session.render((edit provider) => with ui.View = edit provider { show(edit app) })
+    expect app.entries().is_empty() or app.selected() is not none
+    expect not app.game.is_over() or app.dialog is not none
+  }
+}

@@ -1,0 +1,118 @@
+// A player who has only the screen and the keys. It reads each label as English and looks people up
+// in the book, so it shares nothing with the code that writes or judges addresses.
+import extra/term_ui as ui
+import ./app { App }
+import ./game { Game }
+import ./senders
+import ./view
+
+const right = "\x1b[C"
+const escape = "\x1b"
+
+type Player { app: App, session: ui.Session, screen: Text = "" }
+
+// A row of the open page.
+type Row { role: Text, full_name: Text }
+
+fn Player.new(tower_number: Int) -> Player {
+  // The screen is tall enough that no page scrolls.
+  game = Game.new(senders.invent_week(tower_number))
+  Player { app: App.new(tower_number, game), session: ui.Session.new((100, 36)) }
+}
+
+fn Player.press(edit self, keys: Str) {
+  @session.send_keys(keys, uses_alt: false)
+  frame = @session.render((edit provider) => with ui.View = edit provider { view.show(edit @app) })
+  @screen = frame.text()
+}
+
+// The text in the leftmost panel of each line, between the nth top border and the next bottom one.
+fn Player.panel(self, n: Size) -> List<Text> {
+  lines = @screen.lines()
+  top = List.filled_by(lines.size, i => i).filter(i => lines[i].starts_with("╭"))[n]
+  var inside = List<Text>()
+  for line in lines[top + 1..] {
+    if line.starts_with("╰") { break }
+    inside.push(line.split_text("│").list()[1])
+  }
+
+  inside
+}
+
+fn Player.label(self) -> List<Text> {
+  @panel(0)
+    .join(" ")
+    .replace("✓", "•")
+    .replace("✗", "•")
+    .split_text("•")
+    .list()[1..]
+    .map(part => part.words().list().join(" "))
+}
+
+fn Player.rows(self) -> List<Row> {
+  @panel(1).filter_map(line => {
+    words = line.replace("✗", " ").words().map(word => "{word}")
+    age = try words.find_where(word => word.to_int() is not none)
+    if words[0] == "Find:" { return none }
+    Row { role: words[..age - 2].join(""), full_name: words[age - 2..age].join(" ") }
+  })
+}
+
+// Everyone who fits a line of a label, found by working from its end.
+fn Player.solve(edit self, line: Str) -> Set<Text> {
+  text = line.trim_prefix("someone ").trim_prefix("in ")
+  for (phrase, key) in [("above ", "+"), ("below ", "-"), ("across the landing from ", "=")] {
+    if text.strip_prefix(phrase) is some(rest) { return @look_around(rest, key, "Household", [""]) }
+  }
+
+  if text.cut_text(" of ") is (relation, some(rest)) {
+    return @look_around(rest, right, "Relatives", relation.words().list())
+  }
+
+  @press("{escape}{text}")
+  Set.of(@rows().map(row => row.full_name))
+}
+
+// Presses a key on each person who fits `line`, and gathers the people who then have these roles.
+fn Player.look_around(edit self, line: Str, key: Str, title: Str, roles: [Str]) -> Set<Text> {
+  var found = Set<Text>()
+  for full_name in @solve(line) {
+    @press("{escape}{full_name}{key}")
+    if not @screen.contains("╭ {title} of") { continue }
+    for row in @rows() {
+      if roles.has(row.role) { found.add(row.full_name) }
+    }
+  }
+
+  found
+}
+
+test "a whole week can be solved from the screen" {
+  set_time_limit(300s)
+  var player = Player.new(each(1, 2027))
+  for parcel in 1..=18 {
+    if parcel % 3 == 1 { player.press("\r") }  // the uncle's call
+    expect player.screen.contains("parcel {parcel} of 18")
+    label = player.label()
+    fits = label.map(line => player.solve(line))
+    expect fits.all(people => people.size >= 3)
+    owners = fits[0].keys().filter(person => fits.all(people => people.has(person)))
+    expect owners.size == 1
+
+    // First try someone who fits only some of the lines.
+    stranger = fits[parcel % fits.size].keys().filter(person => person != owners[0])[0]
+    player.press("{escape}{stranger}\r\r\r")
+    signs = player.panel(0)
+      .filter_map(line => line.words().first())
+      .filter(word => word == "✓" or word == "✗")
+    expect signs == fits.map(people => if people.has(stranger) { "✓" } else { "✗" })
+
+    player.press("{escape}{owners[0]}\r\r")
+    expect player.screen.contains("Delivered, for a tip of 10 pounds")
+    player.press("\r")
+  }
+
+  expect player.screen.contains("Friday") and player.screen.contains("180 pounds")
+  player.press("\r")
+  expect player.session.has_quit()
+}
