@@ -13,3 +13,14 @@
 5. Family ties agree from both ends: if she's his mother then he's her son, and nobody has two mothers or two wives.
 6. The floor plan agrees from both ends: if I live above you then you live below me, and if I'm across the landing from you then you're across from me.
 7. A wrong delivery tells me truthfully which parts of the address failed, and I keep the parcel.
+
+## Other rules that a player would notice
+- The tower has 12 floors of four flats. A faces B, and C faces D. "Above" and "below" mean one floor, at the same letter.
+- Every line of an address describes the recipient. "The" never means that there's only one, so "the son of the dentist" is any son of any dentist.
+- Only relatives who live in the tower count. A wife keeps her own family name, and no two residents have the same full name.
+- Every line of an address is needed, and none fits more than 12 people.
+- Addresses have two links on Saturday, and one more each day. From Tuesday they have three lines. On Monday, Wednesday and Thursday they also use older gossip.
+- Parcels go to adults, and nobody gets two.
+- A tip is 20 pounds, 10 after one wrong door, and 5 after more. Trying the same wrong door again costs nothing, and the game can't be lost.
+- Stars and wrong doors are forgotten when the parcel is delivered, and when the player leaves.
+- A search matches the beginnings of words, in any case, and ignores "the" and "of".
