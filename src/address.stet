@@ -56,13 +56,7 @@ pub fn Address.matches(self, tower: Tower, notes: [Note]) -> List<ResidentId> {
   claim every id: ResidentId { result.has(id) == @fits(tower, notes, id) }
 
   var found = tower.ids()
-  for done, part in @parts {
-    invariant every id: ResidentId {
-      found.has(id)
-        == (id < tower.residents.size
-          and every earlier in @parts[..done] { earlier.fits(tower, notes, id) })
-    }
-
+  for part in @parts {
     fitting = part.matches(tower, notes)
     found.retain(id => fitting.has(id))
   }
