@@ -80,7 +80,8 @@ fn refused(edit app: App, miss: Miss) {
 
 fn accepted(edit app: App, one: Resident, note: Note, tip: Size) {
   box("Delivered, for a tip of {tip} pounds", () => {
-    ui.text("{one.full_name()} {story.parcels[app.game.delivered - 1].thanks}")
+    contents = story.parcels[app.game.delivered - 1]
+    ui.text("{contents.title}. {one.full_name()} {contents.thanks}")
     ui.column(() => {
       ui.label("Before you go, you learn something for your notebook:", style: styles.faint)
       ui.text(note.text(app.game.tower()), style: styles.lore)

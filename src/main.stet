@@ -54,7 +54,7 @@ fn farewell(app: App) -> Text {
     return "You delivered every parcel in tower {app.tower_number}, for {app.game.tips} pounds."
   }
 
-  "To pick up where you left off, run this again with: --tower {app.tower_number} "
+  "To pick up where you left off, run this again with:\n  --tower {app.tower_number} "
     + "--parcel {app.game.delivered + 1} --tips {app.game.tips}"
 }
 

@@ -15,7 +15,9 @@ const pages_shown = 4
 // This runs again after every key, so it changes the state only inside a handler.
 pub fn show(edit app: App) {
   quit_on_ctrl_q()
-  if not app.game.is_over() {
+
+  // The next parcel stays out of sight until the player has come down from the last one.
+  if not app.game.is_over() and app.dialog is not some(:accepted(_, _, _)) {
     ui.with_size((columns, _) => {
       margin = max(columns - widest_desk, 0) / 2
       ui.column(height: :fill, padding: (margin, 0), () => desk(edit app))

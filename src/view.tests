@@ -88,6 +88,7 @@ test "a wrong delivery shows which part failed, then and afterward" {
 test "the right delivery tells some lore, which the next address uses" {
   expect not screen_after("hoda").contains("pigeon")
   expect screen_after("hoda\r\r").contains("Samia Riad (3B), Mona Ghali (2B) and Laila Habib (1B)")
+  expect not screen_after("hoda\r\r").contains("• the son of the pigeon keeper")
   expect screen_after("hoda\r\r\r").contains("• the son of the pigeon keeper")
 }
 
