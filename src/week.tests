@@ -1,3 +1,6 @@
+import random
+import ./address { Part }
+import ./census
 import ./sample { dina, mona, nabil, part, short_week, small_tower }
 
 fn is_refused(change: fn(edit List<Parcel>, edit List<Note>)) -> Bool {
@@ -41,4 +44,91 @@ test "each delivery has to earn a new note" {
   })
 
   expect is_refused((edit _, edit notes) => notes.truncate(1))
+}
+
+// A label in a full-size tower, with the gossip that it mentions, the latest last.
+type Puzzle { tower: Tower, notes: List<Note>, parcel: Parcel }
+
+fn puzzle(
+  tower_number: Int,
+  gossip: [(Lore, Str)],
+  take parts: List<Part>,
+  recipient: Str,
+) -> Puzzle {
+  tower = census.invent_tower(random.stream(tower_number, 0))
+  notes = gossip.map(((lore, full_names)) => Note { lore, people: ids_of(tower, full_names) })
+  parcel = Parcel { address: Address { parts }, recipient: ids_of(tower, recipient)[0] }
+  expect parcel.address.matches(tower, notes) == [parcel.recipient]
+  Puzzle { tower, notes, parcel }
+}
+
+fn ids_of(tower: Tower, full_names: Str) -> List<ResidentId> {
+  full_names.split_text(", ").map(full_name => {
+    tower.residents.find_where(one => one.full_name() == full_name) else panic("no {full_name}")
+  })
+}
+
+fn Puzzle.is_fair(self) -> Bool { is_fair(@tower, @notes, @parcel) }
+
+test "a label is unfair if only one of those left is anybody's mother" {
+  label = puzzle(
+    1,
+    [(:cats, "Laila Badr, Farida Wahba, Amal Kamel")],
+    [
+      part([:kin(:mother), :lives(:above)], :known_for(:cats)),
+      part([:lives(:above), :kin(:father)], :trade("tailor")),
+      part([:lives(:below)], :trade("plumber")),
+    ],
+    "Amal Kamel",
+  )
+
+  expect not label.is_fair()
+}
+
+test "a label is unfair if only one of those left is anybody's sister" {
+  label = puzzle(
+    6,
+    [(:pigeons, "Youssef Farag, Ashraf Badr, Hany Rizk")],
+    [part([:kin(:sister)], :known_for(:pigeons)), part([:lives(:across)], :trade("butcher"))],
+    "Mariam Rizk",
+  )
+
+  expect not label.is_fair()
+}
+
+test "a label is unfair if only one of those left lives above anybody" {
+  label = puzzle(
+    27,
+    [(:countess, "Dina Helmy")],
+    [part([:kin(:husband)], :trade("translator")), part([:lives(:above)], :known_for(:countess))],
+    "Raouf Ramzy",
+  )
+
+  expect not label.is_fair()
+}
+
+test "a label is unfair if the words before a tie, and older gossip, leave one person" {
+  label = puzzle(
+    10,
+    [(:zamalek, "Sameh Selim, Mariam Yassin, Emad Bahgat"), (:pickles, "Hala Yassin, Rania Riad")],
+    [
+      part([:kin(:son), :bond(:pickles)], :name("Rania")),
+      part([:kin(:brother), :lives(:across)], :known_for(:zamalek)),
+      part([:kin(:husband), :lives(:across)], :name("Dina")),
+    ],
+    "Hany Hafez",
+  )
+
+  expect not label.is_fair()
+}
+
+test "a label is fair if only the latest gossip tells its candidates apart" {
+  label = puzzle(
+    1,
+    [(:pigeons, "Youssef Badr, Sara Yassin, Soheir Rushdy")],
+    [part([:kin(:son)], :name("Soheir")), part([:lives(:across)], :known_for(:pigeons))],
+    "Medhat Sabry",
+  )
+
+  expect label.is_fair()
 }
