@@ -1,6 +1,7 @@
-// What an address says, and whom it fits.
+// What an address says, and whom it fits, as read by a player who has the book and some notes. Lore
+// that isn't in those notes might be about anyone at all, and every other word still counts.
 import ./floor_plan { Direction }
-import ./lore { Lore, Note, is_known_for }
+import ./lore { Lore, Note, is_heard, is_known_for }
 import ./resident { Kin, Resident, ResidentId }
 import ./tower { Tower }
 
@@ -86,6 +87,7 @@ fn Link.joins(self, one: Resident, other: Resident, notes: [Note]) -> Bool {
   match self {
     :kin(kin) => one.is_kin(kin, other)
     :lives(direction) => other.flat.toward(direction) == one.flat
+    :bond(lore) if not is_heard(notes, lore) => true
     :bond(lore) => one.id != other.id
       and is_known_for(notes, lore, one.id)
       and is_known_for(notes, lore, other.id)
@@ -96,7 +98,7 @@ fn Landmark.fits(self, one: Resident, notes: [Note]) -> Bool {
   match self {
     :name(name) => one.name == name
     :trade(trade) => one.trade == trade
-    :known_for(lore) => is_known_for(notes, lore, one.id)
+    :known_for(lore) => not is_heard(notes, lore) or is_known_for(notes, lore, one.id)
   }
 }
 

@@ -29,8 +29,16 @@ test "lore can be a landmark or a link" {
   expect read_out([:bond(:feud)], :name("Samia")).1 == [laila]
 }
 
-test "lore that hasn't been heard fits nobody" {
-  expect read_out([:lives(:above)], :known_for(:countess)).1.is_empty()
+test "lore that hasn't been heard might be about anyone" {
+  everyone = small_tower().ids()
+  expect read_out([], :known_for(each(Lore.countess, Lore.pigeons, Lore.afreet))).1 == everyone
+  expect read_out([:bond(:tawla)], :name("Samia")).1 == everyone
+}
+
+test "the words around lore that hasn't been heard still count" {
+  expect read_out([:lives(:above)], :known_for(:countess)).1
+    == [hoda, nabil, karim, dina, samia, mona, little_karim]
+  expect read_out([:kin(:mother), :bond(:tawla)], :trade("dentist")).1 == [hoda, samia, mona]
 }
 
 test "an address fits only those whom every part fits" {

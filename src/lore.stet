@@ -35,6 +35,8 @@ pub table Lore | subject: Subject  | keyword: Str | phrase: Str             | st
 // A piece of lore, and whom it's about in this tower.
 pub data Note { lore: Lore, people: List<ResidentId> }
 
+pub fn is_heard(notes: [Note], lore: Lore) -> Bool { notes.any(note => note.lore == lore) }
+
 pub fn is_known_for(notes: [Note], lore: Lore, id: ResidentId) -> Bool {
   notes.any(note => note.lore == lore and note.people.has(id))
 }

@@ -1,6 +1,6 @@
 // A tower, its parcels and what each delivery teaches. A Week can only be made from fair parcels.
 import ./address { Address }
-import ./lore { Lore, Note }
+import ./lore { Lore, Note, is_heard }
 import ./resident { ResidentId }
 import ./tower { Tower }
 
@@ -37,8 +37,6 @@ fn is_fair(tower: Tower, notes: [Note], parcel: Parcel) -> Bool {
     and mentions_only_heard_lore(notes, address)
     and needs_latest_note(tower, notes, address)
 }
-
-fn is_heard(notes: [Note], lore: Lore) -> Bool { notes.any(note => note.lore == lore) }
 
 fn mentions_only_heard_lore(notes: [Note], address: Address) -> Bool {
   Lore.all.all(lore => is_heard(notes, lore) or not address.parts.any(part => part.mentions(lore)))

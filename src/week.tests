@@ -68,6 +68,12 @@ fn ids_of(tower: Tower, full_names: Str) -> List<ResidentId> {
   })
 }
 
+// Who is left for a player who missed the latest gossip.
+fn Puzzle.suspects(self) -> List<Text> {
+  @parcel.address.matches(@tower, @notes[..@notes.size - 1])
+    .map(id => @tower.residents[id].full_name())
+}
+
 fn Puzzle.is_fair(self) -> Bool { is_fair(@tower, @notes, @parcel) }
 
 test "a label is unfair if only one of those left is anybody's mother" {
@@ -82,6 +88,7 @@ test "a label is unfair if only one of those left is anybody's mother" {
     "Amal Kamel",
   )
 
+  expect label.suspects() == ["Amal Kamel"]
   expect not label.is_fair()
 }
 
@@ -93,6 +100,7 @@ test "a label is unfair if only one of those left is anybody's sister" {
     "Mariam Rizk",
   )
 
+  expect label.suspects() == ["Mariam Rizk"]
   expect not label.is_fair()
 }
 
@@ -104,6 +112,7 @@ test "a label is unfair if only one of those left lives above anybody" {
     "Raouf Ramzy",
   )
 
+  expect label.suspects() == ["Raouf Ramzy"]
   expect not label.is_fair()
 }
 
@@ -119,6 +128,7 @@ test "a label is unfair if the words before a tie, and older gossip, leave one p
     "Hany Hafez",
   )
 
+  expect label.suspects() == ["Hany Hafez"]
   expect not label.is_fair()
 }
 
@@ -130,5 +140,6 @@ test "a label is fair if only the latest gossip tells its candidates apart" {
     "Medhat Sabry",
   )
 
+  expect label.suspects().size == 4
   expect label.is_fair()
 }
