@@ -19,6 +19,14 @@ pub type Week {
   claim @notes.size == @parcels.size
   claim every i in 0..@parcels.size { is_fair(@tower, @notes[..i], @parcels[i]) }
   claim every i in 0..@notes.size { not is_heard(@notes[..i], @notes[i].lore) }
+  // Without the latest note, no address after the first leads to just one resident.
+  claim every i in 1..@parcels.size { fits_two(@tower, @notes[..i - 1], @parcels[i].address) }
+
+spec fn fits_two(tower: Tower, notes: [Note], address: Address) -> Bool {
+  any one in 0..tower.residents.size {
+    any other in 0..one { address.fits(tower, notes, one) and address.fits(tower, notes, other) }
+  }
+}
 
 // Returns none unless every parcel is fair and every note is new.
 pub fn Week.of(take tower: Tower, take parcels: List<Parcel>, take notes: List<Note>) -> Week? {
