@@ -9,7 +9,7 @@
 1. Every address fits exactly one resident, and that resident always accepts the parcel.
 2. No part of an address gives the answer away: several people fit each part.
 3. I'm never asked for something that I haven't been told. All that an address mentions is in the book or my notebook when the parcel arrives.
-4. Each delivery tells me something new, and the next address can't be solved without it.
+4. Each delivery tells me something new, and the next address can't be solved without it. With the book and all the older gossip, but not the latest piece, at least two residents fit the whole label. Read that way, the piece's nickname, habit or named flat might be any resident at all, and so might "the tawla partner of" someone, or any such tie. Every other word still counts, including the rest of the same line. The week's first parcel is exempt.
 5. Family ties agree from both ends: if she's his mother then he's her son, and nobody has two mothers or two wives.
 6. The floor plan agrees from both ends: if I live above you then you live below me, and if I'm across the landing from you then you're across from me.
 7. A wrong delivery tells me truthfully which parts of the address failed, and I keep the parcel.

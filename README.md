@@ -42,12 +42,13 @@ It saves no file. When you leave, it prints the options that bring you back.
 
 **Checked each time a tower is made,** with a proof that no game can begin without the check
 - Every address fits exactly one resident, and at least three fit each of its parts.
-- An address mentions only gossip that you've already heard. After the first, each would fit more than one person without its parts about the latest gossip.
+- An address mentions only gossip that you've already heard.
+- Every address after the first fits at least two residents if you lack the latest gossip, taking it that this might be about anyone and that every other word still counts.
 - Nobody has two mothers, fathers, wives or husbands, and no two people are family in two ways.
 
 **Only tested**
 - That the search for addresses finds a fair week. slow/every_tower.sh tries all 9,999 towers that can come up at random.
-- That a label's English means what the game takes it to mean, and that the book shows enough to solve it. A test player solves two whole weeks from the screen alone.
+- That a label's English means what the game takes it to mean, and that the book shows enough to solve it. A test player solves two whole weeks from the screen alone. Another reads the labels of 40 towers, with and without the latest gossip.
 - The search box, the keys, the tips and the options.
 
 ## Where things are

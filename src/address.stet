@@ -55,6 +55,7 @@ pub fn Part.matches(self, tower: Tower, notes: [Note]) -> List<ResidentId> {
 // The residents whom every part fits.
 pub fn Address.matches(self, tower: Tower, notes: [Note]) -> List<ResidentId> {
   claim every id: ResidentId { result.has(id) == @fits(tower, notes, id) }
+  claim result.all_distinct(id => id)
 
   var found = tower.ids()
   for part in @parts {

@@ -117,9 +117,9 @@ fn Search.combine(edit self, take leads: List<Clue>, pools: [List<Clue>]) -> Par
       if chosen.size <= pools.size { break }
       recipient = only_fit(chosen) else continue
       parts = chosen.map(clue => clue.part)
-      if is_varied(parts) and @may_receive(recipient) {
-        return Parcel { address: Address { parts: parts.sorted_by(is_place) }, recipient }
-      }
+      if not is_varied(parts) or not @may_receive(recipient) { continue }
+      address = Address { parts: parts.sorted_by(is_place) }
+      if @needs_new_note(address) { return Parcel { address, recipient } }
     }
   }
 
@@ -128,6 +128,12 @@ fn Search.combine(edit self, take leads: List<Clue>, pools: [List<Clue>]) -> Par
 
 fn Search.may_receive(self, id: ResidentId) -> Bool {
   @tower.residents[id].age >= youngest_recipient and @parcels.all(parcel => parcel.recipient != id)
+}
+
+// The note that's being cast isn't in `notes` yet, so they must leave a choice of residents. No
+// note comes before the first parcel.
+fn Search.needs_new_note(self, address: Address) -> Bool {
+  @parcels.is_empty() or address.matches(@tower, @notes).size > 1
 }
 
 // The one resident whom all of the clues fit, provided that every clue is needed to say so.

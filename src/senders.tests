@@ -16,6 +16,9 @@ test "a tower's number always gives the same addresses" {
   week = invent_week(1)
   expect week.parcels[0].address.parts.map(part => part.wording())
     == ["the daughter of Rania", "above the mechanic"]
-  expect week.parcels[17].address.parts[0].wording()
-    == "the father of someone across the landing from the sister of the Sphinx"
+  expect week.parcels[17].address.parts.map(part => part.wording()) == [
+    "the sister of someone above the oud player",
+    "the daughter of someone across the landing from Sara",
+    "below the daughter of someone across the landing from the Sphinx",
+  ]
 }

@@ -24,7 +24,9 @@ pub type Week {
 
 spec fn fits_two(tower: Tower, notes: [Note], address: Address) -> Bool {
   any one in 0..tower.residents.size {
-    any other in 0..one { address.fits(tower, notes, one) and address.fits(tower, notes, other) }
+    any other in 0..one {
+      address.fits(tower, notes, one) and address.fits(tower, notes, other)
+    }
   }
 }
 
@@ -50,9 +52,9 @@ fn mentions_only_heard_lore(notes: [Note], address: Address) -> Bool {
   Lore.all.all(lore => is_heard(notes, lore) or not address.parts.any(part => part.mentions(lore)))
 }
 
-// Someone who skipped the parts about the latest note would be left with a choice of residents.
+// Someone who had all but the latest note would be left with a choice of residents.
 fn needs_latest_note(tower: Tower, notes: [Note], address: Address) -> Bool {
-  latest = notes.last() else return true
-  rest = Address { parts: address.parts.filter(part => not part.mentions(latest.lore)) }
-  rest.matches(tower, notes).size > 1
+  claim if result and not notes.is_empty() { fits_two(tower, notes[..notes.size - 1], address) }
+
+  notes.is_empty() or address.matches(tower, notes[..notes.size - 1]).size > 1
 }
