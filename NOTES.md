@@ -1,13 +1,11 @@
 # Notes
 
 ## Open questions about the spec
-- **How many is "several"?** We take it as at least three residents for each part of an address.
-- **What depends on the last delivery's knowledge?** No address comes after it, so it closes the story instead.
-- **Is a game saved?** The spec doesn't ask for it, so the program touches no file. On leaving, it prints the options that return to the same parcel.
+None.
 
 ## Rules that must always hold
 1. Every address fits exactly one resident, and that resident always accepts the parcel.
-2. No part of an address gives the answer away: several people fit each part.
+2. No part of an address gives the answer away: at least three people fit each part.
 3. I'm never asked for something that I haven't been told. All that an address mentions is in the book or my notebook when the parcel arrives.
 4. Each delivery tells me something new, and the next address can't be solved without it. With the book and all the older gossip, but not the latest piece, at least two residents fit the whole label. Read that way, the piece's nickname, habit or named flat might be any resident at all, and so might "the tawla partner of" someone, or any such tie. Every other word still counts, including the rest of the same line. The week's first parcel is exempt.
 5. Family ties agree from both ends: if she's his mother then he's her son, and nobody has two mothers or two wives.
@@ -20,6 +18,7 @@
 - Only relatives who live in the tower count. A wife keeps her own family name, and no two residents have the same full name.
 - Every line of an address is needed, and none fits more than 12 people.
 - Addresses have two links on Saturday, and one more each day. From Tuesday they have three lines. On Monday, Wednesday and Thursday they also use older gossip.
+- The last delivery's gossip closes the story, since no address comes after it.
 - Parcels go to adults, and nobody gets two.
 - A tip is 20 pounds, 10 after one wrong door, and 5 after more. Trying the same wrong door again costs nothing, and the game can't be lost.
 - Stars and wrong doors are forgotten when the parcel is delivered, and when the player leaves.
