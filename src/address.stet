@@ -1,7 +1,7 @@
 // What an address says, and whom it fits, as read by a player who has the book and some notes. Lore
 // that isn't in those notes might be about anyone at all, and every other word still counts.
 import ./floor_plan { Direction }
-import ./lore { Lore, Note, is_heard, is_known_for }
+import ./lore { Lore, Note, is_heard, is_known_for, tells_about, tells_of }
 import ./resident { Kin, Resident, ResidentId }
 import ./tower { Tower }
 
@@ -17,13 +17,33 @@ pub data Part { links: List<Link>, landmark: Landmark }
 // Every part describes the recipient.
 pub data Address { parts: List<Part> }
 
+// What a link means. These specs call none of the game's code, so a slip there can't change them.
+pub spec fn Link.holds(self, one: Resident, other: Resident, notes: [Note]) -> Bool {
+  match self {
+    :kin(kin) => one.is_the(kin, other)
+    :lives(direction) => one.flat.lies(direction, other.flat)
+    :bond(lore) => not tells_of(notes, lore)
+      or one.id != other.id
+        and tells_about(notes, lore, one.id)
+        and tells_about(notes, lore, other.id)
+  }
+}
+
+spec fn Landmark.describes(self, one: Resident, notes: [Note]) -> Bool {
+  match self {
+    :name(name) => one.name == name
+    :trade(trade) => one.trade is some(own) and own == trade
+    :known_for(lore) => not tells_of(notes, lore) or tells_about(notes, lore, one.id)
+  }
+}
+
 // What a part means: a chain of residents leads from this one, link by link, to the landmark.
 spec fn leads_to(tower: Tower, notes: [Note], id: Int, links: [Link], landmark: Landmark) -> Bool {
   people = tower.residents
   if not 0 <= id < people.size { return false }
-  if links.size == 0 { return landmark.fits(people[id], notes) }
+  if links.size == 0 { return landmark.describes(people[id], notes) }
   any next in 0..people.size {
-    links[0].joins(people[id], people[next], notes)
+    links[0].holds(people[id], people[next], notes)
       and leads_to(tower, notes, next, links[1..], landmark)
   }
 }
@@ -77,7 +97,7 @@ pub fn Link.follow_back(
   claim every id: ResidentId {
     result.has(id)
       == (id < tower.residents.size
-        and any other in others { @joins(tower.residents[id], tower.residents[other], notes) })
+        and any other in others { @holds(tower.residents[id], tower.residents[other], notes) })
   }
 
   people = tower.residents
@@ -85,6 +105,8 @@ pub fn Link.follow_back(
 }
 
 fn Link.joins(self, one: Resident, other: Resident, notes: [Note]) -> Bool {
+  claim result == @holds(one, other, notes)
+
   match self {
     :kin(kin) => one.is_kin(kin, other)
     :lives(direction) => other.flat.toward(direction) == one.flat
@@ -96,6 +118,8 @@ fn Link.joins(self, one: Resident, other: Resident, notes: [Note]) -> Bool {
 }
 
 fn Landmark.fits(self, one: Resident, notes: [Note]) -> Bool {
+  claim result == @describes(one, notes)
+
   match self {
     :name(name) => one.name == name
     :trade(trade) => one.trade == trade

@@ -30,17 +30,21 @@ pub fn all_flats() -> List<Flat> {
 
 pub fn Flat.number(self) -> Text { "{@floor}{@door.letter}" }
 
+// What it means for this flat to be above, below or across the landing from the other.
+pub spec fn Flat.lies(self, direction: Direction, other: Flat) -> Bool {
+  match direction {
+    :above => @floor == other.floor + 1 and @door == other.door
+    :below => @floor == other.floor - 1 and @door == other.door
+    :across =>
+      @floor == other.floor and (@door, other.door) is (:a, :b) | (:b, :a) | (:c, :d) | (:d, :c)
+  }
+}
+
 // The next flat in this direction. There's none above the top floor, or below the first.
 pub fn Flat.toward(self, direction: Direction) -> Flat? {
   claim (result is none)
     == (direction is :above and @floor == floor_count or direction is :below and @floor == 1)
-  claim if result is some(next) {
-    match direction {
-      :above => next.floor == @floor + 1 and next.door == @door
-      :below => next.floor == @floor - 1 and next.door == @door
-      :across => next.floor == @floor and next.door != @door
-    }
-  }
+  claim every other: Flat { (result == other) == other.lies(direction, self) }
 
   match direction {
     :above => Flat { floor: try Floor.of(@floor + 1), door: @door }

@@ -35,9 +35,23 @@ pub table Lore | subject: Subject  | keyword: Str | phrase: Str             | st
 // A piece of lore, and whom it's about in this tower.
 pub data Note { lore: Lore, people: List<ResidentId> }
 
-pub fn is_heard(notes: [Note], lore: Lore) -> Bool { notes.any(note => note.lore == lore) }
+pub spec fn tells_of(notes: [Note], lore: Lore) -> Bool {
+  any note in notes { note.lore == lore }
+}
+
+pub spec fn tells_about(notes: [Note], lore: Lore, id: ResidentId) -> Bool {
+  any note in notes { note.lore == lore and note.people.has(id) }
+}
+
+pub fn is_heard(notes: [Note], lore: Lore) -> Bool {
+  claim result == tells_of(notes, lore)
+
+  notes.any(note => note.lore == lore)
+}
 
 pub fn is_known_for(notes: [Note], lore: Lore, id: ResidentId) -> Bool {
+  claim result == tells_about(notes, lore, id)
+
   notes.any(note => note.lore == lore and note.people.has(id))
 }
 

@@ -49,8 +49,24 @@ pub fn Resident.has_tie(self, tie: Tie, other: Resident) -> Bool {
   }
 }
 
+// What each family word means, written apart from the table and the code that work it out.
+pub spec fn Resident.is_the(self, kin: Kin, other: Resident) -> Bool {
+  @id != other.id and match kin {
+    :wife => @sex is :woman and @marriage is not none and @marriage == other.marriage
+    :husband => @sex is :man and @marriage is not none and @marriage == other.marriage
+    :mother => @sex is :woman and @marriage is not none and @marriage == other.parents
+    :father => @sex is :man and @marriage is not none and @marriage == other.parents
+    :daughter => @sex is :woman and @parents is not none and @parents == other.marriage
+    :son => @sex is :man and @parents is not none and @parents == other.marriage
+    :sister => @sex is :woman and @parents is not none and @parents == other.parents
+    :brother => @sex is :man and @parents is not none and @parents == other.parents
+  }
+}
+
 // Whether this resident is the other's mother, son and so on.
 pub fn Resident.is_kin(self, kin: Kin, other: Resident) -> Bool {
+  claim result == @is_the(kin, other)
+
   @sex == kin.sex and @has_tie(kin.tie, other)
 }
 

@@ -57,6 +57,12 @@ pub proof fn only_one_of(tower: Tower, kin: Kin, a: ResidentId, b: ResidentId, o
   }
 }
 
+pub proof fn full_names_differ(tower: Tower, a: ResidentId, b: ResidentId) {
+  require a < tower.residents.size, b < tower.residents.size, a != b
+  claim tower.residents[a].name != tower.residents[b].name
+    or tower.residents[a].family_name != tower.residents[b].family_name
+}
+
 // No two people are related in two ways, such as both mother and sister.
 pub proof fn only_one_tie(tower: Tower, a: ResidentId, b: ResidentId, first: Kin, second: Kin) {
   require a < tower.residents.size, b < tower.residents.size
