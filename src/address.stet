@@ -52,6 +52,10 @@ pub spec fn Part.fits(self, tower: Tower, notes: [Note], id: Int) -> Bool {
   leads_to(tower, notes, id, @links, @landmark)
 }
 
+pub spec fn Part.fit_count(self, tower: Tower, notes: [Note]) -> Int {
+  range_list(0, tower.residents.size).count(id => @fits(tower, notes, id))
+}
+
 pub spec fn Address.fits(self, tower: Tower, notes: [Note], id: Int) -> Bool {
   0 <= id < tower.residents.size and every part in @parts { part.fits(tower, notes, id) }
 }
@@ -59,6 +63,7 @@ pub spec fn Address.fits(self, tower: Tower, notes: [Note], id: Int) -> Bool {
 // The residents whom this part fits, going only by the book and these notes.
 pub fn Part.matches(self, tower: Tower, notes: [Note]) -> List<ResidentId> {
   claim every id: ResidentId { result.has(id) == @fits(tower, notes, id) }
+  claim result.size == @fit_count(tower, notes)
 
   var found = tower.ids().filter(id => @landmark.fits(tower.residents[id], notes))
   for at, link in reverse @links {
@@ -66,9 +71,15 @@ pub fn Part.matches(self, tower: Tower, notes: [Note]) -> List<ResidentId> {
       found.has(id) == leads_to(tower, notes, id, @links[at..], @landmark)
     }
 
+    invariant found.all_distinct(id => id)
+
     found = link.follow_back(tower, notes, found)
   }
 
+  // Two lists with the same members, and no repeats, have the same size.
+  spec fitting = range_list(0, tower.residents.size).filter(id => @fits(tower, notes, id))
+  proof pigeonhole(found, id => Int(id), fitting)
+  proof pigeonhole(fitting, id => id, found.map(id => Int(id)))
   found
 }
 
@@ -99,6 +110,8 @@ pub fn Link.follow_back(
       == (id < tower.residents.size
         and any other in others { @holds(tower.residents[id], tower.residents[other], notes) })
   }
+
+  claim result.all_distinct(id => id)
 
   people = tower.residents
   tower.ids().filter(id => others.any(other => @joins(people[id], people[other], notes)))

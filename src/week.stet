@@ -1,6 +1,6 @@
 // A tower, its parcels and what each delivery teaches. A Week can only be made from fair parcels.
-import ./address { Address }
-import ./lore { Lore, Note, is_heard }
+import ./address { Address, Part }
+import ./lore { Lore, Note, is_heard, tells_of }
 import ./resident { ResidentId }
 import ./tower { Tower }
 
@@ -17,16 +17,36 @@ pub type Week {
   pub readonly notes: List<Note>,
 }
   claim @notes.size == @parcels.size
-  claim every i in 0..@parcels.size { is_fair(@tower, @notes[..i], @parcels[i]) }
-  claim every i in 0..@notes.size { not is_heard(@notes[..i], @notes[i].lore) }
-  // Without the latest note, no address after the first leads to just one resident.
-  claim every i in 1..@parcels.size { fits_two(@tower, @notes[..i - 1], @parcels[i].address) }
+  claim every i in 0..@parcels.size { is_fair_by_the_rules(@tower, @notes[..i], @parcels[i]) }
+  claim every i in 0..@notes.size { not tells_of(@notes[..i], @notes[i].lore) }
+
+// The rules of NOTES.md for a parcel that arrives when the player has these notes. They share no
+// code and no limit with the check below, so loosening the check fails the proof.
+spec fn is_fair_by_the_rules(tower: Tower, notes: [Note], parcel: Parcel) -> Bool {
+  address = parcel.address
+  fits_only(tower, notes, address, parcel.recipient)
+    and (every part in address.parts { part.fit_count(tower, notes) >= 3 })
+    and (every part in address.parts { asks_only_what_was_told(notes, part) })
+    and (notes.size == 0 or fits_two(tower, notes[..notes.size - 1], address))
+}
+
+spec fn fits_only(tower: Tower, notes: [Note], address: Address, recipient: ResidentId) -> Bool {
+  address.fits(tower, notes, recipient) and every id in 0..tower.residents.size {
+    id == recipient or not address.fits(tower, notes, id)
+  }
+}
 
 spec fn fits_two(tower: Tower, notes: [Note], address: Address) -> Bool {
   any one in 0..tower.residents.size {
     any other in 0..one {
       address.fits(tower, notes, one) and address.fits(tower, notes, other)
     }
+  }
+}
+
+spec fn asks_only_what_was_told(notes: [Note], part: Part) -> Bool {
+  (if part.landmark is :known_for(lore) { tells_of(notes, lore) }) and every link in part.links {
+    if link is :bond(lore) { tells_of(notes, lore) }
   }
 }
 
@@ -41,6 +61,8 @@ pub fn Week.of(take tower: Tower, take parcels: List<Parcel>, take notes: List<N
 }
 
 fn is_fair(tower: Tower, notes: [Note], parcel: Parcel) -> Bool {
+  claim result == is_fair_by_the_rules(tower, notes, parcel)
+
   address = parcel.address
   address.matches(tower, notes) == [parcel.recipient]
     and address.parts.all(part => part.matches(tower, notes).size >= several)
@@ -49,12 +71,14 @@ fn is_fair(tower: Tower, notes: [Note], parcel: Parcel) -> Bool {
 }
 
 fn mentions_only_heard_lore(notes: [Note], address: Address) -> Bool {
+  claim result == every part in address.parts { asks_only_what_was_told(notes, part) }
+
   Lore.all.all(lore => is_heard(notes, lore) or not address.parts.any(part => part.mentions(lore)))
 }
 
 // Someone who had all but the latest note would be left with a choice of residents.
 fn needs_latest_note(tower: Tower, notes: [Note], address: Address) -> Bool {
-  claim if result and not notes.is_empty() { fits_two(tower, notes[..notes.size - 1], address) }
+  claim result == (notes.is_empty() or fits_two(tower, notes[..notes.size - 1], address))
 
   notes.is_empty() or address.matches(tower, notes[..notes.size - 1]).size > 1
 }

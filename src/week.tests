@@ -1,7 +1,7 @@
 import random
 import ./address { Part }
 import ./census
-import ./sample { dina, mona, nabil, part, short_week, small_tower }
+import ./sample { dina, hoda, mona, nabil, part, samia, short_week, small_tower }
 
 fn is_refused(change: fn(edit List<Parcel>, edit List<Note>)) -> Bool {
   var parcels = sample.parcels(), notes = sample.notes()
@@ -25,6 +25,17 @@ test "no part may fit just one or two people" {
 test "an address can't mention lore before it's heard" {
   expect is_refused((edit parcels, edit _) => parcels.swap(0, 1))
   expect is_refused((edit _, edit notes) => notes.swap(0, 1))
+}
+
+test "unheard lore spoils an address that would otherwise be fair" {
+  // Each fits all three mothers, just as the line that it replaces does.
+  mothers = each(
+    part([:kin(:mother)], :known_for(:countess)),
+    part([:kin(:mother), :bond(:tawla)], :trade("dentist")),
+    part([:kin(:mother)], :known_for(:pigeons)),  // what this very parcel earns
+  )
+  expect mothers.matches(small_tower(), []) == [hoda, samia, mona]
+  expect is_refused((edit parcels, edit _) => parcels[0].address.parts[0] = mothers)
 }
 
 test "an address has to need the latest note" {
