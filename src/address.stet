@@ -60,6 +60,38 @@ pub spec fn Address.fits(self, tower: Tower, notes: [Note], id: Int) -> Bool {
   0 <= id < tower.residents.size and every part in @parts { part.fits(tower, notes, id) }
 }
 
+spec fn agree_on(lore: Lore, a: [Note], b: [Note]) -> Bool {
+  tells_of(a, lore) == tells_of(b, lore)
+    and every id: ResidentId { tells_about(a, lore, id) == tells_about(b, lore, id) }
+}
+
+// Whom a part fits depends only on the gossip that it mentions.
+pub proof fn same_gossip_same_fits(
+  tower: Tower,
+  a: [Note],
+  b: [Note],
+  id: Int,
+  links: [Link],
+  landmark: Landmark,
+) {
+  require if landmark is :known_for(lore) { agree_on(lore, a, b) }
+  require every link in links {
+    if link is :bond(lore) { agree_on(lore, a, b) }
+  }
+
+  decreases links.size
+  claim leads_to(tower, a, id, links, landmark) == leads_to(tower, b, id, links, landmark)
+
+  if links.size > 0 {
+    prove every next in 0..tower.residents.size {
+      leads_to(tower, a, next, links[1..], landmark)
+        == leads_to(tower, b, next, links[1..], landmark)
+    } by {
+      same_gossip_same_fits(tower, a, b, next, links[1..], landmark)
+    }
+  }
+}
+
 // The residents whom this part fits, going only by the book and these notes.
 pub fn Part.matches(self, tower: Tower, notes: [Note]) -> List<ResidentId> {
   claim every id: ResidentId { result.has(id) == @fits(tower, notes, id) }

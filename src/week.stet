@@ -1,5 +1,5 @@
 // A tower, its parcels and what each delivery teaches. A Week can only be made from fair parcels.
-import ./address { Address, Part }
+import ./address { Address, Part, same_gossip_same_fits }
 import ./lore { Lore, Note, is_heard, tells_of }
 import ./resident { ResidentId }
 import ./tower { Tower }
@@ -81,4 +81,13 @@ fn needs_latest_note(tower: Tower, notes: [Note], address: Address) -> Bool {
   claim result == (notes.is_empty() or fits_two(tower, notes[..notes.size - 1], address))
 
   notes.is_empty() or address.matches(tower, notes[..notes.size - 1]).size > 1
+}
+
+// The player never has to guess at gossip that's yet to come: each line of a label fits the same
+// people when it arrives as it does for someone who has heard all of the week's gossip.
+pub proof fn later_gossip_changes_nothing(week: Week, i: Size, part: Part, id: ResidentId) {
+  require i < week.parcels.size, week.parcels[i].address.parts.has(part)
+  claim part.fits(week.tower, week.notes[..i], id) == part.fits(week.tower, week.notes, id)
+
+  same_gossip_same_fits(week.tower, week.notes[..i], week.notes, id, part.links, part.landmark)
 }
