@@ -5,10 +5,7 @@ import ./lore { Lore, Note }
 import ./names
 import ./resident { Kin, ResidentId, Tie }
 import ./tower { Tower }
-import ./week { several }
-
-// A part that fits more people than this is a chore to go through.
-const most_fits = 12
+import ./week { most_fits, several }
 
 pub data Clue { part: Part, fits: List<ResidentId> }
 

@@ -7,9 +7,8 @@ import ./clues { Clue }
 import ./lore { Lore, Note }
 import ./resident { Resident, ResidentId }
 import ./tower { Tower }
-import ./week { Parcel, Week }
+import ./week { Parcel, Week, youngest_recipient }
 
-const youngest_recipient = 18
 const youngest_in_lore = 30
 
 // How long to search before trying other people for a note, and before trying another tower.

@@ -1,7 +1,9 @@
 import random
 import ./address { Part }
 import ./census
-import ./sample { dina, hoda, mona, nabil, part, samia, short_week, small_tower }
+import ./sample {
+  across_from_samia, dina, hoda, karim, laila, mona, nabil, part, samia, short_week, small_tower,
+}
 
 fn is_refused(change: fn(edit List<Parcel>, edit List<Note>)) -> Bool {
   var parcels = sample.parcels(), notes = sample.notes()
@@ -19,6 +21,47 @@ test "an address has to fit its recipient and nobody else" {
 test "no part may fit just one or two people" {
   expect is_refused((edit parcels, edit _) => {
     parcels[0].address.parts[0] = part([:kin(:mother)], :name("Karim"))
+  })
+}
+
+test "every part has to be needed" {
+  expect is_refused((edit parcels, edit _) => {
+    parcels[0].address.parts.push(part([:lives(:above)], :trade("dentist")))
+  })
+}
+
+// A parcel for the one pigeon keeper who fits `line`.
+fn for_pigeon_keeper(recipient: ResidentId, take line: Part) -> Parcel {
+  Parcel { address: Address { parts: [part([], :known_for(:pigeons)), line] }, recipient }
+}
+
+test "a part may fit twelve people, but not thirteen" {
+  (name, count) = each(("Mona", 12), ("Amal", 13))
+  tower = census.invent_tower(random.stream(1, 0))
+  line = part([:lives(:above)], :name(name))
+  fits = line.matches(tower, [])
+  expect fits.size == count
+
+  recipient = fits.filter(id => tower.residents[id].age >= 18)[0]
+  people = [recipient] + tower.ids().filter(id => not fits.has(id))[..2]
+  expect is_fair(tower, [Note { lore: :pigeons, people }], for_pigeon_keeper(recipient, line))
+    == (count == 12)
+}
+
+test "a parcel may go to someone of eighteen, but not seventeen" {
+  age = each(17, 18)
+  var residents = sample.residents()
+  residents[karim].age = age
+  tower = Tower.of(residents) else panic("the sample is sound")
+  pigeons = Note { lore: :pigeons, people: [karim, mona, laila] }
+  expect is_fair(tower, [pigeons], for_pigeon_keeper(karim, across_from_samia())) == (age == 18)
+}
+
+test "nobody gets two parcels" {
+  recipient = each(hoda, dina)  // The first parcel is Hoda's.
+  expect (recipient == hoda) == is_refused((edit parcels, edit notes) => {
+    notes[0].people = [recipient, mona, laila]
+    parcels[1] = for_pigeon_keeper(recipient, across_from_samia())
   })
 }
 
@@ -46,6 +89,10 @@ test "an address has to need the latest note" {
     parcels[1] = parcels[0]
     parcels[1].address.parts.push(part([:lives(:across)], :known_for(:pigeons)))
   })
+
+  // Those two also give Hoda a second parcel. Here only the note makes the difference.
+  expect is_fair(small_tower(), [], sample.parcels()[0])
+  expect not is_fair(small_tower(), sample.notes()[..1], sample.parcels()[0])
 }
 
 test "each delivery has to earn a new note" {
