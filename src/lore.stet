@@ -55,6 +55,44 @@ pub fn is_known_for(notes: [Note], lore: Lore, id: ResidentId) -> Bool {
   notes.any(note => note.lore == lore and note.people.has(id))
 }
 
+// Addresses go by `people`, while the player goes by the story. The story of a flat names just the
+// flat, and that of a nickname or a bond is worded for one person or for two.
+pub spec fn Note.agrees_with_story(self, tower: Tower) -> Bool {
+  residents = tower.residents
+  @people.size > 0
+    and (every id in @people { id < residents.size })
+    and @people.all_distinct(id => id)
+    and match @lore.subject {
+      :nickname(sex) => @people.size == 1 and residents[@people[0]].sex == sex
+      :habit => @people.size >= 2
+      :flat => every id: ResidentId {
+        if id < residents.size {
+          @people.has(id) == (residents[id].flat == residents[@people[0]].flat)
+        }
+      }
+      :bond => @people.size == 2
+      :teller => @people.size == 1
+    }
+}
+
+pub fn Note.is_well_cast(self, tower: Tower) -> Bool {
+  claim result == @agrees_with_story(tower)
+
+  if @people.is_empty() { return false }
+  for i, id in @people {
+    if id >= tower.residents.size or @people[..i].has(id) { return false }
+  }
+
+  first = tower.residents[@people[0]]
+  match @lore.subject {
+    :nickname(sex) => @people.size == 1 and first.sex == sex
+    :habit => @people.size >= 2
+    :flat => tower.residents.all(one => @people.has(one.id) == (one.flat == first.flat))
+    :bond => @people.size == 2
+    :teller => @people.size == 1
+  }
+}
+
 pub fn Note.text(self, tower: Tower) -> Text {
   people = @people.map(id => tower.residents[id])
   subject = if @lore.subject is :flat { people[0].flat.number() } else { name_list(people) }

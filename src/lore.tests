@@ -13,3 +13,17 @@ test "each story teaches the word that addresses use for it" {
   expect lore.story.count("%") == 1 and lore.phrase.contains(lore.keyword)
   expect lore.subject is :teller or lore.story.contains(lore.keyword.trim_suffix("y"))
 }
+
+fn is_well_cast(lore: Lore, take people: List<ResidentId>) -> Bool {
+  Note { lore, people }.is_well_cast(small_tower())
+}
+
+test "a note is about just the people that its story names" {
+  expect is_well_cast(:flood, [mona, little_karim])
+  expect not is_well_cast(:flood, [mona]) and not is_well_cast(:flood, [mona, little_karim, laila])
+  expect is_well_cast(:countess, [hoda])
+  expect not is_well_cast(:countess, [adel]) and not is_well_cast(:countess, [hoda, mona])
+  expect is_well_cast(:feud, [hoda, mona])
+  expect not is_well_cast(:feud, [hoda, hoda]) and not is_well_cast(:feud, [hoda, mona, adel])
+  expect not is_well_cast(:flood, []) and not is_well_cast(:supper, [9])
+}

@@ -29,6 +29,7 @@ spec fn keeps_the_rules(tower: Tower, parcels: [Parcel], notes: [Note]) -> Bool 
   notes.size == parcels.size
     and (every i in 0..parcels.size { is_fair_by_the_rules(tower, notes[..i], parcels[i]) })
     and (every i in 0..notes.size { not tells_of(notes[..i], notes[i].lore) })
+    and (every note in notes { note.agrees_with_story(tower) })
     and parcels.all_distinct(parcel => parcel.recipient)
 }
 
@@ -70,11 +71,12 @@ spec fn asks_only_what_was_told(notes: [Note], part: Part) -> Bool {
   }
 }
 
-// Returns none unless every parcel is fair and goes to someone new, and every note is new.
+// Returns none unless every parcel is fair and goes to someone new, and every note is new and is
+// about the people that its story names.
 pub fn Week.of(take tower: Tower, take parcels: List<Parcel>, take notes: List<Note>) -> Week? {
   claim (result is not none) == keeps_the_rules(old tower, old parcels, old notes)
 
-  if notes.size != parcels.size { return none }
+  if notes.size != parcels.size or not notes.all(note => note.is_well_cast(tower)) { return none }
   for i, parcel in parcels {
     if not is_fair(tower, notes[..i], parcel) or is_heard(notes[..i], notes[i].lore) { return none }
     if parcels[..i].any(earlier => earlier.recipient == parcel.recipient) { return none }

@@ -104,6 +104,11 @@ test "each delivery has to earn a new note" {
   expect is_refused((edit _, edit notes) => notes.truncate(1))
 }
 
+test "a note can't leave out someone in the flat that it names" {
+  expect is_refused((edit _, edit notes) => notes[1] = Note { lore: :flood, people: [mona] })
+  expect not is_refused((edit _, edit notes) => notes[1] = Note { lore: :flood, people: [laila] })
+}
+
 // A label in a full-size tower, with the gossip that it mentions, the latest last.
 type Puzzle { tower: Tower, notes: List<Note>, parcel: Parcel }
 
