@@ -15,6 +15,19 @@ test "families reach across the tower" {
   }
 }
 
+test "a wife keeps her own family name, which is her father's" {
+  tower = invent_tower(random.new(each(0..10)))
+  for one in tower.residents {
+    for husband in tower.relatives(one.id, :husband) {
+      expect one.family_name != husband.family_name
+    }
+
+    for kin in [Kin.father, Kin.brother] {
+      for man in tower.relatives(one.id, kin) { expect one.family_name == man.family_name }
+    }
+  }
+}
+
 test "a seed always gives the same tower" {
   expect invent_tower(random.new(7)).residents == invent_tower(random.new(7)).residents
   expect invent_tower(random.new(7)).residents != invent_tower(random.new(8)).residents

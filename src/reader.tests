@@ -1,5 +1,5 @@
-// A player who has missed a piece of gossip. It reads a label as English, and so shares nothing
-// with the code that decides whom an address fits.
+// A player who may have missed a piece of gossip. It reads a label as English, and so shares
+// nothing with the code that decides whom an address fits.
 import ./floor_plan { Direction }
 import ./lore { Lore, Note }
 import ./resident { Kin, Resident }
@@ -58,4 +58,49 @@ test "each label leaves a choice without the latest gossip, and one resident wit
     uninformed = Reader { tower, notes: week.notes[..i - 1], missed: week.notes[i - 1].lore }
     expect uninformed.suspects(lines).size >= 2
   }
+}
+
+fn expect_a_fair_week(tower_number: Int) {
+  week = senders.invent_week(tower_number)
+  var owners = List<Resident>()
+  for i, parcel in week.parcels {
+    reader = Reader { tower: week.tower, notes: week.notes[..i], missed: none }
+    lines = parcel.address.parts.map(part => part.wording())
+    for at, line in lines {
+      expect 3 <= reader.suspects([line]).size <= 12
+      expect reader.suspects(lines[..at] + lines[at + 1..]).size >= 2
+    }
+
+    owner = week.tower.residents[parcel.recipient]
+    expect reader.suspects(lines) == [owner] and owner.age >= 18 and not owners.has(owner)
+    owners.push(owner)
+    expect_the_days_difficulty(i, lines, week.notes)
+  }
+
+  expect owners.size == 18
+}
+
+fn expect_the_days_difficulty(parcel: Size, lines: [Text], notes: [Note]) {
+  day = ["Saturday", "Sunday", "Monday", "Tuesday", "Wednesday", "Thursday"][parcel / 3]
+  label = lines.join(", ")
+  links = [" of ", "above ", "below ", "across "].sum(word => label.count(word))
+  expect links == 2 + parcel / 3
+  expect lines.size == if day is "Saturday" | "Sunday" | "Monday" { 2 } else { 3 }
+
+  // The gossip that's mentioned, by how many deliveries ago it's heard.
+  ages = List
+    .filled_by(notes.size, i => i)
+    .filter(i => label.contains(notes[i].lore.phrase))
+    .map(i => parcel - i)
+  expect ages.all(age => age >= 1) and ages.has(1) == (parcel > 0)
+  expect ages.any(age => age > 1) == (day is "Monday" | "Wednesday" | "Thursday")
+}
+
+test "whole weeks keep the rules, going by their labels' English" {
+  expect_a_fair_week(each(1..=40))
+}
+
+test "so does the week of any number that --tower takes" (tower_number: Int) {
+  set_time_limit(120s)
+  expect_a_fair_week(tower_number)
 }
