@@ -1,6 +1,7 @@
 // The residents' book, with the player's notes in its margins: which people are on each page.
+import ./address { Link }
 import ./floor_plan { Flat }
-import ./lore { Note }
+import ./lore { Lore, Note, tells_of }
 import ./resident { Kin, Resident, ResidentId }
 import ./tower { Tower }
 
@@ -9,7 +10,47 @@ pub type Page = search(Text) | household(Flat) | relatives(ResidentId) | noteboo
 // A line on a page. Among relatives and in the notebook, `role` says why this person is there.
 pub data Entry { resident: Resident, role: Text = "" }
 
+// Whether a page has a line for this person in this role.
+pub spec fn lists(entries: [Entry], one: Resident, role: Str) -> Bool {
+  any entry in entries { entry.resident == one and entry.role == role }
+}
+
 pub fn entries(tower: Tower, notes: [Note], page: Page) -> List<Entry> {
+  claim if page is :household(flat) {
+    every one: Resident {
+      lists(result, one, "") == (tower.residents.has(one) and one.flat == flat)
+    }
+  }
+
+  claim if page is :relatives(id) {
+    every one in tower.residents {
+      every kin: Kin {
+        lists(result, one, kin.name) == Link.kin(kin).holds(one, tower.residents[id], notes)
+      }
+    }
+  }
+
+  claim if page is :relatives(id) and notes.all_distinct(note => note.lore) {
+    every one in tower.residents {
+      every lore: Lore {
+        if lore.subject is :bond {
+          lists(result, one, lore.keyword)
+            == (tells_of(notes, lore) and Link.bond(lore).holds(one, tower.residents[id], notes))
+        }
+      }
+    }
+  }
+
+  // Everything that the player has been told can be read again.
+  claim if page is :notebook {
+    every note in notes {
+      every one in tower.residents {
+        if note.people.has(one.id) { lists(result, one, note.lore.keyword) }
+      }
+    }
+  }
+
+  proof roles_differ()
   match page {
     :search(query) => search(tower, notes, query).map(resident => Entry { resident })
     :household(flat) => tower.household(flat).map(resident => Entry { resident })
@@ -23,18 +64,67 @@ pub fn notes_about(notes: [Note], id: ResidentId) -> List<Note> {
 }
 
 fn relatives(tower: Tower, id: ResidentId) -> List<Entry> {
+  claim every entry in result {
+    any kin: Kin {
+      entry.role == kin.name and entry.resident.is_the(kin, tower.residents[id])
+    }
+  }
+
+  claim every one in tower.residents {
+    every kin: Kin {
+      if one.is_the(kin, tower.residents[id]) { lists(result, one, kin.name) }
+    }
+  }
+
   Kin.all.flat_map(kin => tower.relatives(id, kin)
     .map(resident => Entry { resident, role: kin.name }))
 }
 
 fn bonds(tower: Tower, notes: [Note], id: ResidentId) -> List<Entry> {
-  notes_about(notes, id)
-    .filter(note => note.lore.subject is :bond)
-    .flat_map(note => note_entries(tower, note))
-    .filter(entry => entry.resident.id != id)
+  claim every entry in result {
+    entry.resident.id != id and any note in notes {
+      note.lore.subject is :bond
+        and entry.role == note.lore.keyword
+        and note.people.has(id)
+        and note.people.has(entry.resident.id)
+    }
+  }
+
+  claim every note in notes {
+    every one in tower.residents {
+      if note.lore.subject is :bond
+          and one.id != id
+          and note.people.has(id)
+          and note.people.has(one.id) {
+        lists(result, one, note.lore.keyword)
+      }
+    }
+  }
+
+  shared = notes_about(notes, id).filter(note => note.lore.subject is :bond)
+  both_ends = shared.flat_map(note => note_entries(tower, note))
+  prove every note in notes {
+    if note.lore.subject is :bond and note.people.has(id) { shared.has(note) }
+  }
+
+  prove every note in shared {
+    every one in tower.residents {
+      if note.people.has(one.id) { lists(both_ends, one, note.lore.keyword) }
+    }
+  }
+
+  both_ends.filter(entry => entry.resident.id != id)
 }
 
 fn note_entries(tower: Tower, note: Note) -> List<Entry> {
+  claim every entry in result {
+    entry.role == note.lore.keyword and note.people.has(entry.resident.id)
+  }
+
+  claim every one in tower.residents {
+    if note.people.has(one.id) { lists(result, one, note.lore.keyword) }
+  }
+
   note.people.map(id => Entry { resident: tower.residents[id], role: note.lore.keyword })
 }
 
@@ -57,4 +147,19 @@ fn description(one: Resident, notes: [Note]) -> Text {
 // Addresses are full of "the" and "of", so they're ignored.
 fn search_words(text: Str) -> List<Text> {
   text.words().map(word => word.lower_ascii()).filter(word => word != "the" and word != "of")
+}
+
+// A line's role can't be taken for another.
+proof fn roles_differ() {
+  claim every a: Kin {
+    every b: Kin { (a.name == b.name) == (a == b) }
+  }
+
+  claim every a: Lore {
+    every b: Lore { (a.keyword == b.keyword) == (a == b) }
+  }
+
+  claim every kin: Kin {
+    every lore: Lore { kin.name != lore.keyword }
+  }
 }

@@ -1,6 +1,8 @@
+import ./address { Landmark, Part }
 import ./lore { Lore }
 import ./names
 import ./sample { hoda, laila, samia, small_tower }
+import ./senders
 
 const notes: List<Note> = [
   Note { lore: :countess, people: [hoda] },
@@ -35,6 +37,19 @@ test "lore is found by the words that addresses use, once it's been heard" {
   expect found("the countess") == "Hoda Zaki"
   expect found("the sworn enemy of") == "Laila Habib, Samia Riad"
   expect found("pigeon") == ""
+}
+
+test "typing the end of any line finds just the people whom it means" {
+  week = senders.invent_week(each(1..=3))
+  landmarks = (names.women + names.men).map(name => Landmark.name(name))
+    + names.trades.map(trade => Landmark.trade(trade))
+    + Lore.all.map(lore => Landmark.known_for(lore))
+  for landmark in landmarks {
+    part = Part { links: [], landmark }
+    typed = part.wording().trim_prefix("someone in ")
+    expect search(week.tower, week.notes, typed).map(one => one.id).sorted()
+      == part.matches(week.tower, week.notes)
+  }
 }
 
 test "a bond is listed among relatives, from both ends" {

@@ -36,13 +36,19 @@ pub fn Tower.ids(self) -> List<ResidentId> {
 
 // The people who live in a flat, the oldest first.
 pub fn Tower.household(self, flat: Flat) -> List<Resident> {
+  claim every one: Resident {
+    result.has(one) == (@residents.has(one) and one.flat == flat)
+  }
+
   @residents.filter(one => one.flat == flat).sorted_by(one => -one.age)
 }
 
 // The residents who are this kin to `id`, such as all of her sons.
 pub fn Tower.relatives(self, id: ResidentId, kin: Kin) -> List<Resident> {
   require id < @residents.size
-  claim every one in @residents { result.has(one) == one.is_kin(kin, @residents[id]) }
+  claim every one: Resident {
+    result.has(one) == (@residents.has(one) and one.is_the(kin, @residents[id]))
+  }
 
   @residents.filter(one => one.is_kin(kin, @residents[id]))
 }
