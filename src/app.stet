@@ -1,10 +1,11 @@
 // The state of the interface, and what the player can do to it.
-import ./book { Entry, Page }
+import ./address { Link }
+import ./book { Entry, Page, lists }
 import ./calendar { parcels_per_day }
-import ./floor_plan { Direction }
+import ./floor_plan { Direction, Flat }
 import ./game { Game, Miss }
 import ./lore { Note }
-import ./resident { Resident, ResidentId }
+import ./resident { Kin, Resident, ResidentId }
 
 // A page of the book, and the row that's selected on it.
 pub data Place { page: Page = :search(""), row: Size = 0 }
@@ -58,6 +59,12 @@ pub fn App.erase_letter(edit self) {
 }
 
 pub fn App.open_household(edit self) {
+  claim if (old self).selected() is some(one) {
+    @selected() == one and every other in @game.tower().residents {
+      lists(@entries(), other, "") == (other.flat == one.flat)
+    }
+  }
+
   one = @selected() else return
   @open(:household(one.flat))
   @place.row = @entries().find_where(entry => entry.resident.id == one.id)
@@ -65,6 +72,15 @@ pub fn App.open_household(edit self) {
 }
 
 pub fn App.open_relatives(edit self) {
+  // The page opens unless there's nobody on it.
+  claim if (old self).selected() is some(one) {
+    if @entries_on(:relatives(one.id)).is_empty() {
+      @place == old @place
+    } else {
+      @place.page == :relatives(one.id)
+    }
+  }
+
   one = @selected() else return
   if @entries_on(:relatives(one.id)).is_empty() {
     @notice = "{one.full_name()} has no relatives in the tower."
@@ -74,6 +90,20 @@ pub fn App.open_relatives(edit self) {
 }
 
 pub fn App.open_neighbors(edit self, direction: Direction) {
+  // The page lists just the people whom an address would call above, below or across from them. It
+  // stays shut only if there's no such flat.
+  claim if (old self).selected() is some(one) {
+    if any flat: Flat { flat.lies(direction, one.flat) } {
+      if @entries() returns lines {
+        every other in @game.tower().residents {
+          lists(lines, other, "") == Link.lives(direction).holds(other, one, @game.notebook())
+        }
+      }
+    } else {
+      @place == old @place
+    }
+  }
+
   one = @selected() else return
   if one.flat.toward(direction) is some(flat) { return @open(:household(flat)) }
   outside = if direction is :above { "the roof" } else { "your own bench in the lobby" }

@@ -16,6 +16,7 @@ pub spec fn lists(entries: [Entry], one: Resident, role: Str) -> Bool {
 }
 
 pub fn entries(tower: Tower, notes: [Note], page: Page) -> List<Entry> {
+  claim every entry in result { tower.residents.has(entry.resident) }
   claim if page is :household(flat) {
     every one: Resident {
       lists(result, one, "") == (tower.residents.has(one) and one.flat == flat)
@@ -64,6 +65,7 @@ pub fn notes_about(notes: [Note], id: ResidentId) -> List<Note> {
 }
 
 fn relatives(tower: Tower, id: ResidentId) -> List<Entry> {
+  claim every entry in result { tower.residents.has(entry.resident) }
   claim every entry in result {
     any kin: Kin {
       entry.role == kin.name and entry.resident.is_the(kin, tower.residents[id])
@@ -81,6 +83,7 @@ fn relatives(tower: Tower, id: ResidentId) -> List<Entry> {
 }
 
 fn bonds(tower: Tower, notes: [Note], id: ResidentId) -> List<Entry> {
+  claim every entry in result { tower.residents.has(entry.resident) }
   claim every entry in result {
     entry.resident.id != id and any note in notes {
       note.lore.subject is :bond
@@ -117,6 +120,7 @@ fn bonds(tower: Tower, notes: [Note], id: ResidentId) -> List<Entry> {
 }
 
 fn note_entries(tower: Tower, note: Note) -> List<Entry> {
+  claim every entry in result { tower.residents.has(entry.resident) }
   claim every entry in result {
     entry.role == note.lore.keyword and note.people.has(entry.resident.id)
   }
@@ -130,6 +134,8 @@ fn note_entries(tower: Tower, note: Note) -> List<Entry> {
 
 // The residents who have a word that begins with each word of the query, by first name.
 fn search(tower: Tower, notes: [Note], query: Str) -> List<Resident> {
+  claim every one in result { tower.residents.has(one) }
+
   prefixes = search_words(query)
   tower.residents
     .filter(one => {
