@@ -141,6 +141,23 @@ pub fn App.knock(edit self) {
 }
 
 pub fn App.deliver(edit self, one: Resident) {
+  spec before = old @game
+
+  // The player is told what really happened: the tip that was added and the note that was earned.
+  claim if before.address().fits(before.tower(), before.notebook(), one.id) {
+    @dialog is some(:accepted(owner, note, earned))
+      and owner == one
+      and @game.tips == before.tips + earned
+      and @game.notebook() == before.notebook() + [note]
+      and @starred.is_empty()
+  } else {
+    @dialog is some(:refused(miss))
+      and miss.resident == one.id
+      and miss.is_true_of(before.address(), before.tower(), before.notebook())
+      and @game.delivered == before.delivered
+      and @starred == old @starred
+  }
+
   tip = @game.next_tip()
   match @game.deliver(one.id) {
     :refused(miss) => @dialog = :refused(miss)

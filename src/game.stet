@@ -21,10 +21,32 @@ pub type Game {
   pub readonly misses: List<Miss> = [],
 }
   claim @delivered <= @week.parcels.size
+  claim @tips <= 20 * @delivered
+  claim @misses.all_distinct(miss => miss.resident)
+  // The label shows a wrong door's marks again later, so they have to stay true.
+  claim every miss in @misses {
+    @delivered < @week.parcels.size
+      and miss.is_true_of(@week.parcels[@delivered].address, @week.tower, @week.notes[..@delivered])
+  }
+
+pub spec fn Miss.is_true_of(self, address: Address, tower: Tower, notes: [Note]) -> Bool {
+  @fitted.has(false)
+    and @fitted.size == address.parts.size
+    and every i, part in address.parts { @fitted[i] == part.fits(tower, notes, @resident) }
+}
+
+pub spec fn Game.was_refused_by(self, id: ResidentId) -> Bool {
+  any miss in @misses { miss.resident == id }
+}
+
+// The tip as NOTES.md gives it, by how many different wrong doors were tried.
+pub spec fn tip_after(wrong_doors: Int) -> Int {
+  if wrong_doors == 0 { 20 } else if wrong_doors == 1 { 10 } else { 5 }
+}
 
 // Begins as if the first `delivered` parcels had gone to their owners.
 pub fn Game.new(take week: Week, delivered: Size = 0, tips: Size = 0) -> Game {
-  require delivered <= week.parcels.size
+  require delivered <= week.parcels.size, tips <= best_tip * delivered
 
   Game { week: Frozen.of(week), delivered, tips }
 }
@@ -44,6 +66,8 @@ pub fn Game.address(self) -> read Address {
 
 // What the parcel in hand will earn. Word gets around if it has been to other doors first.
 pub fn Game.next_tip(self) -> Size {
+  claim result == tip_after(@misses.size)
+
   match @misses.size {
     0 => best_tip
     1 => best_tip / 2
@@ -66,25 +90,36 @@ pub fn Game.deliver(edit self, id: ResidentId) -> Outcome {
   // A refusal costs no progress, names at least one part, and is right about each.
   claim if result is :refused(miss) {
     @delivered == before.delivered
-      and miss.fitted.has(false)
-      and miss.fitted.size == before.address().parts.size
-      and every i, part in before.address().parts {
-        miss.fitted[i] == part.fits(before.tower(), before.notebook(), id)
+      and miss.resident == id
+      and miss.is_true_of(before.address(), before.tower(), before.notebook())
+  }
+
+  // Only a delivery earns a tip, and the next parcel begins with no wrong doors.
+  claim if result is :accepted(_) {
+    @tips == before.tips + tip_after(before.misses.size) and @misses.is_empty()
+  }
+
+  // A wrong door takes nothing that was earned, and counts once however often it's tried.
+  claim if result is :refused(_) {
+    @tips == before.tips
+      and @misses.size == before.misses.size + if before.was_refused_by(id) { 0 } else { 1 }
+      and every door: ResidentId {
+        @was_refused_by(door) == (door == id or before.was_refused_by(door))
       }
   }
 
   claim identical(@week, before.week)
 
   if id == @week.parcels[@delivered].recipient {
-    @delivered += 1
     @tips += @next_tip()
+    @delivered += 1
     @misses.clear()
     return :accepted(@week.notes[@delivered - 1])
   }
 
   fitted = @address().parts.map(part => part.matches(@tower(), @notebook()).has(id))
   miss = Miss { resident: id, fitted }
-  @misses.retain(earlier => earlier.resident != id)
+  if @misses.find_where(earlier => earlier.resident == id) is some(at) { @misses.remove(at) }
   @misses.push(miss)
   :refused(miss)
 }

@@ -30,6 +30,12 @@ test "a game that begins later has the earlier notes" {
   expect game.deliver(adel) == :refused(Miss { resident: adel, fitted: [true, false] })
 }
 
+test "trying the same wrong door again costs nothing" {
+  var game = Game.new(short_week())
+  for id in [mona, mona, mona, hoda] { _ = game.deliver(id) }
+  expect game.tips == 10
+}
+
 test "each wrong door halves the tip, down to five pounds" {
   wrong_doors = each(0..=3)
   var game = Game.new(short_week())
