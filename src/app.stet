@@ -30,6 +30,10 @@ pub type App {
   // Why the last key led nowhere.
   pub readonly notice: Text = "",
 }
+  claim every method {
+    @tower_number == old @tower_number and @game.has_same_week(old @game)
+  }
+  claim every method except [deliver] { identical(@game, old @game) }
 
 pub fn App.new(tower_number: Int, take game: Game) -> App { App { tower_number, game } }
 

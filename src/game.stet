@@ -3,7 +3,7 @@ import ./address { Address }
 import ./lore { Note }
 import ./resident { ResidentId }
 import ./tower { Tower }
-import ./week { Week }
+import ./week { Parcel, Week, is_fair_by_the_rules }
 
 pub const best_tip = 20  // pounds
 
@@ -22,6 +22,7 @@ pub type Game {
 }
   claim @delivered <= @week.parcels.size
   claim @tips <= 20 * @delivered
+  claim every method { identical(@week, old @week) }
   claim @misses.all_distinct(miss => miss.resident)
   // The label shows a wrong door's marks again later, so they have to stay true.
   claim every miss in @misses {
@@ -35,6 +36,10 @@ pub spec fn Miss.is_true_of(self, address: Address, tower: Tower, notes: [Note])
     and every i, part in address.parts { @fitted[i] == part.fits(tower, notes, @resident) }
 }
 
+pub spec fn Game.plays(self, week: Week) -> Bool { identical(@week.value, week) }
+
+pub spec fn Game.has_same_week(self, other: Game) -> Bool { identical(@week, other.week) }
+
 pub spec fn Game.was_refused_by(self, id: ResidentId) -> Bool {
   any miss in @misses { miss.resident == id }
 }
@@ -47,6 +52,7 @@ pub spec fn tip_after(wrong_doors: Int) -> Int {
 // Begins as if the first `delivered` parcels had gone to their owners.
 pub fn Game.new(take week: Week, delivered: Size = 0, tips: Size = 0) -> Game {
   require delivered <= week.parcels.size, tips <= best_tip * delivered
+  claim result.plays(old week) and result.delivered == delivered and result.tips == tips
 
   Game { week: Frozen.of(week), delivered, tips }
 }
@@ -108,8 +114,6 @@ pub fn Game.deliver(edit self, id: ResidentId) -> Outcome {
       }
   }
 
-  claim identical(@week, before.week)
-
   if id == @week.parcels[@delivered].recipient {
     @tips += @next_tip()
     @delivered += 1
@@ -132,4 +136,17 @@ pub proof fn one_resident_fits(game: Game, id: ResidentId) {
   spec recipient = game.week.parcels[game.delivered].recipient
   claim recipient < game.tower().residents.size
   claim game.address().fits(game.tower(), game.notebook(), id) == (id == recipient)
+}
+
+// The week's rules hold of the very label and notebook that the player has.
+pub proof fn parcel_in_hand_is_fair(game: Game) {
+  require not game.is_over()
+
+  spec recipient = game.week.parcels[game.delivered].recipient
+  claim is_fair_by_the_rules(game.tower(), game.notebook(), Parcel {
+    address: game.address(),
+    recipient,
+  })
+
+  claim game.notebook().size == game.delivered and game.notebook().all_distinct(note => note.lore)
 }

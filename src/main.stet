@@ -11,6 +11,7 @@ import ./calendar { parcel_count }
 import ./game { Game, best_tip }
 import ./senders
 import ./view
+import ./week { Week }
 
 // Deliver parcels in a Cairo tower, to people described only by their relatives, trades and
 // neighbors.
@@ -49,20 +50,46 @@ fn run_on_screen(edit app: App) -> ui.Ending {
 }
 
 // Nothing is saved, since these three numbers are enough to rebuild the game.
+data Bookmark { tower: Int, parcel: ParcelNumber, tips: Size }
+
+fn Bookmark.of(app: App) -> Bookmark {
+  Bookmark { tower: app.tower_number, parcel: app.game.delivered + 1, tips: app.game.tips }
+}
+
+fn Bookmark.open(self, take week: Week) -> App {
+  claim result.game.plays(old week)
+
+  App.new(@tower, Game.new(week, @parcel - 1, @tips))
+}
+
+// Whenever the player leaves, the bookmark opens the same week at the same place. App's own claims
+// say that no key changes which week is being played.
+pub proof fn resuming_gives_the_same_game(left: App, week: Week) {
+  require left.game.plays(week), week.parcels.size == parcel_count, not left.game.is_over()
+
+  spec resumed = Bookmark.of(left).open(week)
+  claim resumed.tower_number == left.tower_number
+  claim resumed.game.plays(week) and resumed.game.delivered == left.game.delivered
+  claim resumed.game.address() == left.game.address()
+  claim resumed.game.notebook() == left.game.notebook()
+  claim resumed.game.tips == left.game.tips
+}
+
 fn farewell(app: App) -> Text {
   if app.game.is_over() {
     return "You delivered every parcel in tower {app.tower_number}, for {app.game.tips} pounds."
   }
 
-  "To pick up where you left off, run this again with:\n  --tower {app.tower_number} "
-    + "--parcel {app.game.delivered + 1} --tips {app.game.tips}"
+  Bookmark { tower, parcel, tips } = Bookmark.of(app)
+  "To pick up where you left off, run this again with:\n"
+    + "  --tower {tower} --parcel {parcel} --tips {tips}"
 }
 
 fn main() -> u8 {
   options = cli.read<Options>("parcels") catch e { return cli.report(e) }
-  tower_number = options.tower else (1 + Random.below(random_towers))
-  week = senders.invent_week(tower_number)
-  var app = App.new(tower_number, Game.new(week, options.parcel - 1, options.tips))
+  tower = options.tower else (1 + Random.below(random_towers))
+  bookmark = Bookmark { tower, parcel: options.parcel, tips: options.tips }
+  var app = bookmark.open(senders.invent_week(tower))
   ending = run_on_screen(edit app) catch e {
     return io.report(1, "parcels: can't use the terminal: {e}")
   }

@@ -24,8 +24,9 @@ type Search {
   notes: List<Note> = [],
 }
 
-// The same number always gives the same tower and parcels.
-pub fn invent_week(tower_number: Int) -> Week {
+// The same number always gives the same tower and parcels. Resuming a game relies on that, so this
+// may use no clock and no source of chance but the number.
+pub fn invent_week(tower_number: Int) -> Week uses nothing {
   var attempt = 0
   loop {
     tower = census.invent_tower(random.stream(tower_number, 2 * attempt))

@@ -34,7 +34,7 @@ spec fn keeps_the_rules(tower: Tower, parcels: [Parcel], notes: [Note]) -> Bool 
 }
 
 // For a parcel that arrives when the player has these notes.
-spec fn is_fair_by_the_rules(tower: Tower, notes: [Note], parcel: Parcel) -> Bool {
+pub spec fn is_fair_by_the_rules(tower: Tower, notes: [Note], parcel: Parcel) -> Bool {
   address = parcel.address
   fits_only(tower, notes, address, parcel.recipient)
     and tower.residents[parcel.recipient].age >= 18
