@@ -2,6 +2,7 @@
 import sockets { FakeSignals }
 import system { FakeEnv, FakeLog, FakeStdin, FakeStdout }
 import unix { FakeTerminal }
+import extra/tui
 
 with Env = FakeEnv.new(),
   Log = FakeLog.new(),
@@ -56,6 +57,64 @@ test "leaving prints the way back" {
 test "the way back leads to the same parcel, with the notes so far" {
   expect play("--tower 1 --parcel 3 --tips 30", "\r") == 0
   expect Stdout.out.contains("below the Countess") and Stdout.out.contains("30 pounds")
+}
+
+// What was on the screen at Ctrl-Q, and the last line that was printed afterward.
+type Sitting { screen: Text, parting_line: Text }
+
+// The screen is tall enough for the whole notebook.
+fn sit_down(args: Str, keys: Str) -> Sitting {
+  Terminal.rows = 70
+  Stdout.out.clear()
+  expect play(args, keys) == 0
+
+  (drawn, some(printed)) = Stdout.out.cut_bytes("\x1b[?1049l") else panic("it left the screen up")
+  var pane = tui.Pane.new(80, 70, 0)
+  _ = pane.push(drawn)
+  last_line = printed.utf8_lossy().lines().last() else panic("it printed nothing")
+  Sitting { screen: pane.frame(0).text(), parting_line: last_line }
+}
+
+// The keys that deliver the first `count` parcels, after no wrong door, one or two, in turn.
+fn deliveries(week: Week, count: Size) -> Text {
+  var keys = "\r"
+  for i, parcel in week.parcels[..count] {
+    for stranger in week.tower.residents.filter(one => one.id != parcel.recipient)[..i % 3] {
+      keys.add("{stranger.full_name()}\r\r\r\x1b")
+    }
+
+    keys.add("{week.tower.residents[parcel.recipient].full_name()}\r\r\r")
+    if i % 3 == 2 and i < 17 { keys.add("\r") }  // the uncle's call
+  }
+
+  keys
+}
+
+test "wherever the player leaves, the way back has the same label, notebook and tips" {
+  set_time_limit(300s)
+  delivered = each(0..18)
+  tower = [2027, -7, 9999][delivered % 3]
+  left = sit_down("--tower {tower}", deliveries(senders.invent_week(tower), delivered) + "#")
+  expect left.screen.contains("parcel {delivered + 1} of 18")
+  expect left.screen.contains("Your notebook")
+  expect sit_down(left.parting_line, "\r#") == left
+}
+
+test "the way back leads to a tower that was chosen at random" {
+  left = sit_down("", "\r")
+  expect left.screen.contains("parcel 1 of 18") and left.parting_line.contains("--tower")
+  expect sit_down(left.parting_line, "\r") == left
+}
+
+test "the way back is accepted with the most tips and the fewest" {
+  args = "--tower 1 --parcel 18 --tips {each(17 * 20, 17 * 5)}"
+  expect sit_down(args, "\r").parting_line.trim() == args
+}
+
+test "a finished week has no way back" {
+  set_time_limit(120s)
+  ending = sit_down("--tower 1", deliveries(senders.invent_week(1), 18))
+  expect ending.parting_line.ends_with("You delivered every parcel in tower 1, for 210 pounds.")
 }
 
 test "a place that no game could reach is refused" {

@@ -1,3 +1,7 @@
+import codec
+import sha256
+import ./resident { Kin }
+
 fn link_count(parcel: Parcel) -> Int { parcel.address.parts.sum(part => part.links.size) }
 
 test "a week's addresses go to different people, and grow more roundabout" {
@@ -21,4 +25,37 @@ test "a tower's number always gives the same addresses" {
     "the daughter of someone across the landing from Sara",
     "below the daughter of someone across the landing from the Sphinx",
   ]
+}
+
+// Stands for all that a player can see of a week: the book, the labels, their owners and the
+// gossip.
+fn fingerprint(tower_number: Int) -> Text {
+  week = invent_week(tower_number)
+  var text = ""
+  for one in week.tower.residents {
+    text.add("{one.full_name()} {one.age} {one.trade else ""} {one.flat.number()}\n")
+    for kin in Kin.all {
+      for relative in week.tower.relatives(one.id, kin) {
+        text.add("{kin.name} {relative.full_name()}\n")
+      }
+    }
+  }
+
+  for i, parcel in week.parcels {
+    for part in parcel.address.parts { text.add("{part.wording()}\n") }
+    text.add("{week.tower.residents[parcel.recipient].full_name()}\n")
+    text.add("{week.notes[i].text(week.tower)}\n")
+  }
+
+  codec.hex(sha256.sha256(text)[..8])
+}
+
+// If one of these changes, options that were printed earlier lead to another game.
+test fingerprint {
+  1    => "a211285bbca3791d"
+  2    => "b2c737c11bf99a5c"
+  3    => "6370d2be97d63020"
+  2027 => "781fd3f18c4c83a2"
+  9999 => "8adf2fbdb2e5473b"
+  -7   => "2953fcf91a492a48"
 }
