@@ -1,0 +1,77 @@
+// Whatever the rules promise the player has to be readable, in full, on the smallest terminal that
+// the game asks for.
+import extra/term_ui as ui
+import ./app { App }
+import ./game { Game }
+import ./senders
+import ./view
+
+const down = "\x1b[B"
+const escape = "\x1b"
+
+type Desk { app: App, session: ui.Session = ui.Session.new((80, 24)), screen: Text = "" }
+
+fn Desk.press(edit self, keys: Str) {
+  @session.send_keys(keys, uses_alt: false)
+  frame = @session.render((edit provider) => with ui.View = edit provider { view.show(edit @app) })
+  @screen = frame.text()
+}
+
+// The words inside the box whose title begins this way, as one line.
+fn Desk.box(self, title: Str) -> Text {
+  lines = @screen.lines()
+  top = lines.find_where(line => line.contains("╭ {title}")) else panic("no {title} in\n{@screen}")
+  left = lines[top].cut_text("╭ {title}").0.char_count()
+  var inside = ""
+  for line in lines[top + 1..] {
+    chars = line.char_list()
+    if chars[left] == '╰' { break }
+    for c in chars[left + 1..] {
+      if c == '│' { break }
+      inside.push_char(c)
+    }
+
+    inside.add(" ")
+  }
+
+  inside.words().list().join(" ")
+}
+
+test "each label, its marks and its gossip are shown in full" {
+  set_time_limit(120s)
+  number = each(1..=8)
+  week = senders.invent_week(number)
+  tower = week.tower
+  for i, parcel in week.parcels {
+    var desk = Desk { app: App.new(number, Game.new(week, i)) }
+    parts = parcel.address.parts
+    desk.press("\r")
+    expect desk.box("") == parts.map(part => "• {part.wording()}").join(" ")
+
+    fits = parts.map(part => part.matches(tower, week.notes[..i]))
+    stranger = fits[i % fits.size].filter(id => id != parcel.recipient)[0]
+    marked = List.filled_by(parts.size, at => {
+      "{if fits[at].has(stranger) { "✓" } else { "✗" }} {parts[at].wording()}"
+    })
+
+    desk.press("{tower.residents[stranger].full_name()}\r\r")
+    expect desk.box("Wrong door").contains("you: {marked.join(" ")} Enter")
+
+    desk.press("\r{escape}{tower.residents[parcel.recipient].full_name()}\r\r")
+    expect desk.box("Delivered").contains(week.notes[i].text(tower))
+  }
+}
+
+test "each piece of gossip can be read again in the notebook" {
+  set_time_limit(120s)
+  number = each(1..=8)
+  week = senders.invent_week(number)
+  var desk = Desk { app: App.new(number, Game.new(week, 17)) }
+  desk.press("\r#")
+  for note in week.notes[..17].reversed() {
+    for id in note.people {
+      expect desk.box(week.tower.residents[id].full_name()).contains(note.text(week.tower))
+      desk.press(down)
+    }
+  }
+}
