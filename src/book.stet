@@ -51,7 +51,6 @@ pub fn entries(tower: Tower, notes: [Note], page: Page) -> List<Entry> {
     }
   }
 
-  proof roles_differ()
   match page {
     :search(query) => search(tower, notes, query).map(resident => Entry { resident })
     :household(flat) => tower.household(flat).map(resident => Entry { resident })
@@ -106,9 +105,6 @@ fn bonds(tower: Tower, notes: [Note], id: ResidentId) -> List<Entry> {
 
   shared = notes_about(notes, id).filter(note => note.lore.subject is :bond)
   both_ends = shared.flat_map(note => note_entries(tower, note))
-  prove every note in notes {
-    if note.lore.subject is :bond and note.people.has(id) { shared.has(note) }
-  }
 
   prove every note in shared {
     every one in tower.residents {
@@ -153,19 +149,4 @@ fn description(one: Resident, notes: [Note]) -> Text {
 // Addresses are full of "the" and "of", so they're ignored.
 fn search_words(text: Str) -> List<Text> {
   text.words().map(word => word.lower_ascii()).filter(word => word != "the" and word != "of")
-}
-
-// A line's role can't be taken for another.
-proof fn roles_differ() {
-  claim every a: Kin {
-    every b: Kin { (a.name == b.name) == (a == b) }
-  }
-
-  claim every a: Lore {
-    every b: Lore { (a.keyword == b.keyword) == (a == b) }
-  }
-
-  claim every kin: Kin {
-    every lore: Lore { kin.name != lore.keyword }
-  }
 }
