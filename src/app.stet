@@ -1,11 +1,11 @@
 // The state of the interface, and what the player can do to it.
 import ./address { Link }
-import ./book { Entry, Page, lists }
+import ./book { Entry, Page, lists, lists_all_gossip, lists_bonds, lists_kin }
 import ./calendar { parcels_per_day }
 import ./floor_plan { Direction, Flat }
 import ./game { Game, Miss }
 import ./lore { Note }
-import ./resident { Kin, Resident, ResidentId }
+import ./resident { Resident, ResidentId }
 
 // A page of the book, and the row that's selected on it.
 pub data Place { page: Page = :search(""), row: Size = 0 }
@@ -82,6 +82,8 @@ pub fn App.open_relatives(edit self) {
       @place == old @place
     } else {
       @place.page == :relatives(one.id)
+        and lists_kin(@entries(), @game.tower(), @game.notebook(), one)
+        and lists_bonds(@entries(), @game.tower(), @game.notebook(), one)
     }
   }
 
@@ -115,6 +117,10 @@ pub fn App.open_neighbors(edit self, direction: Direction) {
 }
 
 pub fn App.open_notebook(edit self) {
+  claim if not @game.notebook().is_empty() and @entries() returns lines {
+    lists_all_gossip(lines, @game.tower(), @game.notebook())
+  }
+
   if @game.notebook().is_empty() {
     @notice = "Your notebook is empty until you deliver something."
   } else {

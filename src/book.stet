@@ -15,6 +15,35 @@ pub spec fn lists(entries: [Entry], one: Resident, role: Str) -> Bool {
   any entry in entries { entry.resident == one and entry.role == role }
 }
 
+// Under each family word are just the people whom an address would call that, as in "the son of".
+pub spec fn lists_kin(entries: [Entry], tower: Tower, notes: [Note], of: Resident) -> Bool {
+  every one in tower.residents {
+    every kin: Kin {
+      lists(entries, one, kin.name) == Link.kin(kin).holds(one, of, notes)
+    }
+  }
+}
+
+// The same goes for a bond such as "the tawla partner of", once it's been heard.
+pub spec fn lists_bonds(entries: [Entry], tower: Tower, notes: [Note], of: Resident) -> Bool {
+  every one in tower.residents {
+    every lore: Lore {
+      if lore.subject is :bond {
+        lists(entries, one, lore.keyword)
+          == (tells_of(notes, lore) and Link.bond(lore).holds(one, of, notes))
+      }
+    }
+  }
+}
+
+pub spec fn lists_all_gossip(entries: [Entry], tower: Tower, notes: [Note]) -> Bool {
+  every note in notes {
+    every one in tower.residents {
+      if note.people.has(one.id) { lists(entries, one, note.lore.keyword) }
+    }
+  }
+}
+
 pub fn entries(tower: Tower, notes: [Note], page: Page) -> List<Entry> {
   claim every entry in result { tower.residents.has(entry.resident) }
   claim if page is :household(flat) {
@@ -23,33 +52,12 @@ pub fn entries(tower: Tower, notes: [Note], page: Page) -> List<Entry> {
     }
   }
 
-  claim if page is :relatives(id) {
-    every one in tower.residents {
-      every kin: Kin {
-        lists(result, one, kin.name) == Link.kin(kin).holds(one, tower.residents[id], notes)
-      }
-    }
-  }
-
+  claim if page is :relatives(id) { lists_kin(result, tower, notes, tower.residents[id]) }
   claim if page is :relatives(id) and notes.all_distinct(note => note.lore) {
-    every one in tower.residents {
-      every lore: Lore {
-        if lore.subject is :bond {
-          lists(result, one, lore.keyword)
-            == (tells_of(notes, lore) and Link.bond(lore).holds(one, tower.residents[id], notes))
-        }
-      }
-    }
+    lists_bonds(result, tower, notes, tower.residents[id])
   }
 
-  // Everything that the player has been told can be read again.
-  claim if page is :notebook {
-    every note in notes {
-      every one in tower.residents {
-        if note.people.has(one.id) { lists(result, one, note.lore.keyword) }
-      }
-    }
-  }
+  claim if page is :notebook { lists_all_gossip(result, tower, notes) }
 
   match page {
     :search(query) => search(tower, notes, query).map(resident => Entry { resident })

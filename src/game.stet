@@ -53,6 +53,7 @@ pub spec fn tip_after(wrong_doors: Int) -> Int {
 pub fn Game.new(take week: Week, delivered: Size = 0, tips: Size = 0) -> Game {
   require delivered <= week.parcels.size, tips <= best_tip * delivered
   claim result.plays(old week) and result.delivered == delivered and result.tips == tips
+  claim result.misses.is_empty()
 
   Game { week: Frozen.of(week), delivered, tips }
 }
