@@ -75,3 +75,10 @@ test "each piece of gossip can be read again in the notebook" {
     }
   }
 }
+
+// This label has "the son of the pickle partner of Salwa", and that partner is the last of her ten.
+test "a card with no room for a relative says so" {
+  var desk = Desk { app: App.new(36, Game.new(senders.invent_week(36), 13)) }
+  desk.press("\rsalwa selim")
+  expect desk.box("Salwa Selim").ends_with("sister Mariam 4D → 2 more")
+}
