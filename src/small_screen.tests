@@ -2,6 +2,7 @@
 // the game asks for.
 import extra/term_ui as ui
 import ./app { App }
+import ./book { Entry }
 import ./game { Game }
 import ./senders
 import ./view
@@ -81,4 +82,31 @@ test "a card with no room for a relative says so" {
   var desk = Desk { app: App.new(36, Game.new(senders.invent_week(36), 13)) }
   desk.press("\rsalwa selim")
   expect desk.box("Salwa Selim").ends_with("sister Mariam 4D → 2 more")
+}
+
+// Thursday's labels are the tallest, and leave the least room for a card.
+test "every card names each relative, or counts those that it has no room for" {
+  set_time_limit(120s)
+  (number, rows) = (each(1..=4), each(24, 25, 30))
+  week = senders.invent_week(number)
+  var desk = Desk { app: App.new(number, Game.new(week, 15)), session: ui.Session.new((80, rows)) }
+  desk.press("\r")
+  for Entry { resident, .. } in desk.app.entries() {
+    relatives = desk.app.entries_on(:relatives(resident.id))
+      .map(entry => "{entry.role} {entry.resident.name} {entry.resident.flat.number()}")
+    card = desk.box(resident.full_name()).cut_text("─ ").1 else ""
+    named = relatives.count(relative => card.contains(relative))
+    if named == relatives.size {
+      expect card == relatives.join(" ")
+    } else {
+      expect card == "{relatives[..named].join(" ")} → {relatives.size - named} more"
+
+      // It counts them only on its last row, and where that row wouldn't hold them.
+      expect desk.screen.cut_text(" more ").1?.lines().get(1)?.starts_with("╰") == true
+      expect relatives.size - named >= 2
+    }
+
+    expect not desk.screen.contains("…╯")
+    desk.press(down)
+  }
 }
