@@ -95,7 +95,18 @@ fn card(app: App, selected: Resident?) {
     }
 
     ui.separator()
-    for entry in app.entries_on(:relatives(one.id)) { relative_line(app, entry) }
+    relative_lines(app, app.entries_on(:relatives(one.id)))
+  })
+}
+
+// A large family may not fit. The last row then counts the rest, beside the key that lists them.
+fn relative_lines(app: App, relatives: [Entry]) {
+  ui.with_size((_, rows) => {
+    named = if relatives.size <= rows { relatives.size } else { max(rows - 1, 0) }
+    for entry in relatives[..named] { relative_line(app, entry) }
+    if named < relatives.size {
+      ui.label("→ {relatives.size - named} more", style: styles.key)
+    }
   })
 }
 
