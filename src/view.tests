@@ -22,6 +22,10 @@ test "typing narrows the book, and Backspace widens it" {
   expect screen_after("dentx\x7f") == screen_after("dent")
 }
 
+test "Backspace works on a terminal that sends it as Ctrl-H" {
+  expect screen_after("dentx\x08").contains("2 found")
+}
+
 test "the card and the map follow the selection" {
   screen = screen_after("karim{down}")
   expect screen.contains("boy, 9, flat 2B") and screen.contains("mother   Mona      2B")
