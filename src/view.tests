@@ -26,6 +26,28 @@ test "Backspace works on a terminal that sends it as Ctrl-H" {
   expect screen_after("dentx\x08").contains("2 found")
 }
 
+// Terminals disagree about Backspace, the arrows, Home and End.
+test "a key does the same however the terminal sends it" {
+  spellings: List<List<Text>> = [
+    ["\x7f", "\x08"],
+    ["\x1b[A", "\x1bOA"],
+    [down, "\x1bOB"],
+    [right, "\x1bOC"],
+    [left, "\x1bOD"],
+    ["\x1b[H", "\x1bOH", "\x1b[1~", "\x1b[7~"],
+    ["\x1b[F", "\x1bOF", "\x1b[4~", "\x1b[8~"],
+  ]
+
+  key = each(spellings)
+  places = ["", "d{down}", "adel+{down}", "adel{right}", "mona\r", "?"]
+  expect places.any(place => screen_after("{place}{key[0]}") != screen_after(place))
+  for place in places {
+    for spelling in key[1..] {
+      expect screen_after("{place}{spelling}") == screen_after("{place}{key[0]}")
+    }
+  }
+}
+
 test "the card and the map follow the selection" {
   screen = screen_after("karim{down}")
   expect screen.contains("boy, 9, flat 2B") and screen.contains("mother   Mona      2B")
