@@ -88,7 +88,9 @@ fn handle_keys(edit app: App) {
   if ui.is_pressed(:char('?')) { app.open_help() }
   if ui.is_pressed(:left) { app.go_back() }
   if ui.is_pressed(:escape) { app.start_over() }
-  if ui.is_pressed(:backspace) { app.erase_letter() }
+
+  // Some terminals send Backspace as Ctrl-H.
+  if ui.is_pressed(:backspace) or ui.is_pressed(:char('h'), :ctrl) { app.erase_letter() }
   if ui.is_pressed(:enter) { app.knock() }
   ui.on_event(event => {
     :key(:char(letter), :plain) = event else return false
