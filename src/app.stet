@@ -1,6 +1,6 @@
 // The state of the interface, and what the player can do to it.
 import ./address { Link }
-import ./book { Entry, Page, lists, lists_all_gossip, lists_bonds, lists_kin }
+import ./book { Entry, Page, lists, lists_bonds, lists_gossip, lists_kin }
 import ./calendar { parcels_per_day }
 import ./floor_plan { Direction, Flat }
 import ./game { Game, Miss }
@@ -118,7 +118,7 @@ pub fn App.open_neighbors(edit self, direction: Direction) {
 
 pub fn App.open_notebook(edit self) {
   claim if not @game.notebook().is_empty() and @entries() returns lines {
-    lists_all_gossip(lines, @game.tower(), @game.notebook())
+    lists_gossip(lines, @game.tower(), @game.notebook())
   }
 
   if @game.notebook().is_empty() {

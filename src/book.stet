@@ -1,7 +1,7 @@
 // The residents' book, with the player's notes in its margins: which people are on each page.
 import ./address { Link }
 import ./floor_plan { Flat }
-import ./lore { Lore, Note, tells_of }
+import ./lore { Lore, Note, tells_about, tells_of }
 import ./resident { Kin, Resident, ResidentId }
 import ./tower { Tower }
 
@@ -36,10 +36,11 @@ pub spec fn lists_bonds(entries: [Entry], tower: Tower, notes: [Note], of: Resid
   }
 }
 
-pub spec fn lists_all_gossip(entries: [Entry], tower: Tower, notes: [Note]) -> Bool {
-  every note in notes {
-    every one in tower.residents {
-      if note.people.has(one.id) { lists(entries, one, note.lore.keyword) }
+// Under each piece of gossip are just the people whom it's about, and nobody if it's yet to come.
+pub spec fn lists_gossip(entries: [Entry], tower: Tower, notes: [Note]) -> Bool {
+  every one in tower.residents {
+    every lore: Lore {
+      lists(entries, one, lore.keyword) == tells_about(notes, lore, one.id)
     }
   }
 }
@@ -57,7 +58,7 @@ pub fn entries(tower: Tower, notes: [Note], page: Page) -> List<Entry> {
     lists_bonds(result, tower, notes, tower.residents[id])
   }
 
-  claim if page is :notebook { lists_all_gossip(result, tower, notes) }
+  claim if page is :notebook { lists_gossip(result, tower, notes) }
 
   match page {
     :search(query) => search(tower, notes, query).map(resident => Entry { resident })
