@@ -145,6 +145,12 @@ pub fn App.start_over(edit self) {
 
 // Enter is easy to press by habit after a search, so a delivery is asked about first.
 pub fn App.knock(edit self) {
+  claim if (old self).selected() is some(one) {
+    @dialog is some(:knock(asked)) and asked == one
+  } else {
+    @dialog == old @dialog
+  }
+
   one = @selected() else return
   @dialog = :knock(one)
   @notice.clear()
