@@ -34,16 +34,16 @@ It saves no file. When you leave, it prints the options that bring you back.
 
 ## What's proved, checked and tested
 
-The proofs are about the game's state, and stop short of the screen and of a label's English. They don't rule out a crash. What an address means, and the rules' numbers, are stated apart from the code, so loosening the code fails a proof.
+The proofs are about the game's state, and stop short of the screen and of the English of labels and gossip. They don't rule out a crash. What an address means, and the rules' numbers, are stated apart from the code, so loosening the code fails a proof.
 
 **Proved**
 - The floor plan agrees from both ends: above and below are opposites, A faces B, and C faces D.
 - Family ties agree from both ends.
-- A parcel is accepted exactly when the resident fits every part of its address, going by the book and the notes earned so far. That adds one note, which hasn't been heard before.
+- A parcel is offered to the selected resident, and accepted exactly when they fit every part of its address, going by the book and the notes earned so far. That adds one note, which hasn't been heard before.
 - A refusal leaves you the parcel and your tips, marks at least one part as failed, and is right about every part. Drawing those marks is only tested.
 - A tip is 20 pounds, 10 after one wrong door, and 5 after more. The same wrong door counts once. A delivery clears the stars and the wrong doors, and reports the tip and the note that you really got.
-- The selected resident's household page lists just the people in their flat. The pages above, below and across list just the people whom an address would call that, and so does each role on the relatives page, including ties from gossip that you've heard. The notebook lists everyone whom your gossip is about. Which key opens which page, and drawing it, are only tested.
-- The three numbers that you leave with give the same label, notebook and tips, when they're opened in the same week. Printing them, reading them back and inventing that week again are only tested, though the compiler keeps clocks and outside chance out of the inventing.
+- The selected resident's household page lists just the people in their flat. The pages above, below and across list just the people whom an address would call that, and so does each role on the relatives page, including ties from gossip that you've heard. The notebook lists just the people whom each piece of your gossip is about. Which key opens which page, and drawing it, are only tested.
+- The three numbers that you leave with give the same label, notebook and tips, when they're opened in the same week. They don't keep wrong doors, so the parcel in hand is worth 20 pounds again. Printing them, reading them back and inventing that week again are only tested, though the compiler keeps clocks and outside chance out of the inventing.
 
 **Checked each time a tower is made,** with a proof that no game can begin unless all of these hold. If one didn't, the program would stop before it opened.
 - Every address fits exactly one resident, who is an adult and gets no other parcel.
@@ -57,8 +57,8 @@ The proofs are about the game's state, and stop short of the screen and of a lab
 - That the search for addresses finds a fair week. slow/every_tower.sh tries all 9,999 towers that can come up at random.
 - That a label's English means what the game takes it to mean. A test player solves two whole weeks from the screen alone. Another reads the labels of 40 towers, with and without the latest gossip, and holds them to the rules for labels above.
 - That each day's labels have their number of lines and links, and use older gossip on the right days.
-- That typing the end of a line finds just the people whom it means, and the rest of the search box.
-- That labels, marks and gossip are shown in full at 80 by 24, in eight towers.
+- That typing the name, trade, nickname, habit or named flat that ends a line finds just the people whom it means, and the rest of the search box.
+- That labels, marks and gossip are shown in full at 80 by 24, in eight towers, and that each card names or counts all of a resident's relatives, in four.
 - That leaving at each of the 18 parcels, and running again with the printed options, shows the same label, notebook and tips. Six whole weeks are pinned, so that a change to the search can't strand a player unnoticed.
 - The keys, the other options, and that a wife keeps her family name.
 
