@@ -52,6 +52,23 @@ test "typing the end of any line finds just the people whom it means" {
   }
 }
 
+// What a search finds in tower 1, while this parcel is in hand.
+fn found_at_parcel(parcel: Size, query: Str) -> Text {
+  week = senders.invent_week(1)
+  search(week.tower, week.notes[..parcel - 1], query).map(one => one.full_name()).join(", ")
+}
+
+test found_at_parcel {
+  5, "the tawla partner of Sara"          => ""
+  5, "PARTNER OF s"                       => ""
+  5, "the mother of Karim"                => ""
+  5, "the tawla partner of"               => "Hoda Helmy, Sara Lotfy"
+  5, "tawla partner of the"               => "Hoda Helmy, Sara Lotfy"
+  5, "tawla sara"                         => "Sara Lotfy"
+  14, "the sworn enemy of the florist"    => ""
+  14, "the pickle partner of the teacher" => ""
+}
+
 test "a bond is listed among relatives, from both ends" {
   expect listed(:relatives(samia)) == "son Nabil, son Adel, enemy Laila"
   expect listed(:relatives(laila)) == "enemy Samia"
