@@ -52,6 +52,57 @@ test "typing the end of any line finds just the people whom it means" {
   }
 }
 
+// The book doesn't follow a link for the player, but it mustn't mislead one who types it.
+test "typing more of a line never finds someone whom those words don't fit" {
+  week = senders.invent_week(each(1..=8))
+  for i, parcel in week.parcels {
+    heard = week.notes[..i]
+    for part in parcel.address.parts {
+      for start in 0..part.links.size {
+        ending = Part { links: part.links[start..], landmark: part.landmark }
+        fitting = ending.matches(week.tower, heard)
+        expect search(week.tower, heard, ending.wording()).all(one => fitting.has(one.id))
+      }
+    }
+  }
+}
+
+test "nobody is found as their own partner or enemy, by any word or part of one" {
+  week = senders.invent_week(each(1..=3))
+  for note in week.notes.filter(note => note.lore.subject is :bond) {
+    for id in note.people {
+      for word in search_words(description(week.tower.residents[id], week.notes)) {
+        for query in ["{note.lore.phrase} {word}", "{note.lore.phrase} the {word.first_bytes(1)}"] {
+          expect not search(week.tower, week.notes, query).any(one => one.id == id)
+        }
+      }
+    }
+  }
+}
+
+// Every query of up to five of these words, against the rule in NOTES.md. Laila is a sworn enemy
+// and a tawla partner here, so each word alone finds her.
+test "a search finds nobody just when it goes on past \"partner of\" or \"enemy of\"" {
+  heard = notes + [Note { lore: :tawla, people: [hoda, laila] }]
+  words: List<Text> = ["", "Partner", "enemy", "partn", "OF", "the", "laila"]
+  first = each(words)
+  var queries: List<Text> = [first]
+  for _ in 0..4 {
+    queries = queries.flat_map(query => words.map(word => "{query} {word}"))
+  }
+
+  tower = small_tower()
+  for query in queries {
+    spaced = " {query.lower_ascii().words().list().join(" ")} "
+    goes_on = [" partner of ", " enemy of "].any(tie => {
+      (spaced.cut_text(tie).1 else "").words().any(word => word != "the" and word != "of")
+    })
+
+    found = search(tower, heard, query)
+    expect if goes_on { found.is_empty() } else { found.any(one => one.id == laila) }
+  }
+}
+
 // What a search finds in tower 1, while this parcel is in hand.
 fn found_at_parcel(parcel: Size, query: Str) -> Text {
   week = senders.invent_week(1)
