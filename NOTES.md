@@ -3,7 +3,6 @@
 ## Open questions about the spec
 - **Should a wrong door still count after the player leaves?** Today it's forgotten. So a player can learn which lines fail, leave, come back for the full 20 pounds, and be told "Not one wrong door" on Friday. The printed options could carry the wrong doors, though a player could still edit them, as they can `--tips`.
 - **Should the three people who fit a line all be adults?** Today children count, but they never get a parcel. So about 1 label in 90 has a line that fits just one adult, which gives the answer to a player who has noticed. Tower 30's first label has one, "the daughter of Sameh". Counting only adults would change many towers' labels, and so the games that earlier options lead back to.
-- **What should typing "the tawla partner of Sara" find?** Today it finds Sara herself, since a search only matches words, while "the mother of Karim" finds nobody. It could find nobody too, or her partner, which would do a step of the puzzle for the player.
 
 ## Rules that must always hold
 1. Every address fits exactly one resident, and that resident always accepts the parcel.
@@ -13,6 +12,7 @@
 5. Family ties agree from both ends: if she's his mother then he's her son, and nobody has two mothers or two wives.
 6. The floor plan agrees from both ends: if I live above you then you live below me, and if I'm across the landing from you then you're across from me.
 7. A wrong delivery tells me truthfully which parts of the address failed, and I keep the parcel.
+8. No search answers "the partner of" or "the enemy of" someone with that very person.
 
 ## Other rules that a player would notice
 - The tower has 12 floors of four flats. A faces B, and C faces D. "Above" and "below" mean one floor, at the same letter.
@@ -25,4 +25,5 @@
 - A tip is 20 pounds, 10 after one wrong door, and 5 after more. Trying the same wrong door again costs nothing, and the game can't be lost.
 - Stars and wrong doors are forgotten when the parcel is delivered, and when the player leaves.
 - A search matches the beginnings of words, in any case, and ignores "the" and "of". Pasted text is ignored.
+- Following a tie is the player's job. So a search finds nobody if it has "partner of" or "enemy of", as whole words in any case, with any later word other than "the" or "of".
 - A resident's card names their relatives. If they don't all fit, its last row says how many more `→` will show.

@@ -141,6 +141,7 @@ fn note_entries(tower: Tower, note: Note) -> List<Entry> {
 fn search(tower: Tower, notes: [Note], query: Str) -> List<Resident> {
   claim every one in result { tower.residents.has(one) }
 
+  if follows_a_bond(query) { return [] }
   prefixes = search_words(query)
   tower.residents
     .filter(one => {
@@ -150,12 +151,27 @@ fn search(tower: Tower, notes: [Note], query: Str) -> List<Resident> {
     .sorted_by(one => (one.name[..], one.family_name[..]))
 }
 
+// Whether the query goes on past a bond, as "the tawla partner of Sara" does. Following it is the
+// player's job, and matching those words would find Sara herself.
+fn follows_a_bond(query: Str) -> Bool {
+  words = lowercase_words(query)
+  any at in 1..words.size {
+    words[at - 1] is "partner" | "enemy"
+      and words[at] == "of"
+      and not words[at + 1..].all(is_ignored)
+  }
+}
+
 fn description(one: Resident, notes: [Note]) -> Text {
   lore = notes_about(notes, one.id).map(note => note.lore.phrase).join(" ")
   "{one.full_name()} {one.trade else ""} {one.flat.number()} {lore}"
 }
 
-// Addresses are full of "the" and "of", so they're ignored.
 fn search_words(text: Str) -> List<Text> {
-  text.words().map(word => word.lower_ascii()).filter(word => word != "the" and word != "of")
+  lowercase_words(text).filter(word => not is_ignored(word))
 }
+
+fn lowercase_words(text: Str) -> List<Text> { text.words().map(word => word.lower_ascii()) }
+
+// Addresses are full of these.
+fn is_ignored(word: Str) -> Bool { word is "the" | "of" }
