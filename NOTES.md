@@ -26,4 +26,5 @@
 - Stars and wrong doors are forgotten when the parcel is delivered, and when the player leaves.
 - A search matches the beginnings of words, in any case, and ignores "the" and "of". Pasted text is ignored.
 - Following a tie is the player's job. So a search finds nobody if it has "partner of" or "enemy of", as whole words in any case, with any later word other than "the" or "of".
+- When a search that has the word "of" finds nobody, the card adds: "Type just the end of the line, then press → for relatives and partners."
 - A resident's card names their relatives. If they don't all fit, its last row says how many more `→` will show.

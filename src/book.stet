@@ -151,6 +151,9 @@ fn search(tower: Tower, notes: [Note], query: Str) -> List<Resident> {
     .sorted_by(one => (one.name[..], one.family_name[..]))
 }
 
+// Whether the query seems to have a tie in it, as "the mother of Karim" does.
+pub fn has_word_of(query: Str) -> Bool { lowercase_words(query).has("of") }
+
 // Whether the query goes on past a bond, as "the tawla partner of Sara" does. Following it is the
 // player's job, and matching those words would find Sara herself.
 fn follows_a_bond(query: Str) -> Bool {

@@ -79,6 +79,9 @@ fn mark(app: App, one: Resident) -> Run {
 fn card(app: App, selected: Resident?) {
   one = selected else return ui.panel("", width: :fixed(card_width), () => {
     ui.text("Nobody in the book fits that.", style: styles.faint)
+    if app.place.page is :search(query) and book.has_word_of(query) {
+      ui.text("Type just the end of the line, then press → for relatives and partners.")
+    }
   })
 
   ui.panel(one.full_name(), width: :fixed(card_width), () => {

@@ -110,3 +110,32 @@ test "every card names each relative, or counts those that it has no room for" {
     desk.press(down)
   }
 }
+
+// The words on the card after a search that finds nobody, in tower 1.
+fn empty_card(parcel: Size, query: Str) -> Text {
+  var desk = Desk { app: App.new(1, Game.new(senders.invent_week(1), parcel - 1)) }
+  desk.press("\r{query}\r")
+  expect desk.app.entries().is_empty() and desk.app.dialog is none
+
+  // The card has no title, but it's the second box on its rows.
+  rows = desk.screen.lines().filter_map(line => line.split_text("││").get(1))
+  rows.flat_map(row => row.cut_text("│").0.words().list()).join(" ")
+}
+
+test "a search with \"of\" that finds nobody says what to do, even under the tallest label" {
+  (parcel, query) = each(
+    (5, "the tawla partner of Sara"),
+    (5, "PARTNER OF s"),
+    (5, "the mother of Karim"),
+    (14, "the sworn enemy of the florist"),
+    (14, "the pickle partner of the teacher"),
+    (18, "the sister of"),
+  )
+  expect empty_card(parcel, query)
+    == "Nobody in the book fits that. "
+      + "Type just the end of the line, then press → for relatives and partners."
+}
+
+test "any other search that finds nobody just says so" {
+  expect empty_card(5, each("zzz", "the officer", "roof")) == "Nobody in the book fits that."
+}

@@ -22,6 +22,14 @@ test "typing narrows the book, and Backspace widens it" {
   expect screen_after("dentx\x7f") == screen_after("dent")
 }
 
+test "the advice about ties is only for a search that finds nobody" {
+  expect screen_after("son of adel").contains("Type just")
+  expect not screen_after("of adel").contains("Type just")
+
+  empty_flat = screen_after("of adel-")
+  expect empty_flat.contains("Nobody in the book") and not empty_flat.contains("Type just")
+}
+
 test "Backspace works on a terminal that sends it as Ctrl-H" {
   expect screen_after("dentx\x08").contains("2 found")
 }
