@@ -75,12 +75,15 @@ fn sit_down(args: Str, keys: Str) -> Sitting {
   Sitting { screen: pane.frame(0).text(), parting_line: last_line }
 }
 
+// The keys that try a wrong door, and go back to the whole book.
+fn wrong_door(full_name: Str) -> Text { "{full_name}\r\r\r\x1b" }
+
 // The keys that deliver the first `count` parcels, after no wrong door, one or two, in turn.
 fn deliveries(week: Week, count: Size) -> Text {
   var keys = "\r"
   for i, parcel in week.parcels[..count] {
     for stranger in week.tower.residents.filter(one => one.id != parcel.recipient)[..i % 3] {
-      keys.add("{stranger.full_name()}\r\r\r\x1b")
+      keys.add(wrong_door(stranger.full_name()))
     }
 
     keys.add("{week.tower.residents[parcel.recipient].full_name()}\r\r\r")
@@ -98,6 +101,28 @@ test "wherever the player leaves, the way back has the same label, notebook and 
   expect left.screen.contains("parcel {delivered + 1} of 18")
   expect left.screen.contains("Your notebook")
   expect sit_down(left.parting_line, "\r#") == left
+}
+
+test "wrong doors still count after leaving" {
+  keys = "\r" + wrong_door("Sara Lotfy") + wrong_door("Farida Fahmy")
+  way_back = sit_down("--tower 1 --parcel 5 --tips 60", keys).parting_line.trim()
+  expect way_back == "--tower 1 --parcel 5 --tips 60 --wrong Sara-Lotfy,Farida-Fahmy"
+
+  sara = sit_down(way_back, "\rSara Lotfy").screen
+  expect sara.contains("✗Sara Lotfy") and marks(sara) == "✗ ✗"
+  farida = sit_down(way_back, "\rFarida Fahmy").screen
+  expect farida.contains("✗Farida Fahmy") and marks(farida) == "✗ ✓"
+
+  delivered = sit_down(way_back, "\rSoheir Ghali\r\r")
+  expect delivered.screen.contains("Delivered, for a tip of 5 pounds")
+  expect delivered.parting_line.trim() == "--tower 1 --parcel 6 --tips 65"
+}
+
+// The ticks and crosses beside the label's lines.
+fn marks(screen: Str) -> Text {
+  screen.lines()
+    .filter_map(line => ["✓", "✗"].first_where(sign => line.starts_with("│ {sign} ")))
+    .join(" ")
 }
 
 test "the way back leads to a tower that was chosen at random" {
