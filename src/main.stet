@@ -73,6 +73,8 @@ pub proof fn resuming_gives_the_same_game(left: App, week: Week) {
   claim resumed.game.address() == left.game.address()
   claim resumed.game.notebook() == left.game.notebook()
   claim resumed.game.tips == left.game.tips
+  claim resumed.game.next_tip() == left.game.next_tip()
+  claim resumed.game.misses == left.game.misses
 }
 
 fn farewell(app: App) -> Text {

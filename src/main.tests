@@ -1,4 +1,5 @@
 // These tests run the real main on a fake terminal. Time is simulated, so waiting takes no time.
+import random
 import sockets { FakeSignals }
 import system { FakeEnv, FakeLog, FakeStdin, FakeStdout }
 import unix { FakeTerminal }
@@ -123,6 +124,43 @@ fn marks(screen: Str) -> Text {
   screen.lines()
     .filter_map(line => ["✓", "✗"].first_where(sign => line.starts_with("│ {sign} ")))
     .join(" ")
+}
+
+// The doors are drawn from three residents, who may be children, so some are tried twice.
+test "a player who leaves and comes back sees the same marks and tip as one who stays" {
+  set_time_limit(120s)
+  tries = each(1..=6)
+  var rng = random.new(tries)
+  (tower, parcel) = (rng.between(-9999, 9999), rng.between(1, 18))
+  week = senders.invent_week(tower)
+  owner = week.tower.residents[week.parcels[parcel - 1].recipient]
+  var strangers = week.tower.residents.filter(one => one != owner).map(one => one.full_name())
+  rng.shuffle(edit strangers)
+  doors = List.filled_by(tries, _ => strangers[rng.below(3)])
+
+  start = "--tower {tower} --parcel {parcel}"
+  keys = "\r" + doors.map(door => wrong_door(door)).join("")
+  way_back = sit_down(start, keys).parting_line
+  deliver = "{owner.full_name()}\r\r"
+  for next in strangers[..3] + [deliver, wrong_door(doors[0]) + deliver] {
+    expect sit_down(way_back, "\r{next}") == sit_down(start, "{keys}{next}")
+  }
+}
+
+test "every way of leaving prints the wrong doors, whatever is on the screen" {
+  set_time_limit(120s)
+  run_as_written()
+  Env.arguments = ["--tower", "1", "--parcel", "5"]
+  Stdin.after(1s, "\rSara Lotfy\r\r" + each("", "\r", "\r?", "\r\x1bFarida Fahmy\r"))
+  match each(0..4) {
+    0 => Stdin.after(2s, "\x11")
+    1 => Stdin.after(2s, "\x03")
+    2 => Signals.after(2s, :term)
+    else => Signals.after(2s, :hup)
+  }
+
+  _ = main()
+  expect Stdout.out.ends_with("  --tower 1 --parcel 5 --tips 0 --wrong Sara-Lotfy\n")
 }
 
 test "the way back leads to a tower that was chosen at random" {
