@@ -1,7 +1,6 @@
 # Notes
 
 ## Open questions about the spec
-- **Should a wrong door still count after the player leaves?** Today it's forgotten. So a player can learn which lines fail, leave, come back for the full 20 pounds, and be told "Not one wrong door" on Friday. The printed options could carry the wrong doors, though a player could still edit them, as they can `--tips`.
 - **Should the three people who fit a line all be adults?** Today children count, but they never get a parcel. So about 1 label in 90 has a line that fits just one adult, which gives the answer to a player who has noticed. Tower 30's first label has one, "the daughter of Sameh". Counting only adults would change many towers' labels, and so the games that earlier options lead back to.
 
 ## Rules that must always hold
@@ -13,6 +12,8 @@
 6. The floor plan agrees from both ends: if I live above you then you live below me, and if I'm across the landing from you then you're across from me.
 7. A wrong delivery tells me truthfully which parts of the address failed, and I keep the parcel.
 8. No search answers "the partner of" or "the enemy of" someone with that very person.
+9. Leaving and coming back with the printed options never changes what the parcel in hand is worth, or what its wrong doors told me.
+10. Every tower keeps its residents, labels and gossip, so options that were printed earlier still open the same game.
 
 ## Other rules that a player would notice
 - The tower has 12 floors of four flats. A faces B, and C faces D. "Above" and "below" mean one floor, at the same letter.
@@ -23,7 +24,10 @@
 - The last delivery's gossip closes the story, since no address comes after it.
 - Parcels go to adults, and nobody gets two.
 - A tip is 20 pounds, 10 after one wrong door, and 5 after more. Trying the same wrong door again costs nothing, and the game can't be lost.
-- Stars and wrong doors are forgotten when the parcel is delivered, and when the player leaves.
+- Stars and wrong doors are forgotten when the parcel is delivered, and stars also when the player leaves.
+- If the parcel in hand has wrong doors, the printed options end with `--wrong` and those residents, in the order in which each was last tried.
+- Starting with `--wrong` is as if those doors had just been tried in that order, without their dialogs. Each name is written as `Sara-Lotfy`, in any case, and one that's given twice counts once. If the option itself is repeated, the last one counts, as with the others.
+- `--wrong` is refused without `--tower`, with no names, with a name that isn't a resident's, or with the owner's. A stray comma counts as a name that isn't a resident's. A bad option gets one line on standard error and exit status 2, before the screen opens.
 - A search matches the beginnings of words, in any case, and ignores "the" and "of". Pasted text is ignored.
 - Following a tie is the player's job. So a search finds nobody if it has "partner of" or "enemy of", as whole words in any case, with any later word other than "the" or "of".
 - When a search that has the word "of" finds nobody, the card adds: "Type just the end of the line, then press → for relatives and partners."

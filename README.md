@@ -15,7 +15,7 @@ It needs a terminal of at least 80 by 24. Build it with `stet build`, and then:
     tmp/main --tower 1                        # the same tower every time
     tmp/main --tower 1 --parcel 3 --tips 30   # pick up where you left off
 
-It saves no file. When you leave, it prints the options that bring you back.
+It saves no file. When you leave, it prints the options that bring you back. They include any wrong doors that the parcel in hand has been to, as in `--wrong Sara-Lotfy,Farida-Fahmy`.
 
 | Key | What it does |
 |-|-|
@@ -43,7 +43,7 @@ The proofs are about the game's state, and stop short of the screen and of the E
 - A refusal leaves you the parcel and your tips, marks at least one part as failed, and is right about every part. Drawing those marks is only tested.
 - A tip is 20 pounds, 10 after one wrong door, and 5 after more. The same wrong door counts once. A delivery clears the stars and the wrong doors, and reports the tip and the note that you really got.
 - The selected resident's household page lists just the people in their flat. The pages above, below and across list just the people whom an address would call that, and so does each role on the relatives page, including ties from gossip that you've heard. The notebook lists just the people whom each piece of your gossip is about. Which key opens which page, and drawing it, are only tested.
-- The three numbers that you leave with give the same label, notebook and tips, when they're opened in the same week. They don't keep wrong doors, so the parcel in hand is worth 20 pounds again. Printing them, reading them back and inventing that week again are only tested, though the compiler keeps clocks and outside chance out of the inventing.
+- The place that you leave gives the same label, notebook, tips and wrong doors when it's opened in the same week. Each wrong door has the same marks, and the parcel in hand is worth the same. Printing that place as options, reading them back and inventing that week again are only tested, though the compiler keeps clocks and outside chance out of the inventing.
 
 **Checked each time a tower is made,** with a proof that no game can begin unless all of these hold. If one didn't, the program would stop before it opened.
 - Every address fits exactly one resident, who is an adult and gets no other parcel.
@@ -60,6 +60,7 @@ The proofs are about the game's state, and stop short of the screen and of the E
 - That typing the name, trade, nickname, habit or named flat that ends a line finds just the people whom it means, that typing more of the line finds nobody whom it doesn't fit, and the rest of the search box.
 - That labels, marks and gossip are shown in full at 80 by 24, in eight towers, and that each card names or counts all of a resident's relatives, in four.
 - That leaving at each of the 18 parcels, and running again with the printed options, shows the same label, notebook and tips. Six whole weeks are pinned, so that a change to the search can't strand a player unnoticed.
+- That `--wrong` is printed however you leave, with the door that was last tried at its end, that it brings back the same crosses, marks and tip, and which names it refuses.
 - The keys, the other options, and that a wife keeps her family name.
 
 ## Where things are

@@ -27,6 +27,7 @@ pub type Game {
   // The label shows a wrong door's marks again later, so they have to stay true.
   claim every miss in @misses {
     @delivered < @week.parcels.size
+      and miss.resident < @week.tower.residents.size
       and miss.is_true_of(@week.parcels[@delivered].address, @week.tower, @week.notes[..@delivered])
   }
 
@@ -49,13 +50,27 @@ pub spec fn tip_after(wrong_doors: Int) -> Int {
   if wrong_doors == 0 { 20 } else if wrong_doors == 1 { 10 } else { 5 }
 }
 
-// Begins as if the first `delivered` parcels had gone to their owners.
-pub fn Game.new(take week: Week, delivered: Size = 0, tips: Size = 0) -> Game {
+// Begins as if the first `delivered` parcels had gone to their owners, and the next had been tried
+// at `wrong_doors`, in that order.
+pub fn Game.new(
+  take week: Week,
+  delivered: Size = 0,
+  tips: Size = 0,
+  wrong_doors: [ResidentId] = [],
+) -> Game {
   require delivered <= week.parcels.size, tips <= best_tip * delivered
-  claim result.plays(old week) and result.delivered == delivered and result.tips == tips
-  claim result.misses.is_empty()
+  require every id in wrong_doors {
+    delivered < week.parcels.size
+      and id < week.tower.residents.size
+      and id != week.parcels[delivered].recipient
+  }
 
-  Game { week: Frozen.of(week), delivered, tips }
+  claim result.plays(old week) and result.delivered == delivered and result.tips == tips
+  claim if wrong_doors.all_distinct(id => id) { result.wrong_doors() == wrong_doors }
+
+  var game = Game { week: Frozen.of(week), delivered, tips }
+  for id in wrong_doors { _ = game.deliver(id) }
+  game
 }
 
 pub fn Game.tower(self) -> read Tower { @week.tower }
@@ -63,6 +78,9 @@ pub fn Game.tower(self) -> read Tower { @week.tower }
 pub fn Game.notebook(self) -> [Note] { @week.notes[..@delivered] }
 
 pub fn Game.is_over(self) -> Bool { @delivered == @week.parcels.size }
+
+// Who has turned down the parcel in hand, in the order in which each was last tried.
+pub fn Game.wrong_doors(self) -> List<ResidentId> { @misses.map(miss => miss.resident) }
 
 // The address on the parcel in hand.
 pub fn Game.address(self) -> read Address {

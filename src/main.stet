@@ -9,6 +9,7 @@ import extra/term_ui as ui
 import ./app { App }
 import ./calendar { parcel_count }
 import ./game { Game, best_tip }
+import ./resident { Resident, ResidentId }
 import ./senders
 import ./view
 import ./week { Week }
@@ -19,11 +20,13 @@ data Options {
   tower: Int?,               // play this tower, and not a random one
   parcel: ParcelNumber = 1,  // begin at this parcel, with the notes of those before it
   tips: Size = 0,            // begin with this many pounds
+  wrong: Text?,              // begin with these wrong doors, such as Sara-Lotfy,Farida-Fahmy
 }
   where tower is not none or parcel == 1, "--parcel needs --tower",
+    tower is not none or wrong is none, "--wrong needs --tower",
     tips <= best_tip * (parcel - 1), "--tips is more than the earlier parcels could earn"
 
-Options is cli.Cli
+Options is cli.Cli { wrong as "--wrong NAMES" }
 
 type ParcelNumber = Int where 1 <= it <= parcel_count
 
@@ -49,17 +52,22 @@ fn run_on_screen(edit app: App) -> ui.Ending {
   ending
 }
 
-// Nothing is saved, since these three numbers are enough to rebuild the game.
-data Bookmark { tower: Int, parcel: ParcelNumber, tips: Size }
+// Nothing is saved, since this is enough to rebuild the game.
+data Bookmark { tower: Int, parcel: ParcelNumber, tips: Size, wrong_doors: List<ResidentId> }
 
 fn Bookmark.of(app: App) -> Bookmark {
-  Bookmark { tower: app.tower_number, parcel: app.game.delivered + 1, tips: app.game.tips }
+  Bookmark {
+    tower: app.tower_number,
+    parcel: app.game.delivered + 1,
+    tips: app.game.tips,
+    wrong_doors: app.game.wrong_doors(),
+  }
 }
 
 fn Bookmark.open(self, take week: Week) -> App {
   claim result.game.plays(old week)
 
-  App.new(@tower, Game.new(week, @parcel - 1, @tips))
+  App.new(@tower, Game.new(week, @parcel - 1, @tips, @wrong_doors))
 }
 
 // Whenever the player leaves, the bookmark opens the same week at the same place. App's own claims
@@ -67,7 +75,13 @@ fn Bookmark.open(self, take week: Week) -> App {
 pub proof fn resuming_gives_the_same_game(left: App, week: Week) {
   require left.game.plays(week), week.parcels.size == parcel_count, not left.game.is_over()
 
-  spec resumed = Bookmark.of(left).open(week)
+  // Its wrong doors are ones that a game can begin with.
+  spec bookmark = Bookmark.of(left)
+  claim every id in bookmark.wrong_doors {
+    id < week.tower.residents.size and id != week.parcels[bookmark.parcel - 1].recipient
+  }
+
+  spec resumed = bookmark.open(week)
   claim resumed.tower_number == left.tower_number
   claim resumed.game.plays(week) and resumed.game.delivered == left.game.delivered
   claim resumed.game.address() == left.game.address()
@@ -77,21 +91,42 @@ pub proof fn resuming_gives_the_same_game(left: App, week: Week) {
   claim resumed.game.misses == left.game.misses
 }
 
+// A resident's name as `--wrong` has it, which a shell takes as one word.
+fn option_name(one: Resident) -> Text { "{one.name}-{one.family_name}" }
+
+// The residents whom `--wrong` names. It fails unless each of them would turn the parcel down.
+fn read_wrong_doors(options: Options, week: Week) -> List<ResidentId> {
+  names = options.wrong else return []
+  names.split(',').map(name => {
+    id = week.tower.residents.find_where(one => option_name(one).equals_no_case_ascii(name))
+      else fail cli.invalid("parcels", "--wrong takes residents' names, and {name} isn't one")
+    if id == week.parcels[options.parcel - 1].recipient {
+      fail cli.invalid("parcels", "--wrong can't name the parcel's owner")
+    }
+
+    id
+  })
+}
+
 fn farewell(app: App) -> Text {
   if app.game.is_over() {
     return "You delivered every parcel in tower {app.tower_number}, for {app.game.tips} pounds."
   }
 
-  Bookmark { tower, parcel, tips } = Bookmark.of(app)
+  Bookmark { tower, parcel, tips, wrong_doors } = Bookmark.of(app)
+  names = wrong_doors.map(id => option_name(app.game.tower().residents[id]))
+  wrong = if names.is_empty() { "" } else { " --wrong {names.join(",")}" }
   "To pick up where you left off, run this again with:\n"
-    + "  --tower {tower} --parcel {parcel} --tips {tips}"
+    + "  --tower {tower} --parcel {parcel} --tips {tips}{wrong}"
 }
 
 fn main() -> u8 {
   options = cli.read<Options>("parcels") catch e { return cli.report(e) }
   tower = options.tower else (1 + Random.below(random_towers))
-  bookmark = Bookmark { tower, parcel: options.parcel, tips: options.tips }
-  var app = bookmark.open(senders.invent_week(tower))
+  week = senders.invent_week(tower)
+  wrong_doors = read_wrong_doors(options, week) catch e { return cli.report(e) }
+  bookmark = Bookmark { tower, parcel: options.parcel, tips: options.tips, wrong_doors }
+  var app = bookmark.open(week)
   ending = run_on_screen(edit app) catch e {
     return io.report(1, "parcels: can't use the terminal: {e}")
   }

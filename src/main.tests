@@ -126,6 +126,36 @@ fn marks(screen: Str) -> Text {
     .join(" ")
 }
 
+test "with no wrong doors, the way back has three options and the whole tip" {
+  way_back = sit_down("--tower 1 --parcel 5 --tips 60", "").parting_line.trim()
+  expect way_back == "--tower 1 --parcel 5 --tips 60"
+  expect sit_down(way_back, "\rSoheir Ghali\r\r").screen.contains("a tip of 20 pounds")
+}
+
+test "a wrong door counts once, in any case, however often it's named or tried" {
+  args = "--tower 1 --parcel 5 --wrong sara-lotfy,Sara-Lotfy"
+  keys = "\r" + wrong_door("Sara Lotfy") + "Soheir Ghali\r\r"
+  expect sit_down(args, keys).screen.contains("a tip of 10 pounds")
+}
+
+test "wrong doors are printed in the order in which each was last tried" {
+  named_twice = sit_down("--tower 1 --parcel 5 --wrong SARA-LOTFY,Farida-Fahmy,Sara-Lotfy", "")
+  expect named_twice.parting_line.ends_with(" --wrong Farida-Fahmy,Sara-Lotfy")
+
+  Stdout.out.clear()
+  expect play("--tower 1 --parcel 5 --wrong Sara-Lotfy,Farida-Fahmy", "\rSara Lotfy\r\r\x03") == 130
+  expect Stdout.out.ends_with(" --wrong Farida-Fahmy,Sara-Lotfy\n")
+}
+
+test "every resident but the owner can be a wrong door at once" {
+  tower = each(1, 2027, -7)
+  week = senders.invent_week(tower)
+  strangers = week.tower.residents.filter(one => one.id != week.parcels[17].recipient)
+  names = strangers.map(one => one.full_name().replace(" ", "-")).join(",")
+  args = "--tower {tower} --parcel 18 --tips 85 --wrong {names}"
+  expect sit_down(args, "\r").parting_line.trim() == args
+}
+
 // The doors are drawn from three residents, who may be children, so some are tried twice.
 test "a player who leaves and comes back sees the same marks and tip as one who stays" {
   set_time_limit(120s)
@@ -189,4 +219,33 @@ test "a place that no game could reach is refused" {
     "--tips -1",
   )
   expect play(args, "\r") == 2
+}
+
+test "doors that couldn't have been wrong are refused in one line, before the screen opens" {
+  run_as_written()
+  Env.arguments = [
+    "--tower",
+    "1",
+    "--parcel",
+    "5",
+    "--wrong",
+    each(
+      "",
+      ",",
+      "Sara",
+      "Sara-Nobody",
+      "Sara-Lotfy,",
+      "Sara\nLotfy",
+      "Soheir-Ghali",
+      "Sara-Lotfy,soheir-ghali",
+    ),
+  ]
+  expect main() == 2 and Stdout.out.is_empty()
+  expect Log.lines.size == 1 and Log.lines[0].starts_with("parcels: --wrong ")
+  expect not Log.lines[0].contains("\n")
+}
+
+test "wrong doors need a tower" {
+  expect play("--wrong Sara-Lotfy", "\r") == 2 and Stdout.out.is_empty()
+  expect Log.lines == ["parcels: --wrong needs --tower (see --help)"]
 }
