@@ -139,3 +139,13 @@ test "a search with \"of\" that finds nobody says what to do, even under the tal
 test "any other search that finds nobody just says so" {
   expect empty_card(5, each("zzz", "the officer", "roof")) == "Nobody in the book fits that."
 }
+
+test "Wednesday's advice is to begin with the newest gossip" {
+  var desk = Desk { app: App.new(1, Game.new(senders.invent_week(1), each(12, 13))) }
+  desk.press("")
+  expect desk.box("Wednesday")
+    == "Your uncle rings on the second day of the wedding, with his mouth full. \"Begin with the "
+      + "line that has the newest gossip in it, while it's fresh in your mind. And if you're "
+      + "stuck, knock. It costs you half a tip, but they'll tell you what you got wrong.\" "
+      + "Enter open the book"
+}
