@@ -57,6 +57,7 @@ The proofs are about the game's state, and stop short of the screen and of the E
 - That the search for addresses finds a fair week. slow/every_tower.sh tries all 9,999 towers that can come up at random.
 - That a label's English means what the game takes it to mean. A test player solves two whole weeks from the screen alone. Another reads the labels of 40 towers, with and without the latest gossip, and holds them to the rules for labels above.
 - That each day's labels have their number of lines and links, and use older gossip on the right days.
+- That what the uncle says about a day's labels is true of them, in 32 towers.
 - That typing the name, trade, nickname, habit or named flat that ends a line finds just the people whom it means, that typing more of the line finds nobody whom it doesn't fit, and the rest of the search box.
 - That labels, marks and gossip are shown in full at 80 by 24, in eight towers, and that each card names or counts all of a resident's relatives, in four.
 - That leaving at each of the 18 parcels, and running again with the printed options, shows the same label, notebook and tips. Six whole weeks are pinned, so that a change to the search can't strand a player unnoticed.

@@ -118,8 +118,8 @@ fn Reader.sayings(self, lines: [Text]) -> List<(Text, Bool)> {
     ),
     ("Three lines to a label now", lines.size == 3),
     (
-      "Begin with the line that has gossip in it, since fewer people fit",
-      newest.size == 1 and counts.min() == @suspects(newest).size,
+      "Begin with the line that has the newest gossip in it, while it's fresh in your mind",
+      newest.size == 1,
     ),
   ]
 }

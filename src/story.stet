@@ -96,8 +96,9 @@ pub fn morning(day: Day) -> List<Text> {
     ]
     :wednesday => [
       "Your uncle rings on the second day of the wedding, with his mouth full.",
-      "\"Begin with the line that has gossip in it, since fewer people fit. And if you're stuck, "
-        + "knock. It costs you half a tip, but they'll tell you what you got wrong.\"",
+      "\"Begin with the line that has the newest gossip in it, while it's fresh in your mind. "
+        + "And if you're stuck, knock. It costs you half a tip, but they'll tell you what you got "
+        + "wrong.\"",
     ]
     :thursday => [
       "Your uncle rings from the post office. He sounds almost shy.",
