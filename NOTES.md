@@ -1,7 +1,7 @@
 # Notes
 
 ## Open questions about the spec
-- **Should the three people who fit a line all be adults?** Today children count, but they never get a parcel. So about 1 label in 90 has a line that fits just one adult, which gives the answer to a player who has noticed. Tower 30's first label has one, "the daughter of Sameh". Counting only adults would change many towers' labels, and so the games that earlier options lead back to.
+None.
 
 ## Rules that must always hold
 1. Every address fits exactly one resident, and that resident always accepts the parcel.
@@ -22,6 +22,7 @@
 - Every line of an address is needed, and none fits more than 12 people.
 - Addresses have two links on Saturday, and one more each day. From Tuesday they have three lines. On Monday, Wednesday and Thursday they also use older gossip.
 - The last delivery's gossip closes the story, since no address comes after it.
+- Children count among the three or more people who fit a line, so a line may fit just one adult.
 - Parcels go to adults, and nobody gets two.
 - A tip is 20 pounds, 10 after one wrong door, and 5 after more. Trying the same wrong door again costs nothing, and the game can't be lost.
 - Stars and wrong doors are forgotten when the parcel is delivered, and stars also when the player leaves.
