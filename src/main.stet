@@ -99,7 +99,10 @@ fn read_wrong_doors(options: Options, week: Week) -> List<ResidentId> {
   names = options.wrong else return []
   names.split(',').map(name => {
     id = week.tower.residents.find_where(one => option_name(one).equals_no_case_ascii(name))
-      else fail cli.invalid("parcels", "--wrong takes residents' names, and {name} isn't one")
+      else fail cli.invalid(
+        "parcels",
+        "--wrong takes residents as First-Last, and {name} isn't one",
+      )
     if id == week.parcels[options.parcel - 1].recipient {
       fail cli.invalid("parcels", "--wrong can't name the parcel's owner")
     }
