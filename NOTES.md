@@ -1,7 +1,7 @@
 # Notes
 
 ## Open questions about the spec
-None.
+- Does "repeats add together" cover giving `--stars` itself twice? For now it covers names and lines within one `--stars`, and the last `--stars` counts, as with the other options.
 
 ## Rules that must always hold
 1. Every address fits exactly one resident, and that resident always accepts the parcel.
@@ -14,6 +14,9 @@ None.
 8. No search answers "the partner of" or "the enemy of" someone with that very person.
 9. Leaving and coming back with the printed options never changes what the parcel in hand is worth, or what its wrong doors told me.
 10. Every tower keeps its residents, labels and gossip, so options that were printed earlier still open the same game.
+11. Stars are only my guesses. The game never adds one, and nothing about them depends on who really fits a line, beyond what a wrong door has told me.
+12. The suspects page lists just the starred and the wrong doors, once each, and no wrong door has a star.
+13. Leaving and coming back with the printed options keeps every star on its line.
 
 ## Other rules that a player would notice
 - The tower has 12 floors of four flats. A faces B, and C faces D. "Above" and "below" mean one floor, at the same letter.
@@ -25,7 +28,17 @@ None.
 - Children count among the three or more people who fit a line, so a line may fit just one adult.
 - Parcels go to adults, and nobody gets two.
 - A tip is 20 pounds, 10 after one wrong door, and 5 after more. Trying the same wrong door again costs nothing, and the game can't be lost.
-- Stars and wrong doors are forgotten when the parcel is delivered, and stars also when the player leaves.
+- Stars cost nothing. Stars and wrong doors are forgotten when the parcel is delivered.
+- The label's lines are numbered, and a pointer shows the current one, also beside a wrong door's marks. `]` and `[` wrap around. Each parcel, and each run, begins at line 1.
+- `!` stars everyone on the page for the current line, including rows out of sight, or unstars them if all have that star already. Someone listed twice counts once. On a page of more than 12 people, it changes nothing and says why.
+- On every page, the margin has a column for each line, which shows the line's number if it's starred. A card's relatives have one mark each: `*` for any star, or ✗ for a wrong door. The map stars the flat of anyone with a star, unless it's the selected flat, which is lit.
+- A wrong door loses its stars, and its columns show ✓ or ✗ for each line. `*` on it changes nothing and says why. `!` passes over it, though it counts toward the 12.
+- The suspects page has the most stars first, and the wrong doors last. Ties go in the whole book's order, and so do the wrong doors. If there's nobody to list, it stays shut and says how to star someone. If it empties while it's open, it says so.
+- When the suspects page changes, the selection stays on the same person, also on coming back with `←`. If they're no longer on it, the first row is selected.
+- If there are stars, the printed options have `--stars` after `--tips` and before any `--wrong`. It lists residents in the whole book's order, each with their lines in rising order.
+- `--stars` takes names in any case, and names and lines in any order. Repeats add together. The parcel's owner is accepted like anyone else, and stars for someone in `--wrong` are dropped.
+- `--stars` is refused without `--tower`, when empty, or if an entry has no resident's name, no lines, or a line that this label lacks. That goes for an entry that would be dropped, too.
+- At 80 by 24, labels, the help and the key lines show in full, as do each row's role, name, trade, flat and first piece of gossip. A row that has a role shows no gossip beside it.
 - If the parcel in hand has wrong doors, the printed options end with `--wrong` and those residents, in the order in which each was last tried.
 - Starting with `--wrong` is as if those doors had just been tried in that order, without their dialogs. Each name is written as `Sara-Lotfy`, in any case, and one that's given twice counts once. If the option itself is repeated, the last one counts, as with the others.
 - `--wrong` is refused without `--tower`, with no names, with a name that isn't a resident's, or with the owner's. A stray comma counts as a name that isn't a resident's. A bad option gets one line on standard error and exit status 2, before the screen opens.
