@@ -3,40 +3,12 @@
 import extra/term_ui as ui
 import ./app { App }
 import ./book { Entry }
+import ./desk { Desk }
 import ./game { Game }
 import ./senders
-import ./view
 
 const down = "\x1b[B"
 const escape = "\x1b"
-
-type Desk { app: App, session: ui.Session = ui.Session.new((80, 24)), screen: Text = "" }
-
-fn Desk.press(edit self, keys: Str) {
-  @session.send_keys(keys, uses_alt: false)
-  frame = @session.render((edit provider) => with ui.View = edit provider { view.show(edit @app) })
-  @screen = frame.text()
-}
-
-// The words inside the box whose title begins this way, as one line.
-fn Desk.box(self, title: Str) -> Text {
-  lines = @screen.lines()
-  top = lines.find_where(line => line.contains("╭ {title}")) else panic("no {title} in\n{@screen}")
-  left = lines[top].cut_text("╭ {title}").0.char_count()
-  var inside = ""
-  for line in lines[top + 1..] {
-    chars = line.char_list()
-    if chars[left] == '╰' { break }
-    for c in chars[left + 1..] {
-      if c == '│' { break }
-      inside.push_char(c)
-    }
-
-    inside.add(" ")
-  }
-
-  inside.words().list().join(" ")
-}
 
 test "each label, its marks and its gossip are shown in full" {
   set_time_limit(120s)
