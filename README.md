@@ -3,8 +3,8 @@
 Your uncle, the doorman of a Cairo tower, has gone to a wedding and left you his residents' book. Eighteen parcels come in six days, each for someone like *the mother of Karim, above the dentist*. Several people fit each line, and just one fits them all. Every delivery earns a tip and a piece of gossip, which the next address depends on. A wrong door tells you which lines failed.
 
     ╭ A crate of Ismailia mangoes, for someone who is ─────────────────────────────╮
-    │ • the daughter of the grocer                                                 │
-    │ • below the Countess                                                         │
+    │▸1 • the daughter of the grocer                                               │
+    │ 2 • below the Countess                                                       │
     ╰──────────────────────────────────────────────────────────────────────────────╯
 
 ## Playing
@@ -26,6 +26,7 @@ It saves no file. When you leave, it prints the options that bring you back. The
 | `+` `-` `=` | Open the flat above, below or across the landing |
 | `←` | Go back a page |
 | `Esc` | Go back to the whole book |
+| `]` `[` | Move to the label's next or previous line |
 | `*` | Star a suspect |
 | `#` | Open your notebook |
 | `Enter` | Deliver the parcel to them |

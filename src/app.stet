@@ -25,6 +25,8 @@ pub type App {
   pub readonly place: Place = Place {},
   // The places that led here, the latest last.
   pub readonly trail: List<Place> = [],
+  // The line of the label that the player is working on, counted from 0.
+  pub readonly line: Size = 0,
   // The people whom the player has starred as suspects for this parcel.
   pub readonly starred: List<ResidentId> = [],
   // Why the last key led nowhere.
@@ -128,6 +130,12 @@ pub fn App.open_notebook(edit self) {
   }
 }
 
+// Goes down the label by this many lines, or up it, wrapping around.
+pub fn App.move_line(edit self, step: Int) {
+  @line = (@line + step).floor_mod(@game.address().parts.size)
+  @notice.clear()
+}
+
 pub fn App.toggle_star(edit self) {
   one = @selected() else return
   if @starred.has(one.id) { @starred.retain(id => id != one.id) } else { @starred.push(one.id) }
@@ -179,6 +187,7 @@ pub fn App.deliver(edit self, one: Resident) {
     :refused(miss) => @dialog = :refused(miss)
     :accepted(note) => {
       @dialog = :accepted(one, note, tip)
+      @line = 0
       @starred.clear()
       @start_over()
     }

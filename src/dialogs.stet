@@ -17,6 +17,7 @@ const keys: List<(Str, Str)> = [
   ("Tab →", "open their household, or their relatives"),
   ("+ - =", "open the flat above, below or across the landing"),
   ("← Esc", "go back a page, or back to the whole book"),
+  ("[ ]", "move to the label's previous line, or its next"),
   ("* #", "star a suspect, or open your notebook"),
   ("Enter", "deliver the parcel to them"),
 ]
@@ -73,7 +74,7 @@ fn refused(edit app: App, miss: Miss) {
   one = app.game.tower().residents[miss.resident]
   box("Wrong door", () => {
     ui.text("\"Not for me,\" says {one.full_name()}, and goes through the label with you:")
-    ui.column(() => parcel_view.address_lines(app.game.address(), miss))
+    ui.column(() => parcel_view.address_lines(app, miss))
     if is_dismissed("take it back down") { app.close_dialog() }
   })
 }

@@ -122,7 +122,9 @@ test "wrong doors still count after leaving" {
 // The ticks and crosses beside the label's lines.
 fn marks(screen: Str) -> Text {
   screen.lines()
-    .filter_map(line => ["✓", "✗"].first_where(sign => line.starts_with("│ {sign} ")))
+    .filter_map(line => ["✓", "✗"].first_where(sign => {
+      ["▸1", " 2", " 3"].any(number => line.starts_with("│{number} {sign} "))
+    }))
     .join(" ")
 }
 

@@ -1,7 +1,6 @@
 // The parcel in hand, and its address.
 import extra/term_ui as ui
 import extra/tui { Style }
-import ./address { Address }
 import ./app { App }
 import ./calendar { day_of, parcel_count }
 import ./game { Miss }
@@ -21,19 +20,21 @@ pub fn show(app: App) {
 
   miss: Miss? = game.misses.first_where(tried => tried.resident == selected?.id)
   title = "{story.parcels[game.delivered].title}, for someone who is"
-  ui.panel(title, border_style: styles.lit, () => address_lines(game.address(), miss))
+  ui.panel(title, border_style: styles.lit, () => address_lines(app, miss))
 }
 
-// A line for each part, with a tick or a cross if there's a wrong delivery to explain.
-pub fn address_lines(address: Address, miss: Miss?) {
-  for i, part in address.parts {
+// A numbered line for each part, with a tick or a cross if there's a wrong delivery to explain.
+pub fn address_lines(app: App, miss: Miss?) {
+  for i, part in app.game.address().parts {
     (sign, style): (Str, Style) = match miss.map(tried => tried.fitted[i]) {
       none => ("•", styles.strong)
       some(true) => ("✓", styles.right)
       some(false) => ("✗", styles.wrong)
     }
 
-    ui.row(gap: 1, padding: (1, 0), () => {
+    (pointer, number_style) = if i == app.line { ("▸", styles.key) } else { (" ", styles.faint) }
+    ui.row(gap: 1, () => {
+      ui.label("{pointer}{i + 1}", style: number_style, width: :fixed(2))
       ui.label(sign, style: style, width: :fixed(1))
       ui.text(part.wording(), style: style, width: :fill)
     })

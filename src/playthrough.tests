@@ -39,8 +39,13 @@ fn Player.panel(self, n: Size) -> List<Text> {
   inside
 }
 
+// The label's rows, without the pointer and the numbers.
+fn Player.label_rows(self) -> List<Text> {
+  @panel(0).map(row => "{row.trim_prefix("▸").trim_chars(ascii_set(" 123"))}")
+}
+
 fn Player.label(self) -> List<Text> {
-  @panel(0)
+  @label_rows()
     .join(" ")
     .replace("✓", "•")
     .replace("✗", "•")
@@ -102,7 +107,7 @@ test "a whole week can be solved from the screen" {
     // First try someone who fits only some of the lines.
     stranger = fits[parcel % fits.size].keys().filter(person => person != owners[0])[0]
     player.press("{escape}{stranger}\r\r\r")
-    signs = player.panel(0)
+    signs = player.label_rows()
       .filter_map(line => line.words().first())
       .filter(word => word == "✓" or word == "✗")
     expect signs == fits.map(people => if people.has(stranger) { "✓" } else { "✗" })

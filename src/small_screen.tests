@@ -19,16 +19,17 @@ test "each label, its marks and its gossip are shown in full" {
     var desk = Desk { app: App.new(number, Game.new(week, i)) }
     parts = parcel.address.parts
     desk.press("\r")
-    expect desk.box("") == parts.map(part => "• {part.wording()}").join(" ")
+    expect desk.box("")
+      == "▸" + List.filled_by(parts.size, at => "{at + 1} • {parts[at].wording()}").join(" ")
 
     fits = parts.map(part => part.matches(tower, week.notes[..i]))
     stranger = fits[i % fits.size].filter(id => id != parcel.recipient)[0]
     marked = List.filled_by(parts.size, at => {
-      "{if fits[at].has(stranger) { "✓" } else { "✗" }} {parts[at].wording()}"
+      "{at + 1} {if fits[at].has(stranger) { "✓" } else { "✗" }} {parts[at].wording()}"
     })
 
     desk.press("{tower.residents[stranger].full_name()}\r\r")
-    expect desk.box("Wrong door").contains("you: {marked.join(" ")} Enter")
+    expect desk.box("Wrong door").contains("you: ▸{marked.join(" ")} Enter")
 
     desk.press("\r{escape}{tower.residents[parcel.recipient].full_name()}\r\r")
     expect desk.box("Delivered").contains(week.notes[i].text(tower))

@@ -41,6 +41,7 @@ fn desk(edit app: App) {
   ])
   key_line.show([
     ("Enter", "deliver"),
+    ("[ ]", "line"),
     ("*", "star"),
     ("#", "notebook"),
     ("Esc", "new search"),
@@ -84,6 +85,8 @@ fn handle_keys(edit app: App) {
   if ui.is_pressed(:char('-')) { app.open_neighbors(:below) }
   if ui.is_pressed(:char('=')) { app.open_neighbors(:across) }
   if ui.is_pressed(:char('#')) { app.open_notebook() }
+  if ui.is_pressed(:char(']')) { app.move_line(1) }
+  if ui.is_pressed(:char('[')) { app.move_line(-1) }
   if ui.is_pressed(:char('*')) { app.toggle_star() }
   if ui.is_pressed(:char('?')) { app.open_help() }
   if ui.is_pressed(:left) { app.go_back() }

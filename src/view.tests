@@ -163,6 +163,8 @@ const any_keys: List<Text> = [
   "-",
   "=",
   "*",
+  "[",
+  "]",
   "#",
   "?",
   "\x7f",
