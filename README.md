@@ -27,7 +27,7 @@ It saves no file. When you leave, it prints the options that bring you back. The
 | `←` | Go back a page |
 | `Esc` | Go back to the whole book |
 | `]` `[` | Move to the label's next or previous line |
-| `*` | Star a suspect |
+| `*` | Star or unstar them for the current line |
 | `#` | Open your notebook |
 | `Enter` | Deliver the parcel to them |
 | `?` | Help |

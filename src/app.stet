@@ -5,7 +5,8 @@ import ./calendar { parcels_per_day }
 import ./floor_plan { Direction, Flat }
 import ./game { Game, Miss }
 import ./lore { Note }
-import ./resident { Resident, ResidentId }
+import ./resident { Resident }
+import ./stars { Star, Stars }
 
 // A page of the book, and the row that's selected on it.
 pub data Place { page: Page = :search(""), row: Size = 0 }
@@ -27,8 +28,8 @@ pub type App {
   pub readonly trail: List<Place> = [],
   // The line of the label that the player is working on, counted from 0.
   pub readonly line: Size = 0,
-  // The people whom the player has starred as suspects for this parcel.
-  pub readonly starred: List<ResidentId> = [],
+  // The player's guesses for this parcel.
+  pub readonly stars: Stars = Set(),
   // Why the last key led nowhere.
   pub readonly notice: Text = "",
 }
@@ -138,7 +139,13 @@ pub fn App.move_line(edit self, step: Int) {
 
 pub fn App.toggle_star(edit self) {
   one = @selected() else return
-  if @starred.has(one.id) { @starred.retain(id => id != one.id) } else { @starred.push(one.id) }
+  if @game.miss_at(one.id) is not none {
+    @notice = "{one.full_name()} has already told you which lines fit. No need to guess."
+    return
+  }
+
+  stars.toggle(edit @stars, [one.id], @line)
+  @notice.clear()
 }
 
 pub fn App.go_back(edit self) {
@@ -173,22 +180,27 @@ pub fn App.deliver(edit self, one: Resident) {
       and owner == one
       and @game.tips == before.tips + earned
       and @game.notebook() == before.notebook() + [note]
-      and @starred.is_empty()
+      and @stars.is_empty()
   } else {
     @dialog is some(:refused(miss))
       and miss.resident == one.id
       and miss.is_true_of(before.address(), before.tower(), before.notebook())
       and @game.delivered == before.delivered
-      and @starred == old @starred
+      and every star: Star {
+        @stars.has(star) == ((old @stars).has(star) and star.resident != one.id)
+      }
   }
 
   tip = @game.next_tip()
   match @game.deliver(one.id) {
-    :refused(miss) => @dialog = :refused(miss)
+    :refused(miss) => {
+      @dialog = :refused(miss)
+      @stars.retain(star => star.resident != one.id)
+    }
     :accepted(note) => {
       @dialog = :accepted(one, note, tip)
       @line = 0
-      @starred.clear()
+      @stars.clear()
       @start_over()
     }
   }

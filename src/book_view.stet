@@ -4,10 +4,14 @@ import extra/tui { Run }
 import ./app { App }
 import ./book { Entry }
 import ./resident { Resident }
+import ./stars { Star, is_starred }
 import ./styles
 import ./tower_map
 
-const page_width = 46
+// The longest row just fits a page of this width, beside its scroll bar.
+const page_width = 48
+const margin_width = 3
+const scroll_bar_width = 1
 const card_width = 24
 
 // A narrow terminal loses the map, and then the card.
@@ -17,7 +21,8 @@ pub fn show(edit app: App) {
     selected = app.selected()
     if columns >= page_width + card_width { card(app, selected) }
     if columns >= page_width + card_width + tower_map.width {
-      tower_map.show(selected?.flat, app.starred.map(id => app.game.tower().residents[id].flat))
+      starred = app.stars.map(star => app.game.tower().residents[star.resident].flat)
+      tower_map.show(selected?.flat, starred)
     }
   }))
 }
@@ -26,7 +31,12 @@ fn page(edit app: App) {
   entries = app.entries()
   ui.panel(title(app), width: :fill, () => {
     if app.place.page is :search(query) { search_line(query, entries.size) }
-    app.select(ui.list("page", entries.size, app.place.row, row => entry_line(app, entries[row])))
+    ui.with_size((columns, _) => {
+      width = columns - scroll_bar_width
+      app.select(
+        ui.list("page", entries.size, app.place.row, row => entry_line(app, entries[row], width))
+      )
+    })
   })
 }
 
@@ -50,30 +60,52 @@ fn search_line(query: Str, count: Size) {
   })
 }
 
-fn entry_line(app: App, entry: Entry) {
+fn entry_line(app: App, entry: Entry, width: Int) {
   one = entry.resident
   role = if entry.role.is_empty() { "" } else { entry.role.pad_end(9) }
   name = one.full_name().pad_end(15)
   age = "{one.age}".pad_start(2)
   trade = (one.trade else "").pad_end(10)
-  margin =
-    book.notes_about(app.game.notebook(), one.id).map(note => " {note.lore.keyword}").join("")
-  ui.styled_text(
-    [
-      mark(app, one),
-      Run { text: "{role}{name} {age} {trade} {one.flat.number().pad_start(3)}" },
-      Run { text: if role.is_empty() { margin } else { "" }, style: styles.lore },
-    ],
-    wraps: false,
-  )
-}
-
-fn mark(app: App, one: Resident) -> Run {
-  if app.game.misses.any(miss => miss.resident == one.id) {
-    return Run { text: "✗", style: styles.wrong }
+  heard = book.notes_about(app.game.notebook(), one.id).map(note => " {note.lore.keyword}")
+  gossip = if role.is_empty() { heard[..] } else { [] }
+  var runs = margin(app, one)
+  runs.push(Run { text: "{role}{name} {age} {trade} {one.flat.number().pad_start(3)}" })
+  for i, piece in gossip {
+    // If the first piece fills the row, the ellipsis for a second would cut into it.
+    if i == 1 and runs.sum(run => run.text.char_count()) == width { break }
+    runs.push(Run { text: piece, style: styles.lore })
   }
 
-  if app.starred.has(one.id) { Run { text: "*", style: styles.star } } else { Run { text: " " } }
+  ui.styled_text(runs, wraps: false)
+}
+
+// A column for each line of the label, with the player's star or what a wrong door said.
+fn margin(app: App, one: Resident) -> List<Run> {
+  miss = app.game.miss_at(one.id)
+  var columns = List.filled_by(app.game.address().parts.size, line => {
+    match miss.map(tried => tried.fitted[line]) {
+      some(true) => Run { text: "✓", style: styles.right }
+      some(false) => Run { text: "✗", style: styles.wrong }
+      none if app.stars.has(Star { resident: one.id, line }) => Run {
+        text: "{line + 1}",
+        style: styles.star,
+      }
+      none => Run { text: " " }
+    }
+  })
+
+  columns.grow_to(margin_width, Run { text: " " })
+  columns
+}
+
+// The card has room for just one mark beside a relative.
+fn mark(app: App, one: Resident) -> Run {
+  if app.game.miss_at(one.id) is not none { return Run { text: "✗", style: styles.wrong } }
+  if is_starred(app.stars, one.id) {
+    Run { text: "*", style: styles.star }
+  } else {
+    Run { text: " " }
+  }
 }
 
 fn card(app: App, selected: Resident?) {

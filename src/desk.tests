@@ -30,3 +30,11 @@ pub fn Desk.box(self, title: Str) -> Text {
 
   inside.words().list().join(" ")
 }
+
+// The rows in sight on the open page, each beginning with its margin.
+pub fn Desk.rows(self) -> List<Text> {
+  @screen.lines()
+    .filter(line => line.contains("││") and not line.contains("Find:"))
+    .map(line => "{line.trim_prefix("│").cut_text("│").0.trim_suffix("┃").trim_end()}")
+    .filter(row => not row.is_empty())
+}

@@ -18,7 +18,8 @@ const keys: List<(Str, Str)> = [
   ("+ - =", "open the flat above, below or across the landing"),
   ("← Esc", "go back a page, or back to the whole book"),
   ("[ ]", "move to the label's previous line, or its next"),
-  ("* #", "star a suspect, or open your notebook"),
+  ("*", "star or unstar them for the current line"),
+  ("#", "open your notebook"),
   ("Enter", "deliver the parcel to them"),
 ]
 

@@ -82,6 +82,11 @@ pub fn Game.is_over(self) -> Bool { @delivered == @week.parcels.size }
 // Who has turned down the parcel in hand, in the order in which each was last tried.
 pub fn Game.wrong_doors(self) -> List<ResidentId> { @misses.map(miss => miss.resident) }
 
+// What this resident said about the parcel in hand, if they've turned it down.
+pub fn Game.miss_at(self, id: ResidentId) -> Miss? {
+  @misses.first_where(miss => miss.resident == id)
+}
+
 // The address on the parcel in hand.
 pub fn Game.address(self) -> read Address {
   require not @is_over()

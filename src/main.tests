@@ -110,9 +110,9 @@ test "wrong doors still count after leaving" {
   expect way_back == "--tower 1 --parcel 5 --tips 60 --wrong Sara-Lotfy,Farida-Fahmy"
 
   sara = sit_down(way_back, "\rSara Lotfy").screen
-  expect sara.contains("✗Sara Lotfy") and marks(sara) == "✗ ✗"
+  expect sara.contains("✗✗ Sara Lotfy") and marks(sara) == "✗ ✗"
   farida = sit_down(way_back, "\rFarida Fahmy").screen
-  expect farida.contains("✗Farida Fahmy") and marks(farida) == "✗ ✓"
+  expect farida.contains("✗✓ Farida Fahmy") and marks(farida) == "✗ ✓"
 
   delivered = sit_down(way_back, "\rSoheir Ghali\r\r")
   expect delivered.screen.contains("Delivered, for a tip of 5 pounds")

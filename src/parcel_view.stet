@@ -18,7 +18,7 @@ pub fn show(app: App) {
     ui.label("{game.tips} pounds in tips")
   })
 
-  miss: Miss? = game.misses.first_where(tried => tried.resident == selected?.id)
+  miss: Miss? = if selected is some(one) { game.miss_at(one.id) } else { none }
   title = "{story.parcels[game.delivered].title}, for someone who is"
   ui.panel(title, border_style: styles.lit, () => address_lines(app, miss))
 }

@@ -56,7 +56,7 @@ fn Player.label(self) -> List<Text> {
 
 fn Player.rows(self) -> List<Row> {
   @panel(1).filter_map(line => {
-    words = line.replace("✗", " ").words().map(word => "{word}")
+    words = line.replace("✗", " ").replace("✓", " ").words().map(word => "{word}")
     age = try words.find_where(word => word.to_int() is not none)
     if words[0] == "Find:" { return none }
     Row { role: words[..age - 2].join(""), full_name: words[age - 2..age].join(" ") }

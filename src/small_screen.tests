@@ -122,3 +122,25 @@ test "Wednesday's advice is to begin with the newest gossip" {
       + "stuck, knock. It costs you half a tip, but they'll tell you what you got wrong.\" "
       + "Enter open the book"
 }
+
+// Checks each row of the open page when it's selected, and then goes on to the next.
+fn Desk.expect_whole_rows(edit self) {
+  for Entry { resident, role } in @app.entries() {
+    heard = @app.game.notebook().first_where(note => note.people.has(resident.id))
+    gossip = if role.is_empty() { heard?.lore.keyword else "" } else { "" }
+    trade = resident.trade else ""
+    whole = "{role} {resident.full_name()} {resident.age} {trade} {resident.flat.number()} {gossip}"
+    expect @rows()
+      .any(row => row.words().list().join(" ").starts_with(whole.words().list().join(" ")))
+    @press(down)
+  }
+}
+
+// The Minister of tower 40 and the Countess of 51 fill their rows, and have more gossip to follow.
+test "each row's role, name, trade, flat and first piece of gossip are shown in full" {
+  set_time_limit(120s)
+  number = each(1, 40, 51)
+  var desk = Desk { app: App.new(number, Game.new(senders.invent_week(number), 17)) }
+  desk.press(each("\r", "\r#"))
+  desk.expect_whole_rows()
+}

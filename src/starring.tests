@@ -4,6 +4,7 @@ import ./desk { Desk }
 import ./game { Game }
 import ./senders
 
+const right = "\x1b[C"
 const escape = "\x1b"
 
 // Tower 1, after the uncle's call. Parcel 5 has two lines and is Soheir Ghali's, and 18 has three.
@@ -50,4 +51,55 @@ test "moving between lines leaves the search alone" {
   var desk = desk_at(5)
   desk.press("{escape}mo][urad")
   expect desk.screen.contains("Find: mourad_")
+}
+
+// The three columns of the margin, on the first row that has this name.
+fn Desk.margin(self, full_name: Str) -> Text {
+  row = @rows().first_where(row => row.contains(full_name))
+    else panic("no {full_name} in\n{@screen}")
+  row.char_list()[..3].map(c => "{c}").join("")
+}
+
+// Sara Lotfy's margin, after these keys are pressed on her.
+fn margin_after(parcel: Size, keys: Str) -> Text {
+  var desk = desk_at(parcel)
+  desk.press("sara lotfy{keys}")
+  desk.margin("Sara Lotfy")
+}
+
+test margin_after {
+  5, ""          => "   "
+  5, "*"         => "1  "
+  5, "]*"        => " 2 "
+  5, "*]*"       => "12 "
+  5, "*]*]*"     => " 2 "
+  18, "*[*"      => "1 3"
+  18, "*]*]*"    => "123"
+  5, "*]*\r\r\r" => "✗✗ "
+  5, "\r\r\r*"   => "✗✗ "
+}
+
+test "the margin is on every page" {
+  var desk = desk_at(5)
+  desk.press("sara lotfy]*")
+  desk.press(each("\t", "#", "{escape}hoda helmy{right}"))
+  expect desk.margin("Sara Lotfy") == " 2 "
+}
+
+test "a wrong door loses its stars, and says why it takes no more" {
+  var desk = desk_at(5)
+  desk.press("nour ghali*{escape}farida fahmy*]*\r\r\r*")
+  expect desk.margin("Farida Fahmy") == "✗✓ "
+  expect desk.screen.contains(
+    " Farida Fahmy has already told you which lines fit. No need to guess."
+  )
+
+  desk.press("{escape}nour ghali")
+  expect desk.margin("Nour Ghali") == "1  " and desk.app.stars.size == 1
+}
+
+test "stars cost nothing, and a delivery clears them all" {
+  var desk = desk_at(5)
+  desk.press("nour ghali*]*{escape}soheir ghali*\r\r")
+  expect desk.screen.contains("a tip of 20 pounds") and desk.app.stars.is_empty()
 }

@@ -3,14 +3,14 @@ import extra/term_ui as ui
 import ./floor_plan { Door, Flat, all_flats, floor_count }
 import ./styles
 
-pub const width = 10
+pub const width = 8
 
 // The gap between B and C separates the two landings.
 table door_column(door: Door) -> Int {
-  :a => 4
-  :b => 5
-  :c => 7
-  :d => 8
+  :a => 3
+  :b => 4
+  :c => 6
+  :d => 7
 }
 
 // Draws the tower with the window of `current` lit, and a star on each of `starred`.
@@ -20,7 +20,7 @@ pub fn show(current: Flat?, starred: [Flat]) {
 
     for flat in all_flats() {
       row = 1 + floor_count - flat.floor
-      frame.put(1, row, "{flat.floor}".pad_start(2), styles.faint)
+      frame.put(0, row, "{flat.floor}".pad_start(2), styles.faint)
       if flat == current {
         frame.put(door_column(flat.door), row, "█", styles.lit)
       } else if starred.has(flat) {

@@ -116,7 +116,7 @@ test "a wrong delivery shows which part failed, then and afterward" {
   screen = screen_after(each("mona\r\r", "mona\r\r\r", "mona\r\r\r{escape}2b{down}"))
   expect screen.contains("✓ the mother of someone above the dentist")
   expect screen.contains("✗ across the landing from Samia")
-  expect screen_after("mona\r\r\r{escape}").contains("✗Mona Ghali")
+  expect screen_after("mona\r\r\r{escape}").contains("✓✗ Mona Ghali")
 }
 
 test "the right delivery tells some lore, which the next address uses" {
@@ -149,7 +149,7 @@ test "what's been learned can be searched for, and read again" {
 }
 
 test "a star follows a suspect through the book, until the parcel is delivered" {
-  expect screen_after("mona*{escape}").contains("*Mona Ghali")
+  expect screen_after("mona*{escape}").contains("1  Mona Ghali")
   expect screen_after("mona*{escape}sabry").contains("mother  *Mona")
   expect screen_after("mona*{escape}hoda").contains(" 2 ·* ··")
   expect screen_after("mona**") == screen_after("mona")

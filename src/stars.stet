@@ -1,0 +1,15 @@
+// The player's guesses at who fits which line of a label. Nothing here knows who really does.
+import ./resident { ResidentId }
+
+// Lines are counted from 0.
+pub data Star { resident: ResidentId, line: Size }
+
+pub type Stars = Set<Star>
+
+pub fn is_starred(stars: Stars, id: ResidentId) -> Bool { stars.any(star => star.resident == id) }
+
+// Stars these people for a line, or unstars them if they all have that star already.
+pub fn toggle(edit stars: Stars, people: [ResidentId], line: Size) {
+  chosen = Set.of(people.map(resident => Star { resident, line }))
+  if stars.has_all(chosen) { stars.remove_all(chosen) } else { stars.add_all(chosen) }
+}
