@@ -28,6 +28,7 @@ It saves no file. When you leave, it prints the options that bring you back. The
 | `Esc` | Go back to the whole book |
 | `]` `[` | Move to the label's next or previous line |
 | `*` | Star or unstar them for the current line |
+| `!` | Star or unstar everyone on the page for the current line, if there are at most 12 |
 | `#` | Open your notebook |
 | `Enter` | Deliver the parcel to them |
 | `?` | Help |

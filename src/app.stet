@@ -8,6 +8,9 @@ import ./lore { Note }
 import ./resident { Resident }
 import ./stars { Star, Stars }
 
+// On a page of more people than this, they can't all be starred at once.
+const most_starred_at_once = 12
+
 // A page of the book, and the row that's selected on it.
 pub data Place { page: Page = :search(""), row: Size = 0 }
 
@@ -145,6 +148,19 @@ pub fn App.toggle_star(edit self) {
   }
 
   stars.toggle(edit @stars, [one.id], @line)
+  @notice.clear()
+}
+
+// Stars or unstars everyone on the page but the wrong doors.
+pub fn App.toggle_page_stars(edit self) {
+  people = Set.of(@entries().map(entry => entry.resident.id))
+  if people.size > most_starred_at_once {
+    @notice =
+      "There are {people.size} people on this page, and ! stars at most {most_starred_at_once}."
+    return
+  }
+
+  stars.toggle(edit @stars, people.keys().filter(id => @game.miss_at(id) is none), @line)
   @notice.clear()
 }
 

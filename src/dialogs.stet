@@ -18,7 +18,7 @@ const keys: List<(Str, Str)> = [
   ("+ - =", "open the flat above, below or across the landing"),
   ("← Esc", "go back a page, or back to the whole book"),
   ("[ ]", "move to the label's previous line, or its next"),
-  ("*", "star or unstar them for the current line"),
+  ("* !", "star them for the current line, or everyone on the page"),
   ("#", "open your notebook"),
   ("Enter", "deliver the parcel to them"),
 ]

@@ -1,9 +1,12 @@
 // Working through a label line by line, as the player sees it at 80 by 24.
+import extra/term_ui as ui
 import ./app { App }
 import ./desk { Desk }
 import ./game { Game }
 import ./senders
+import ./stars { Star }
 
+const down = "\x1b[B"
 const right = "\x1b[C"
 const escape = "\x1b"
 
@@ -102,4 +105,57 @@ test "stars cost nothing, and a delivery clears them all" {
   var desk = desk_at(5)
   desk.press("nour ghali*]*{escape}soheir ghali*\r\r")
   expect desk.screen.contains("a tip of 20 pounds") and desk.app.stars.is_empty()
+}
+
+test "! stars a page of 12, and says why it won't star a longer one" {
+  var desk = desk_at(5)
+  desk.press("mo!")
+  expect desk.screen.contains("16 found") and desk.app.stars.is_empty()
+  expect desk.screen.contains(" There are 16 people on this page, and ! stars at most 12.")
+
+  desk.press("urad!")
+  expect desk.screen.contains("12 found") and not desk.screen.contains("at most")
+  expect desk.rows().size == 12 and desk.rows().all(row => row.starts_with("1  "))
+  desk.press("!")
+  expect desk.app.stars.is_empty()
+}
+
+test "! stars the rest if some have that star, and leaves other lines alone" {
+  var desk = desk_at(5)
+  desk.press("mourad*]*!")
+  expect desk.rows()[0].starts_with("12 ") and desk.rows()[1..].all(row => row.starts_with(" 2 "))
+  desk.press("!")
+  expect desk.rows()[0].starts_with("1  ") and desk.app.stars.size == 1
+}
+
+test "! stars rows that are out of sight" {
+  var desk = desk_at(5)
+  desk.session = ui.Session.new((80, 16))
+  desk.press("mourad!")
+  expect desk.rows().size < 12
+  expect desk.app.stars
+    == Set.of(desk.app.entries().map(entry => Star { resident: entry.resident.id, line: 0 }))
+}
+
+test "! passes over wrong doors, though they count toward its 12" {
+  var desk = desk_at(5)
+  desk.press("mourad\r\r\r!")
+  expect desk.rows()[0].starts_with("✗✗ ") and desk.app.stars.size == 11
+  desk.press("!")
+  expect desk.rows()[0].starts_with("✗✗ ") and desk.app.stars.is_empty()
+
+  desk.press("{escape}mo")
+  for _ in 0..4 { desk.press("{down}\r\r\r") }
+  desk.press("!")
+  expect desk.screen.contains("There are 16 people") and desk.app.stars.is_empty()
+}
+
+// Here two pieces of gossip are about the same person.
+test "! counts someone who is listed twice once" {
+  var desk = Desk { app: App.new(12, Game.new(senders.invent_week(12), 6)) }
+  desk.press("\r#!")
+  expect desk.rows().size == 13 and desk.rows().all(row => row.starts_with("1  "))
+  expect desk.app.stars.size == 12
+  desk.press("!")
+  expect desk.app.stars.is_empty()
 }

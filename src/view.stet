@@ -38,13 +38,14 @@ fn desk(edit app: App) {
     ("-", "below"),
     ("=", "across"),
     ("←", "back"),
+    ("Esc", "new search"),
   ])
   key_line.show([
     ("Enter", "deliver"),
     ("[ ]", "line"),
     ("*", "star"),
+    ("!", "all"),
     ("#", "notebook"),
-    ("Esc", "new search"),
     ("?", "help"),
     ("^Q", "quit"),
   ])
@@ -88,6 +89,7 @@ fn handle_keys(edit app: App) {
   if ui.is_pressed(:char(']')) { app.move_line(1) }
   if ui.is_pressed(:char('[')) { app.move_line(-1) }
   if ui.is_pressed(:char('*')) { app.toggle_star() }
+  if ui.is_pressed(:char('!')) { app.toggle_page_stars() }
   if ui.is_pressed(:char('?')) { app.open_help() }
   if ui.is_pressed(:left) { app.go_back() }
   if ui.is_pressed(:escape) { app.start_over() }

@@ -163,6 +163,7 @@ const any_keys: List<Text> = [
   "-",
   "=",
   "*",
+  "!",
   "[",
   "]",
   "#",
