@@ -29,6 +29,7 @@ It saves no file. When you leave, it prints the options that bring you back. The
 | `]` `[` | Move to the label's next or previous line |
 | `*` | Star or unstar them for the current line |
 | `!` | Star or unstar everyone on the page for the current line, if there are at most 12 |
+| `/` | Open your suspects, with the most stars first and the wrong doors last |
 | `#` | Open your notebook |
 | `Enter` | Deliver the parcel to them |
 | `?` | Help |

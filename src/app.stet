@@ -5,7 +5,7 @@ import ./calendar { parcels_per_day }
 import ./floor_plan { Direction, Flat }
 import ./game { Game, Miss }
 import ./lore { Note }
-import ./resident { Resident }
+import ./resident { Resident, ResidentId }
 import ./stars { Star, Stars }
 
 // On a page of more people than this, they can't all be starred at once.
@@ -13,6 +13,9 @@ const most_starred_at_once = 12
 
 // A page of the book, and the row that's selected on it.
 pub data Place { page: Page = :search(""), row: Size = 0 }
+
+// A place that the player went on from, and who was selected there at the time.
+pub data Visit { place: Place, selected: ResidentId? }
 
 pub type Dialog =
   | morning
@@ -28,7 +31,7 @@ pub type App {
   pub readonly dialog: Dialog? = :morning,
   pub readonly place: Place = Place {},
   // The places that led here, the latest last.
-  pub readonly trail: List<Place> = [],
+  pub readonly trail: List<Visit> = [],
   // The line of the label that the player is working on, counted from 0.
   pub readonly line: Size = 0,
   // The player's guesses for this parcel.
@@ -44,7 +47,7 @@ pub type App {
 pub fn App.new(tower_number: Int, take game: Game) -> App { App { tower_number, game } }
 
 pub fn App.entries_on(self, page: Page) -> List<Entry> {
-  book.entries(@game.tower(), @game.notebook(), page)
+  book.entries(@game.tower(), @game.notebook(), @stars, @game.wrong_doors(), page)
 }
 
 pub fn App.entries(self) -> List<Entry> { @entries_on(@place.page) }
@@ -134,6 +137,14 @@ pub fn App.open_notebook(edit self) {
   }
 }
 
+pub fn App.open_suspects(edit self) {
+  if @entries_on(:suspects).is_empty() {
+    @notice = "You have no suspects. Select someone, and press * to star them."
+  } else {
+    @open(:suspects)
+  }
+}
+
 // Goes down the label by this many lines, or up it, wrapping around.
 pub fn App.move_line(edit self, step: Int) {
   @line = (@line + step).floor_mod(@game.address().parts.size)
@@ -147,8 +158,7 @@ pub fn App.toggle_star(edit self) {
     return
   }
 
-  stars.toggle(edit @stars, [one.id], @line)
-  @notice.clear()
+  @toggle_stars([one.id])
 }
 
 // Stars or unstars everyone on the page but the wrong doors.
@@ -160,12 +170,13 @@ pub fn App.toggle_page_stars(edit self) {
     return
   }
 
-  stars.toggle(edit @stars, people.keys().filter(id => @game.miss_at(id) is none), @line)
-  @notice.clear()
+  @toggle_stars(people.keys().filter(id => @game.miss_at(id) is none))
 }
 
 pub fn App.go_back(edit self) {
-  if @trail.pop() is some(place) { @show(place) }
+  visit = @trail.pop() else return
+  @show(visit.place)
+  @keep_selected(visit.selected)
 }
 
 // Goes to the whole book, and forgets the way back.
@@ -212,6 +223,7 @@ pub fn App.deliver(edit self, one: Resident) {
     :refused(miss) => {
       @dialog = :refused(miss)
       @stars.retain(star => star.resident != one.id)
+      @keep_selected(one.id)
     }
     :accepted(note) => {
       @dialog = :accepted(one, note, tip)
@@ -229,8 +241,25 @@ pub fn App.close_dialog(edit self) {
   @dialog = if @game.is_over() { :ending } else if is_new_day { :morning } else { none }
 }
 
+fn App.toggle_stars(edit self, people: [ResidentId]) {
+  selected = @selected()?.id
+  stars.toggle(edit @stars, people, @line)
+  @keep_selected(selected)
+  @notice.clear()
+}
+
+// Only the suspects page changes under the player. On the others, a row keeps its person.
+fn App.keep_selected(edit self, id: ResidentId?) {
+  if @place.page is :suspects {
+    @place.row = @entries().find_where(entry => entry.resident.id == id) else 0
+  }
+}
+
 fn App.open(edit self, take page: Page) {
-  if page != @place.page { @trail.push(@place) }
+  if page != @place.page {
+    @trail.push(Visit { place: @place, selected: @selected()?.id })
+  }
+
   @show(Place { page })
 }
 

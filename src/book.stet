@@ -3,9 +3,10 @@ import ./address { Link }
 import ./floor_plan { Flat }
 import ./lore { Lore, Note, tells_about, tells_of }
 import ./resident { Kin, Resident, ResidentId }
+import ./stars { Stars, is_starred, star_count }
 import ./tower { Tower }
 
-pub type Page = search(Text) | household(Flat) | relatives(ResidentId) | notebook
+pub type Page = search(Text) | household(Flat) | relatives(ResidentId) | notebook | suspects
 
 // A line on a page. Among relatives and in the notebook, `role` says why this person is there.
 pub data Entry { resident: Resident, role: Text = "" }
@@ -45,7 +46,13 @@ pub spec fn lists_gossip(entries: [Entry], tower: Tower, notes: [Note]) -> Bool 
   }
 }
 
-pub fn entries(tower: Tower, notes: [Note], page: Page) -> List<Entry> {
+pub fn entries(
+  tower: Tower,
+  notes: [Note],
+  stars: Stars,
+  wrong_doors: [ResidentId],
+  page: Page,
+) -> List<Entry> {
   claim every entry in result { tower.residents.has(entry.resident) }
   claim if page is :household(flat) {
     every one: Resident {
@@ -65,6 +72,7 @@ pub fn entries(tower: Tower, notes: [Note], page: Page) -> List<Entry> {
     :household(flat) => tower.household(flat).map(resident => Entry { resident })
     :relatives(id) => relatives(tower, id) + bonds(tower, notes, id)
     :notebook => notes.reversed().flat_map(note => note_entries(tower, note))
+    :suspects => suspects(tower, stars, wrong_doors).map(resident => Entry { resident })
   }
 }
 
@@ -137,18 +145,30 @@ fn note_entries(tower: Tower, note: Note) -> List<Entry> {
   note.people.map(id => Entry { resident: tower.residents[id], role: note.lore.keyword })
 }
 
-// The residents who have a word that begins with each word of the query, by first name.
+// Wrong doors come last, since they have no stars. The sort is stable, so ties keep the book's
+// order.
+fn suspects(tower: Tower, stars: Stars, wrong_doors: [ResidentId]) -> List<Resident> {
+  listed = tower.residents.filter(one => is_starred(stars, one.id) or wrong_doors.has(one.id))
+  in_book_order(listed).sorted_by(one => -star_count(stars, one.id))
+}
+
+// The whole book goes by first name.
+pub fn in_book_order(people: [Resident]) -> List<Resident> {
+  people.sorted_by(one => (one.name[..], one.family_name[..]))
+}
+
+// The residents who have a word that begins with each word of the query.
 fn search(tower: Tower, notes: [Note], query: Str) -> List<Resident> {
   claim every one in result { tower.residents.has(one) }
 
   if follows_a_bond(query) { return [] }
   prefixes = search_words(query)
-  tower.residents
-    .filter(one => {
-      words = search_words(description(one, notes))
-      prefixes.all(prefix => words.any(word => word.starts_with(prefix)))
-    })
-    .sorted_by(one => (one.name[..], one.family_name[..]))
+  found = tower.residents.filter(one => {
+    words = search_words(description(one, notes))
+    prefixes.all(prefix => words.any(word => word.starts_with(prefix)))
+  })
+
+  in_book_order(found)
 }
 
 // Whether the query seems to have a tie in it, as "the mother of Karim" does.

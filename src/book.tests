@@ -10,7 +10,9 @@ const notes: List<Note> = [
 ]
 
 fn listed(page: Page) -> Text {
-  entries(small_tower(), notes, page).map(entry => "{entry.role} {entry.resident.name}").join(", ")
+  entries(small_tower(), notes, Set(), [], page)
+    .map(entry => "{entry.role} {entry.resident.name}")
+    .join(", ")
 }
 
 fn found(query: Str) -> Text {

@@ -46,6 +46,7 @@ fn title(app: App) -> Text {
     :household(flat) => "Household of flat {flat.number()}"
     :relatives(id) => "Relatives of {app.game.tower().residents[id].full_name()}"
     :notebook => "Your notebook"
+    :suspects => "Suspects"
   }
 }
 
@@ -110,7 +111,13 @@ fn mark(app: App, one: Resident) -> Run {
 
 fn card(app: App, selected: Resident?) {
   one = selected else return ui.panel("", width: :fixed(card_width), () => {
-    ui.text("Nobody in the book fits that.", style: styles.faint)
+    why = if app.place.page is :suspects {
+      "No suspects are left."
+    } else {
+      "Nobody in the book fits that."
+    }
+
+    ui.text(why, style: styles.faint)
     if app.place.page is :search(query) and book.has_word_of(query) {
       ui.text("Type just the end of the line, then press → for relatives and partners.")
     }

@@ -19,7 +19,7 @@ const keys: List<(Str, Str)> = [
   ("← Esc", "go back a page, or back to the whole book"),
   ("[ ]", "move to the label's previous line, or its next"),
   ("* !", "star them for the current line, or everyone on the page"),
-  ("#", "open your notebook"),
+  ("/ #", "open your suspects, or your notebook"),
   ("Enter", "deliver the parcel to them"),
 ]
 

@@ -6,8 +6,10 @@ import ./game { Game }
 import ./senders
 import ./stars { Star }
 
+const home = "\x1b[H"
 const down = "\x1b[B"
 const right = "\x1b[C"
+const left = "\x1b[D"
 const escape = "\x1b"
 
 // Tower 1, after the uncle's call. Parcel 5 has two lines and is Soheir Ghali's, and 18 has three.
@@ -158,4 +160,103 @@ test "! counts someone who is listed twice once" {
   expect desk.app.stars.size == 12
   desk.press("!")
   expect desk.app.stars.is_empty()
+}
+
+// Each row's margin and name, on a page without roles.
+fn Desk.listing(self) -> List<Text> {
+  @rows().map(row => "{row.char_list()[..18].map(c => "{c}").join("").trim_end()}")
+}
+
+// The name on the card.
+fn Desk.selected(self) -> Text {
+  (_, some(title)) = @screen.cut_text("╮╭ ") else panic("nobody is selected in\n{@screen}")
+  title.cut_text(" ─").0
+}
+
+const six_suspects: List<Text> = [
+  "12 Soheir Ghali",
+  " 2 Farida Fahmy",
+  "1  Mariam Naguib",
+  "1  Nadia Awad",
+  "1  Nour Ghali",
+  " 2 Samir Fahmy",
+]
+
+// Both lines of parcel 5 have been worked through, and line 2 is current.
+fn desk_with_six_suspects() -> Desk {
+  var desk = desk_at(5)
+  for name in ["mariam naguib", "nadia awad", "nour ghali", "soheir ghali"] {
+    desk.press("{escape}{name}*")
+  }
+
+  desk.press("]{escape}hoda helmy-!")
+  expect desk.screen.contains("Household of flat 3A") and desk.margin("Soheir Ghali") == "12 "
+  expect desk.margin("Samir Fahmy") == " 2 " and desk.margin("Farida Fahmy") == " 2 "
+  desk.press("/")
+  desk
+}
+
+test "with nobody to list, the suspects page stays shut and says how to star someone" {
+  var desk = desk_at(5)
+  desk.press("/")
+  expect desk.screen.contains("171 found") and not desk.screen.contains("╭ Suspects")
+  expect desk.screen.contains(" You have no suspects. Select someone, and press * to star them.")
+}
+
+test "the suspects have the most stars first, and ties in the book's order" {
+  desk = desk_with_six_suspects()
+  expect desk.screen.contains("╭ Suspects ") and desk.listing() == six_suspects
+}
+
+test "the selection follows a suspect up and down the page" {
+  var desk = desk_with_six_suspects()
+  desk.press("{down.repeat(4)}*")
+  expect desk.listing()[0] == "12 Nour Ghali" and desk.selected() == "Nour Ghali"
+  desk.press("*")
+  expect desk.listing() == six_suspects and desk.selected() == "Nour Ghali"
+}
+
+test "a wrong door goes last, and is still selected on coming back" {
+  var desk = desk_with_six_suspects()
+  page = [six_suspects[0]] + six_suspects[2..] + ["✗✓ Farida Fahmy"]
+  desk.press("{down}\r\r\r")
+  expect desk.listing() == page and desk.selected() == "Farida Fahmy"
+  desk.press("*")
+  expect desk.listing() == page and desk.screen.contains("Farida Fahmy has already told you")
+
+  desk.press("\t!")
+  expect desk.listing().sorted() == ["   Samir Fahmy", "1  Soheir Ghali", "✗✓ Farida Fahmy"]
+  desk.press("!")
+  expect desk.listing().sorted() == [" 2 Samir Fahmy", "12 Soheir Ghali", "✗✓ Farida Fahmy"]
+  desk.press(left)
+  expect desk.listing() == page and desk.selected() == "Farida Fahmy"
+}
+
+test "coming back finds the same person on another row, or the first row if they've left" {
+  var desk = desk_with_six_suspects()
+  back = each(left, "\x7f\x7f{left}")
+  desk.press("{down.repeat(3)}adel habib*{back}")
+  expect desk.listing()[4] == "1  Nadia Awad" and desk.selected() == "Nadia Awad"
+  desk.press("nadia awad[*{back}")
+  expect desk.listing().size == 6 and desk.selected() == "Soheir Ghali"
+}
+
+test "a suspects page that empties says so" {
+  var desk = desk_at(5)
+  desk.press("sara lotfy*/")
+  desk.press(each("*", "!", "\t*{left}"))
+  expect desk.screen.contains("╭ Suspects ") and desk.rows().is_empty()
+  expect desk.screen.contains("No suspects are left.")
+
+  desk.press("*!\t\r")
+  expect desk.app.stars.is_empty() and desk.app.dialog is none
+}
+
+test "a suspect who moves down a long page stays in sight" {
+  var desk = desk_at(18)
+  desk.press("mourad!{escape}helmy!/{home}")
+  first = desk.selected()
+  expect desk.rows().size < desk.app.entries().size
+  desk.press("\r\r\r")
+  expect desk.selected() == first and desk.margin(first).contains("✗")
 }

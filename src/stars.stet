@@ -8,6 +8,8 @@ pub type Stars = Set<Star>
 
 pub fn is_starred(stars: Stars, id: ResidentId) -> Bool { stars.any(star => star.resident == id) }
 
+pub fn star_count(stars: Stars, id: ResidentId) -> Int { stars.count(star => star.resident == id) }
+
 // Stars these people for a line, or unstars them if they all have that star already.
 pub fn toggle(edit stars: Stars, people: [ResidentId], line: Size) {
   chosen = Set.of(people.map(resident => Star { resident, line }))

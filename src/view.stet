@@ -45,6 +45,7 @@ fn desk(edit app: App) {
     ("[ ]", "line"),
     ("*", "star"),
     ("!", "all"),
+    ("/", "suspects"),
     ("#", "notebook"),
     ("?", "help"),
     ("^Q", "quit"),
@@ -55,7 +56,7 @@ fn desk(edit app: App) {
 // Shows the last few pages, since it's easy to lose one's place in a long line of an address.
 fn status_line(app: App) {
   if not app.notice.is_empty() { return ui.label(" {app.notice}", style: styles.lit) }
-  pages = app.trail.last_items(pages_shown - 1).map(place => place.page) + [app.place.page]
+  pages = app.trail.last_items(pages_shown - 1).map(visit => visit.place.page) + [app.place.page]
   steps = pages.map(page => page_name(app, page)).filter(name => not name.is_empty())
   ui.label(" {steps.join(" › ")}", style: styles.faint)
 }
@@ -66,6 +67,7 @@ fn page_name(app: App, page: Page) -> Text {
     :household(flat) => flat.number()
     :relatives(id) => "{app.game.tower().residents[id].name}'s relatives"
     :notebook => "notebook"
+    :suspects => "suspects"
   }
 }
 
@@ -86,6 +88,7 @@ fn handle_keys(edit app: App) {
   if ui.is_pressed(:char('-')) { app.open_neighbors(:below) }
   if ui.is_pressed(:char('=')) { app.open_neighbors(:across) }
   if ui.is_pressed(:char('#')) { app.open_notebook() }
+  if ui.is_pressed(:char('/')) { app.open_suspects() }
   if ui.is_pressed(:char(']')) { app.move_line(1) }
   if ui.is_pressed(:char('[')) { app.move_line(-1) }
   if ui.is_pressed(:char('*')) { app.toggle_star() }

@@ -164,6 +164,7 @@ const any_keys: List<Text> = [
   "=",
   "*",
   "!",
+  "/",
   "[",
   "]",
   "#",
