@@ -44,7 +44,11 @@ pub type App {
   }
   claim every method except [deliver] { identical(@game, old @game) }
 
-pub fn App.new(tower_number: Int, take game: Game) -> App { App { tower_number, game } }
+// What a wrong door has said replaces any stars that it's given here.
+pub fn App.new(tower_number: Int, take game: Game, take guesses: Stars = Set()) -> App {
+  guesses.retain(star => game.miss_at(star.resident) is none)
+  App { tower_number, game, stars: guesses }
+}
 
 pub fn App.entries_on(self, page: Page) -> List<Entry> {
   book.entries(@game.tower(), @game.notebook(), @stars, @game.wrong_doors(), page)

@@ -179,11 +179,14 @@ test "a player who leaves and comes back sees the same marks and tip as one who 
   }
 }
 
-test "every way of leaving prints the wrong doors, whatever is on the screen" {
+test "every way of leaving prints the stars and the wrong doors, whatever is on the screen" {
   set_time_limit(120s)
   run_as_written()
   Env.arguments = ["--tower", "1", "--parcel", "5"]
-  Stdin.after(1s, "\rSara Lotfy\r\r" + each("", "\r", "\r?", "\r\x1bFarida Fahmy\r"))
+  Stdin.after(
+    1s,
+    "\rNour Ghali]*\x1bSara Lotfy\r\r" + each("", "\r", "\r?", "\r\x1bFarida Fahmy\r"),
+  )
   match each(0..4) {
     0 => Stdin.after(2s, "\x11")
     1 => Stdin.after(2s, "\x03")
@@ -192,7 +195,9 @@ test "every way of leaving prints the wrong doors, whatever is on the screen" {
   }
 
   _ = main()
-  expect Stdout.out.ends_with("  --tower 1 --parcel 5 --tips 0 --wrong Sara-Lotfy\n")
+  expect Stdout.out.ends_with(
+    "  --tower 1 --parcel 5 --tips 0 --stars Nour-Ghali:2 --wrong Sara-Lotfy\n"
+  )
 }
 
 test "the way back leads to a tower that was chosen at random" {
@@ -250,4 +255,99 @@ test "doors that couldn't have been wrong are refused in one line, before the sc
 test "wrong doors need a tower" {
   expect play("--wrong Sara-Lotfy", "\r") == 2 and Stdout.out.is_empty()
   expect Log.lines == ["parcels: --wrong needs --tower (see --help)"]
+}
+
+// The margin and the name of each row on the suspects page.
+fn suspects(screen: Str) -> List<Text> {
+  (_, some(page)) = screen.cut_text("╭ Suspects ") else return []
+  page.lines()
+    .filter(line => line.starts_with("│"))
+    .map(line => "{line.char_list()[1..19].map(c => "{c}").join("").trim_end()}")
+    .filter(row => not row.is_empty())
+}
+
+test "stars are still on their lines after leaving, until the parcel is delivered" {
+  line_1 = "Mariam Naguib*\x1bNadia Awad*\x1bNour Ghali*\x1bSoheir Ghali*\x1b"
+  keys = "\r{line_1}]Hoda Helmy-!/\x1b[B\r\r\r"
+  left = sit_down("--tower 1 --parcel 5 --tips 60", keys)
+  way_back = left.parting_line.trim()
+  expect way_back
+    == "--tower 1 --parcel 5 --tips 60 --stars Mariam-Naguib:1,Nadia-Awad:1,"
+      + "Nour-Ghali:1,Samir-Fahmy:2,Soheir-Ghali:12 --wrong Farida-Fahmy"
+
+  back = sit_down(way_back, "\r/").screen
+  expect back.contains("▸1 ")
+    and suspects(back) == suspects(left.screen)
+    and suspects(back).size == 6
+  expect sit_down(way_back, "\r/]\r\r").screen.contains("a tip of 10 pounds")
+
+  next = sit_down(way_back, "\r/]\r\r\r/")
+  expect next.screen.contains("▸1 ") and not next.screen.contains("╭ Suspects")
+  expect next.parting_line.trim() == "--tower 1 --parcel 6 --tips 70"
+}
+
+// Adel Habib fits no line.
+test "stars are taken in any case and order, and repeats add together" {
+  args = "--tower 1 --parcel 18 --stars "
+    + "nadia-fahmy:31,Soheir-Ghali:23,Nadia-Fahmy:2,Mona-Fahmy:12,Adel-Habib:3"
+  three: List<Text> = ["123Nadia Fahmy", "12 Mona Fahmy", " 23Soheir Ghali"]
+  expect suspects(sit_down(args, "\r/").screen) == three + ["  3Adel Habib"]
+
+  left = sit_down(args, "\r/[\x1b[F*")
+  expect suspects(left.screen) == three
+  expect left.screen.contains("▸3 ") and left.screen.contains("╭ Nadia Fahmy ")
+  expect left.parting_line.trim()
+    == "--tower 1 --parcel 18 --tips 0 --stars Mona-Fahmy:12,Nadia-Fahmy:123,Soheir-Ghali:23"
+}
+
+test "a line that's given twice is starred once, and the last --stars counts" {
+  args = "--tower 1 --parcel 5 --stars Nour-Ghali:2 --stars Sara-Lotfy:11,SARA-LOTFY:1"
+  expect sit_down(args, "").parting_line.ends_with("--tips 0 --stars Sara-Lotfy:1")
+}
+
+test "stars for a wrong door are dropped" {
+  left = sit_down("--tower 1 --parcel 5 --stars Sara-Lotfy:12 --wrong Sara-Lotfy", "\r/")
+  expect suspects(left.screen) == ["✗✗ Sara Lotfy"]
+  expect left.parting_line.trim() == "--tower 1 --parcel 5 --tips 0 --wrong Sara-Lotfy"
+}
+
+test "every resident can have stars at once, on any lines" {
+  tower = each(1, 2027, -7)
+  names = senders.invent_week(tower).tower.residents.map(one => one.full_name()).sorted()
+  lines = ["1", "2", "3", "12", "13", "23", "123"]
+  entries = List.filled_by(names.size, i => "{names[i].replace(" ", "-")}:{lines[i % 7]}")
+  start = "--tower {tower} --parcel 18 --tips 85 --stars"
+  expect sit_down("{start} {entries.reversed().join(",")}", "\r/").parting_line.trim()
+    == "{start} {entries.join(",")}"
+}
+
+test "stars that no game could have are refused in one line, before the screen opens" {
+  run_as_written()
+  stars = each(
+    "",
+    ",",
+    ":1",
+    "Sara-Lotfy",
+    "Sara-Lotfy:",
+    "Sara-Lotfy:0",
+    "Sara-Lotfy:3",
+    "Sara-Lotfy:13",
+    "Sara-Lotfy:+1",
+    "Sara-Lotfy:١",
+    "Sara-Lotfy:1:2",
+    "Sara-Lotfy:1,",
+    "Sara-Lotfy:1,2",
+    "Sara\nLotfy:1",
+    "Sara-Nobody:1",
+    "Farida-Fahmy:3",
+  )
+  Env.arguments = ["--tower", "1", "--parcel", "5", "--stars", stars, "--wrong", "Farida-Fahmy"]
+  expect main() == 2 and Stdout.out.is_empty()
+  expect Log.lines.size == 1 and Log.lines[0].starts_with("parcels: --stars ")
+  expect not Log.lines[0].contains("\n")
+}
+
+test "stars need a tower" {
+  expect play("--stars Sara-Lotfy:1", "\r") == 2 and Stdout.out.is_empty()
+  expect Log.lines == ["parcels: --stars needs --tower (see --help)"]
 }
