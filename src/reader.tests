@@ -128,7 +128,7 @@ fn Reader.sayings(self, lines: [Text]) -> List<(Text, Bool)> {
 const small_talk: List<Text> = [
   "Type the name or trade at the END of a line, and work backward through relatives and neighbors",
   "What you heard on Saturday will be on a label by Monday",
-  "Star everyone who fits one line with *, and see which stars you meet again on the next",
+  "Star everyone who fits a line with *, move to the next line with ], and press / to see who has the most stars",
   "Today's labels would make a lawyer weep",
 ]
 

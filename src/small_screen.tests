@@ -144,3 +144,31 @@ test "each row's role, name, trade, flat and first piece of gossip are shown in 
   desk.press(each("\r", "\r#"))
   desk.expect_whole_rows()
 }
+
+test "Tuesday's advice is to star line by line" {
+  var desk = Desk { app: App.new(1, Game.new(senders.invent_week(1), 9)) }
+  desk.press("")
+  expect desk.box("Tuesday")
+    == "Your uncle rings to say that the groom has been found. \"Three lines to a label now? Then "
+      + "they've begun to trust you. Star everyone who fits a line with *, move to the next line "
+      + "with ], and press / to see who has the most stars.\" Enter open the book"
+}
+
+test "the key lines and the help are shown in full" {
+  var desk = Desk { app: App.new(1, Game.new(senders.invent_week(1), 17)) }
+  desk.press("\r")
+  expect desk.screen.lines().last_items(2).map(line => "{line.trim()}") == [
+    "Tab household  → relatives  + above  - below  = across  ← back  Esc new search",
+    "Enter deliver  [ ] line  * star  ! all  / suspects  # notebook  ? help  ^Q quit",
+  ]
+
+  desk.press("?")
+  help = desk.box("How to find someone")
+  expect help.starts_with("Every line on the label")
+    and help.ends_with(
+      "[ ] move to the label's previous line, or its next "
+        + "* ! star them for the current line, or everyone on the page "
+        + "/ # open your suspects, or your notebook "
+        + "Enter deliver the parcel to them Enter close"
+    )
+}

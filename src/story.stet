@@ -91,8 +91,8 @@ pub fn morning(day: Day) -> List<Text> {
     ]
     :tuesday => [
       "Your uncle rings to say that the groom has been found.",
-      "\"Three lines to a label now? Then they've begun to trust you. Star everyone who fits one "
-        + "line with *, and see which stars you meet again on the next.\"",
+      "\"Three lines to a label now? Then they've begun to trust you. Star everyone who fits a "
+        + "line with *, move to the next line with ], and press / to see who has the most stars.\"",
     ]
     :wednesday => [
       "Your uncle rings on the second day of the wedding, with his mouth full.",
