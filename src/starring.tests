@@ -1,4 +1,5 @@
 // Working through a label line by line, as the player sees it at 80 by 24.
+import random
 import extra/term_ui as ui
 import ./app { App }
 import ./desk { Desk }
@@ -259,4 +260,92 @@ test "a suspect who moves down a long page stays in sight" {
   expect desk.rows().size < desk.app.entries().size
   desk.press("\r\r\r")
   expect desk.selected() == first and desk.margin(first).contains("✗")
+}
+
+// What a player with a pencil would keep, by full name. It's written from the rules, and takes only
+// what a door says from the game.
+type Paper {
+  line: Int = 1,
+  stars: Set<(Text, Int)> = Set(),
+  wrong_doors: Map<Text, List<Bool>> = Map(),
+}
+
+fn Paper.toggle(edit self, names: [Text]) {
+  marks = names.filter(name => not @wrong_doors.has(name)).map(name => (copy name, @line))
+  has_all = marks.all(mark => @stars.has(mark))
+  for mark in marks {
+    if has_all { @stars.swap_remove(mark) } else { @stars.add(mark) }
+  }
+}
+
+fn Paper.margin(self, name: Text) -> Text {
+  if @wrong_doors.get(name) is some(fitted) {
+    return fitted.map(fits => if fits { "✓" } else { "✗" }).join("")
+  }
+
+  [1, 2, 3].map(line => if @stars.has((copy name, line)) { "{line}" } else { " " }).join("")
+}
+
+fn Paper.suspects(self) -> List<Text> {
+  starred = Set.of(@stars.map(((name, _)) => copy name)).keys().sorted()
+  [3, 2, 1].flat_map(
+    count => starred.filter(name => @stars.count(((of, _)) => of == name) == count)
+  ) + @wrong_doors.keys().sorted()
+}
+
+test "after any keys, the margin, the suspects and the selection agree with paper" {
+  set_time_limit(120s)
+  var rng = random.new(each(1..=6)), desk = desk_at(18), paper = Paper {}
+  keys: List<Text> = [
+    "*",
+    "*",
+    "!",
+    "]",
+    "[",
+    "/",
+    "/",
+    down,
+    down,
+    "\t",
+    right,
+    "+",
+    left,
+    "sara",
+    "\r",
+  ]
+  for _ in 0..150 {
+    key = keys[rng.below(keys.size)]
+    page = desk.app.entries().map(entry => entry.resident.full_name())
+    selected = desk.app.selected().map(one => one.full_name())
+    desk.press(key)
+    match key {
+      "]" => paper.line = paper.line % 3 + 1
+      "[" => paper.line = (paper.line + 1) % 3 + 1
+      "*" => if selected is some(name) { paper.toggle([copy name]) }
+      "!" => if Set.of(page).size <= 12 { paper.toggle(page) }
+      "\r" => if selected is some(name) {
+        desk.press("\r")
+
+        // It was the owner, so the week is over.
+        some(:refused(miss)) = desk.app.dialog else return
+        paper.wrong_doors[name] = miss.fitted
+        paper.stars.retain(((of, _)) => of != name)
+        desk.press("\r")
+      }
+      else => {}
+    }
+
+    expect desk.current_line() == "{paper.line}"
+    expect desk.app.entries_on(:suspects).map(entry => entry.resident.full_name())
+      == paper.suspects()
+    if desk.app.selected() is some(one) {
+      expect desk.margin(one.full_name()) == paper.margin(one.full_name())
+    }
+
+    if desk.app.place.page is :suspects and key is "*" | "!" | "\r" {
+      stays = paper.suspects().any(name => name == selected)
+      expect desk.app.selected()?.full_name()
+        == if stays { selected } else { paper.suspects().first() }
+    }
+  }
 }
