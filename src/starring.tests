@@ -317,6 +317,7 @@ test "after any keys, the margin, the suspects and the selection agree with pape
     key = keys[rng.below(keys.size)]
     page = desk.app.entries().map(entry => entry.resident.full_name())
     selected = desk.app.selected().map(one => one.full_name())
+    if key == "\r" and selected == "Nadia Fahmy" { continue }  // Her door would end the week.
     desk.press(key)
     match key {
       "]" => paper.line = paper.line % 3 + 1
@@ -325,9 +326,7 @@ test "after any keys, the margin, the suspects and the selection agree with pape
       "!" => if Set.of(page).size <= 12 { paper.toggle(page) }
       "\r" => if selected is some(name) {
         desk.press("\r")
-
-        // It was the owner, so the week is over.
-        some(:refused(miss)) = desk.app.dialog else return
+        some(:refused(miss)) = desk.app.dialog else panic("only the owner takes it")
         paper.wrong_doors[name] = miss.fitted
         paper.stars.retain(((of, _)) => of != name)
         desk.press("\r")
