@@ -1,12 +1,12 @@
 // The state of the interface, and what the player can do to it.
 import ./address { Link }
-import ./book { Entry, Page, lists, lists_bonds, lists_gossip, lists_kin }
+import ./book { Entry, Page, lists, lists_bonds, lists_gossip, lists_kin, lists_suspects }
 import ./calendar { parcels_per_day }
 import ./floor_plan { Direction, Flat }
 import ./game { Game, Miss }
 import ./lore { Note }
 import ./resident { Resident, ResidentId }
-import ./stars { Star, Stars }
+import ./stars { Star, Stars, is_toggled }
 
 // On a page of more people than this, they can't all be starred at once.
 const most_starred_at_once = 12
@@ -43,9 +43,32 @@ pub type App {
     @tower_number == old @tower_number and @game.has_same_week(old @game)
   }
   claim every method except [deliver] { identical(@game, old @game) }
+  claim every method except [move_line, deliver] { @line == old @line }
+  // Only the player adds a star.
+  claim every method except [toggle_star, toggle_page_stars, toggle_stars, deliver] {
+    @stars == old @stars
+  }
+  claim every star in @stars { not @game.was_refused_by(star.resident) }
+  // `--stars` would refuse any other.
+  claim is_a_line(@game, @line) and every star in @stars { is_on_label(@game, star) }
+
+// Line 0 is current even when the week is over, and there's no label.
+fn is_a_line(game: Game, line: Size) -> Bool {
+  line == 0 or not game.is_over() and line < game.address().parts.size
+}
+
+fn is_on_label(game: Game, star: Star) -> Bool {
+  star.resident < game.tower().residents.size and is_a_line(game, star.line)
+}
 
 // What a wrong door has said replaces any stars that it's given here.
 pub fn App.new(tower_number: Int, take game: Game, take guesses: Stars = Set()) -> App {
+  require guesses.all(star => is_on_label(game, star))
+  claim result.line == 0 and every star: Star {
+    result.stars.has(star)
+      == ((old guesses).has(star) and not (old game).was_refused_by(star.resident))
+  }
+
   guesses.retain(star => game.miss_at(star.resident) is none)
   App { tower_number, game, stars: guesses }
 }
@@ -54,7 +77,14 @@ pub fn App.entries_on(self, page: Page) -> List<Entry> {
   book.entries(@game.tower(), @game.notebook(), @stars, @game.wrong_doors(), page)
 }
 
-pub fn App.entries(self) -> List<Entry> { @entries_on(@place.page) }
+pub fn App.entries(self) -> List<Entry> {
+  // However the player came to the suspects, and whatever has changed since, they're up to date.
+  claim if @place.page is :suspects {
+    lists_suspects(result, @game.tower(), @stars, @game.wrong_doors())
+  }
+
+  @entries_on(@place.page)
+}
 
 // The resident whom the keys act on. There's none if the page is empty.
 pub fn App.selected(self) -> Resident? { @entries().get(@place.row)?.resident }
@@ -156,6 +186,16 @@ pub fn App.move_line(edit self, step: Int) {
 }
 
 pub fn App.toggle_star(edit self) {
+  // Just one star changes, and it makes no difference who really fits the line.
+  claim if (old self).selected() is some(one) and not @game.was_refused_by(one.id) {
+    every star: Star {
+      (@stars.has(star) != (old @stars).has(star))
+        == (star.resident == one.id and star.line == @line)
+    }
+  } else {
+    @stars == old @stars
+  }
+
   one = @selected() else return
   if @game.miss_at(one.id) is not none {
     @notice = "{one.full_name()} has already told you which lines fit. No need to guess."
@@ -167,14 +207,47 @@ pub fn App.toggle_star(edit self) {
 
 // Stars or unstars everyone on the page but the wrong doors.
 pub fn App.toggle_page_stars(edit self) {
-  people = Set.of(@entries().map(entry => entry.resident.id))
+  claim if (old self).entries() returns page {
+    if Set.of(page.map(entry => entry.resident.id)).size > 12 {
+      @stars == old @stars
+    } else {
+      every star: Star {
+        @stars.has(star)
+          == if star.line == @line
+              and not @game.was_refused_by(star.resident)
+              and any entry in page { entry.resident.id == star.resident } {
+                any entry in page {
+                  not @game.was_refused_by(entry.resident.id)
+                    and not (old @stars).has(Star { resident: entry.resident.id, line: @line })
+                }
+              } else {
+                (old @stars).has(star)
+              }
+      }
+    }
+  }
+
+  listed = @entries()
+  people = Set.of(listed.map(entry => entry.resident.id))
   if people.size > most_starred_at_once {
     @notice =
       "There are {people.size} people on this page, and ! stars at most {most_starred_at_once}."
     return
   }
 
-  @toggle_stars(people.keys().filter(id => @game.miss_at(id) is none))
+  untried = people.keys().filter(id => @game.miss_at(id) is none)
+  prove every id: ResidentId {
+    untried.has(id)
+      == (not @game.was_refused_by(id) and any entry in listed { entry.resident.id == id })
+  }
+
+  prove (any resident in untried { not @stars.has(Star { resident, line: @line }) })
+    == any entry in listed {
+      not @game.was_refused_by(entry.resident.id)
+        and not @stars.has(Star { resident: entry.resident.id, line: @line })
+    }
+
+  @toggle_stars(untried)
 }
 
 pub fn App.go_back(edit self) {
@@ -212,11 +285,13 @@ pub fn App.deliver(edit self, one: Resident) {
       and @game.tips == before.tips + earned
       and @game.notebook() == before.notebook() + [note]
       and @stars.is_empty()
+      and @line == 0
   } else {
     @dialog is some(:refused(miss))
       and miss.resident == one.id
       and miss.is_true_of(before.address(), before.tower(), before.notebook())
       and @game.delivered == before.delivered
+      and @line == old @line
       and every star: Star {
         @stars.has(star) == ((old @stars).has(star) and star.resident != one.id)
       }
@@ -246,6 +321,12 @@ pub fn App.close_dialog(edit self) {
 }
 
 fn App.toggle_stars(edit self, people: [ResidentId]) {
+  proved require every id in people {
+    id < @game.tower().residents.size and not @game.was_refused_by(id)
+  }
+
+  claim is_toggled(old @stars, @stars, people, @line)
+
   selected = @selected()?.id
   stars.toggle(edit @stars, people, @line)
   @keep_selected(selected)

@@ -3,7 +3,7 @@ import ./address { Link }
 import ./floor_plan { Flat }
 import ./lore { Lore, Note, tells_about, tells_of }
 import ./resident { Kin, Resident, ResidentId }
-import ./stars { Stars, is_starred, star_count }
+import ./stars { Stars, has_a_star, is_starred, star_count }
 import ./tower { Tower }
 
 pub type Page = search(Text) | household(Flat) | relatives(ResidentId) | notebook | suspects
@@ -46,6 +46,18 @@ pub spec fn lists_gossip(entries: [Entry], tower: Tower, notes: [Note]) -> Bool 
   }
 }
 
+// The page has just the starred and the wrong doors, once each.
+pub spec fn lists_suspects(
+  entries: [Entry],
+  tower: Tower,
+  stars: Stars,
+  wrong_doors: [ResidentId],
+) -> Bool {
+  entries.all_distinct(entry => entry.resident.id) and every one in tower.residents {
+    lists(entries, one, "") == (has_a_star(stars, one.id) or wrong_doors.has(one.id))
+  }
+}
+
 pub fn entries(
   tower: Tower,
   notes: [Note],
@@ -66,6 +78,7 @@ pub fn entries(
   }
 
   claim if page is :notebook { lists_gossip(result, tower, notes) }
+  claim if page is :suspects { lists_suspects(result, tower, stars, wrong_doors) }
 
   match page {
     :search(query) => search(tower, notes, query).map(resident => Entry { resident })
@@ -148,6 +161,12 @@ fn note_entries(tower: Tower, note: Note) -> List<Entry> {
 // Wrong doors come last, since they have no stars. The sort is stable, so ties keep the book's
 // order.
 fn suspects(tower: Tower, stars: Stars, wrong_doors: [ResidentId]) -> List<Resident> {
+  claim result.all_distinct(one => one.id)
+  claim every one: Resident {
+    result.has(one)
+      == (tower.residents.has(one) and (has_a_star(stars, one.id) or wrong_doors.has(one.id)))
+  }
+
   listed = tower.residents.filter(one => is_starred(stars, one.id) or wrong_doors.has(one.id))
   in_book_order(listed).sorted_by(one => -star_count(stars, one.id))
 }

@@ -101,6 +101,7 @@ pub proof fn resuming_gives_the_same_game(left: App, week: Week) {
   claim resumed.game.tips == left.game.tips
   claim resumed.game.next_tip() == left.game.next_tip()
   claim resumed.game.misses == left.game.misses
+  claim resumed.stars == left.stars
 }
 
 // A resident's name as the options have it, which a shell takes as one word.
