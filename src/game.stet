@@ -1,5 +1,6 @@
 // The player's way through the week. Nothing here knows about the screen.
 import ./address { Address }
+import ./floor_plan { Floor }
 import ./lore { Note }
 import ./resident { ResidentId }
 import ./tower { Tower }
@@ -19,10 +20,13 @@ pub type Game {
   pub readonly tips: Size,
   // The wrong deliveries of the parcel in hand, the latest last.
   pub readonly misses: List<Miss> = [],
+  // Whether the player has rung the uncle about the parcel in hand.
+  pub readonly has_rung: Bool = false,
 }
   claim @delivered <= @week.parcels.size
   claim @tips <= 20 * @delivered
   claim every method { identical(@week, old @week) }
+  claim if @has_rung { @delivered < @week.parcels.size }
   claim @misses.all_distinct(miss => miss.resident)
   // The label shows a wrong door's marks again later, so they have to stay true.
   claim every miss in @misses {
@@ -45,8 +49,13 @@ pub spec fn Game.was_refused_by(self, id: ResidentId) -> Bool {
   any miss in @misses { miss.resident == id }
 }
 
-// The tip as NOTES.md gives it, by how many different wrong doors were tried.
-pub spec fn tip_after(wrong_doors: Int) -> Int {
+// The tip as NOTES.md gives it, by how many different wrong doors were tried, and whether the uncle
+// was rung.
+pub spec fn tip_after(wrong_doors: Int, has_rung: Bool) -> Int {
+  if has_rung {
+    return if wrong_doors == 0 { 10 } else { 5 }
+  }
+
   if wrong_doors == 0 { 20 } else if wrong_doors == 1 { 10 } else { 5 }
 }
 
@@ -94,15 +103,33 @@ pub fn Game.address(self) -> read Address {
   @week.parcels[@delivered].address
 }
 
-// What the parcel in hand will earn. Word gets around if it has been to other doors first.
-pub fn Game.next_tip(self) -> Size {
-  claim result == tip_after(@misses.size)
+// Word gets around about each wrong door, and about a call to the uncle.
+table tip_for(slips: Size) -> Size {
+  0    => best_tip
+  1    => best_tip / 2
+  else => best_tip / 4
+}
 
-  match @misses.size {
-    0 => best_tip
-    1 => best_tip / 2
-    else => best_tip / 4
-  }
+// What the parcel in hand will earn.
+pub fn Game.next_tip(self) -> Size {
+  claim result == tip_after(@misses.size, @has_rung)
+
+  if @has_rung { @tip_with_call() } else { tip_for(@misses.size) }
+}
+
+// What it will earn once the uncle has been rung.
+pub fn Game.tip_with_call(self) -> Size { tip_for(@misses.size + 1) }
+
+pub fn Game.ring(edit self) {
+  require not @is_over()
+
+  @has_rung = true
+}
+
+// The floor that the uncle gave for the parcel in hand. There's none until he has been rung.
+pub fn Game.uncles_answer(self) -> Floor? {
+  if not @has_rung { return none }
+  @tower().residents[@week.parcels[@delivered].recipient].flat.floor
 }
 
 pub fn Game.deliver(edit self, id: ResidentId) -> Outcome {
@@ -124,14 +151,17 @@ pub fn Game.deliver(edit self, id: ResidentId) -> Outcome {
       and miss.is_true_of(before.address(), before.tower(), before.notebook())
   }
 
-  // Only a delivery earns a tip, and the next parcel begins with no wrong doors.
+  // Only a delivery earns a tip, and the next parcel begins with no wrong doors and no call.
   claim if result is :accepted(_) {
-    @tips == before.tips + tip_after(before.misses.size) and @misses.is_empty()
+    @tips == before.tips + tip_after(before.misses.size, before.has_rung)
+      and @misses.is_empty()
+      and not @has_rung
   }
 
   // A wrong door takes nothing that was earned, and counts once however often it's tried.
   claim if result is :refused(_) {
     @tips == before.tips
+      and @has_rung == before.has_rung
       and @misses.size == before.misses.size + if before.was_refused_by(id) { 0 } else { 1 }
       and every door: ResidentId {
         @was_refused_by(door) == (door == id or before.was_refused_by(door))
@@ -142,6 +172,7 @@ pub fn Game.deliver(edit self, id: ResidentId) -> Outcome {
     @tips += @next_tip()
     @delivered += 1
     @misses.clear()
+    @has_rung = false
     return :accepted(@week.notes[@delivered - 1])
   }
 

@@ -44,3 +44,34 @@ test "each wrong door halves the tip, down to five pounds" {
   _ = game.deliver(hoda)
   expect game.tips == [20, 10, 5, 5][wrong_doors] and game.next_tip() == 20
 }
+
+test "a call costs as much as one more wrong door, wherever it comes and however often" {
+  wrong_doors = each(0..=3)
+  doors_before_call = each(0..=wrong_doors)
+  var game = Game.new(short_week())
+  doors = [mona, dina, laila]
+  for id in doors[..doors_before_call] { _ = game.deliver(id) }
+  for _ in 0..each(1, 2) { game.ring() }
+  for id in doors[doors_before_call..wrong_doors] { _ = game.deliver(id) }
+  _ = game.deliver(hoda)
+  expect game.tips == [10, 5, 5, 5][wrong_doors]
+}
+
+test "the uncle's answer lasts from the call until the parcel is delivered" {
+  var game = Game.new(short_week())
+  expect game.uncles_answer() is none
+  game.ring()
+  expect game.uncles_answer() == 3
+  _ = game.deliver(mona)
+  expect game.uncles_answer() == 3
+  _ = game.deliver(hoda)
+  expect game.uncles_answer() is none and game.next_tip() == 20
+}
+
+test "a call leaves the tips that were already earned" {
+  var game = Game.new(short_week(), 1, 20)
+  game.ring()
+  expect game.tips == 20
+  _ = game.deliver(nabil)
+  expect game.tips == 30
+}
