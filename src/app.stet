@@ -2,7 +2,7 @@
 import ./address { Link }
 import ./book { Entry, Page, lists, lists_bonds, lists_gossip, lists_kin, lists_suspects }
 import ./calendar { parcels_per_day }
-import ./floor_plan { Direction, Flat }
+import ./floor_plan { Direction, Flat, Floor }
 import ./game { Game, Miss }
 import ./lore { Note }
 import ./resident { Resident, ResidentId }
@@ -23,6 +23,8 @@ pub type Dialog =
   | knock(Resident)
   | refused(Miss)
   | accepted(Resident, Note, tip: Size)
+  | call_price
+  | uncle(Floor)
   | ending
 
 pub type App {
@@ -42,7 +44,7 @@ pub type App {
   claim every method {
     @tower_number == old @tower_number and @game.has_same_week(old @game)
   }
-  claim every method except [deliver] { identical(@game, old @game) }
+  claim every method except [deliver, ring] { identical(@game, old @game) }
   claim every method except [move_line, deliver] { @line == old @line }
   // Only the player adds a star.
   claim every method except [toggle_star, toggle_page_stars, toggle_stars, deliver] {
@@ -311,6 +313,20 @@ pub fn App.deliver(edit self, one: Resident) {
       @start_over()
     }
   }
+}
+
+// A call costs something, so it's asked about first. Hearing the answer again is free.
+pub fn App.pick_up_phone(edit self) {
+  @dialog = if @game.uncles_answer() is some(floor) { :uncle(floor) } else { :call_price }
+  @notice.clear()
+}
+
+// The player has seen the price, and agrees to it.
+pub fn App.ring(edit self) {
+  require @dialog is some(:call_price)
+
+  @game.ring()
+  @pick_up_phone()
 }
 
 pub fn App.open_help(edit self) { @dialog = :help }

@@ -3,6 +3,7 @@ import extra/term_ui as ui
 import extra/tui { Run, Style }
 import ./app { App, Dialog }
 import ./calendar { day_of }
+import ./floor_plan { Floor }
 import ./game { Miss }
 import ./key_line
 import ./lore { Note }
@@ -30,6 +31,8 @@ pub fn show(edit app: App, dialog: Dialog) {
     :knock(one) => knock(edit app, one)
     :refused(miss) => refused(edit app, miss)
     :accepted(one, note, tip) => accepted(edit app, one, note, tip)
+    :call_price => call_price(edit app)
+    :uncle(floor) => uncle(edit app, floor)
     :ending => ending(app.game.tips)
   }
 }
@@ -90,6 +93,27 @@ fn accepted(edit app: App, one: Resident, note: Note, tip: Size) {
     })
 
     if is_dismissed("go on") { app.close_dialog() }
+  })
+}
+
+fn call_price(edit app: App) {
+  (tip, lowered) = (app.game.next_tip(), app.game.tip_with_call())
+  change = if lowered == tip { "stay at {tip}" } else { "drop from {tip} to {lowered}" }
+  box("At the telephone", () => {
+    ui.text("Ring your uncle? This parcel's tip will {change} pounds.")
+    key_line.show([("Enter", "ring"), ("Esc", "think again")])
+    if ui.is_pressed(:enter) { app.ring() }
+    if ui.is_pressed(:escape) { app.close_dialog() }
+  })
+}
+
+fn uncle(edit app: App, floor: Floor) {
+  box("Your uncle, at the wedding", () => {
+    ui.text(
+      "\"Try floor {floor}. I have to go, they're bringing out the sheep.\"",
+      style: styles.lit,
+    )
+    if is_dismissed("hang up") { app.close_dialog() }
   })
 }
 

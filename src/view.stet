@@ -93,6 +93,7 @@ fn handle_keys(edit app: App) {
   if ui.is_pressed(:char('[')) { app.move_line(-1) }
   if ui.is_pressed(:char('*')) { app.toggle_star() }
   if ui.is_pressed(:char('!')) { app.toggle_page_stars() }
+  if ui.is_pressed(:char('@')) { app.pick_up_phone() }
   if ui.is_pressed(:char('?')) { app.open_help() }
   if ui.is_pressed(:left) { app.go_back() }
   if ui.is_pressed(:escape) { app.start_over() }

@@ -169,6 +169,7 @@ const any_keys: List<Text> = [
   "]",
   "#",
   "?",
+  "@",
   "\x7f",
   " ",
   "é",
