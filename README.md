@@ -15,7 +15,7 @@ It needs a terminal of at least 80 by 24. Build it with `stet build`, and then:
     tmp/main --tower 1                        # the same tower every time
     tmp/main --tower 1 --parcel 3 --tips 30   # pick up where you left off
 
-It saves no file. When you leave, it prints the options that bring you back. They include your stars with their lines, as in `--stars Nour-Ghali:1,Soheir-Ghali:12`, and any wrong doors that the parcel in hand has been to, as in `--wrong Sara-Lotfy,Farida-Fahmy`.
+It saves no file. When you leave, it prints the options that bring you back. They include your stars with their lines, as in `--stars Nour-Ghali:1,Soheir-Ghali:12`, `--rang` if you've rung your uncle about the parcel in hand, and any wrong doors that it has been to, as in `--wrong Sara-Lotfy,Farida-Fahmy`.
 
 | Key | What it does |
 |-|-|

@@ -60,14 +60,16 @@ pub spec fn tip_after(wrong_doors: Int, has_rung: Bool) -> Int {
 }
 
 // Begins as if the first `delivered` parcels had gone to their owners, and the next had been tried
-// at `wrong_doors`, in that order.
+// at `wrong_doors`, in that order. With `has_rung`, the uncle has been rung about it.
 pub fn Game.new(
   take week: Week,
   delivered: Size = 0,
   tips: Size = 0,
   wrong_doors: [ResidentId] = [],
+  has_rung: Bool = false,
 ) -> Game {
   require delivered <= week.parcels.size, tips <= best_tip * delivered
+  require if has_rung { delivered < week.parcels.size }
   require every id in wrong_doors {
     delivered < week.parcels.size
       and id < week.tower.residents.size
@@ -75,9 +77,10 @@ pub fn Game.new(
   }
 
   claim result.plays(old week) and result.delivered == delivered and result.tips == tips
+  claim result.has_rung == has_rung
   claim if wrong_doors.all_distinct(id => id) { result.wrong_doors() == wrong_doors }
 
-  var game = Game { week: Frozen.of(week), delivered, tips }
+  var game = Game { week: Frozen.of(week), delivered, tips, has_rung }
   for id in wrong_doors { _ = game.deliver(id) }
   game
 }

@@ -24,10 +24,12 @@ data Options {
   parcel: ParcelNumber = 1,  // begin at this parcel, with the notes of those before it
   tips: Size = 0,            // begin with this many pounds
   stars: Text?,              // begin with these stars, such as Nour-Ghali:1,Soheir-Ghali:12
+  rang: Bool,                // begin with the uncle already rung about this parcel
   wrong: Text?,              // begin with these wrong doors, such as Sara-Lotfy,Farida-Fahmy
 }
   where tower is not none or parcel == 1, "--parcel needs --tower",
     tower is not none or stars is none, "--stars needs --tower",
+    tower is not none or not rang, "--rang needs --tower",
     tower is not none or wrong is none, "--wrong needs --tower",
     tips <= best_tip * (parcel - 1), "--tips is more than the earlier parcels could earn"
 
@@ -63,6 +65,7 @@ data Bookmark {
   parcel: ParcelNumber,
   tips: Size,
   stars: Stars,
+  has_rung: Bool,
   wrong_doors: List<ResidentId>,
 }
 
@@ -72,6 +75,7 @@ fn Bookmark.of(app: App) -> Bookmark {
     parcel: app.game.delivered + 1,
     tips: app.game.tips,
     stars: app.stars,
+    has_rung: app.game.has_rung,
     wrong_doors: app.game.wrong_doors(),
   }
 }
@@ -79,7 +83,7 @@ fn Bookmark.of(app: App) -> Bookmark {
 fn Bookmark.open(self, take week: Week) -> App {
   claim result.game.plays(old week)
 
-  App.new(@tower, Game.new(week, @parcel - 1, @tips, @wrong_doors), @stars)
+  App.new(@tower, Game.new(week, @parcel - 1, @tips, @wrong_doors, @has_rung), @stars)
 }
 
 // Whenever the player leaves, the bookmark opens the same week at the same place. App's own claims
@@ -101,6 +105,7 @@ pub proof fn resuming_gives_the_same_game(left: App, week: Week) {
   claim resumed.game.tips == left.game.tips
   claim resumed.game.next_tip() == left.game.next_tip()
   claim resumed.game.misses == left.game.misses
+  claim resumed.game.uncles_answer() == left.game.uncles_answer()
   claim resumed.stars == left.stars
 }
 
@@ -167,12 +172,13 @@ fn farewell(app: App) -> Text {
     return "You delivered every parcel in tower {app.tower_number}, for {app.game.tips} pounds."
   }
 
-  Bookmark { tower, parcel, tips, stars, wrong_doors } = Bookmark.of(app)
+  Bookmark { tower, parcel, tips, stars, has_rung, wrong_doors } = Bookmark.of(app)
   starred = if stars.is_empty() { "" } else { " --stars {write_stars(stars, app.game.tower())}" }
+  rang = if has_rung { " --rang" } else { "" }
   names = wrong_doors.map(id => option_name(app.game.tower().residents[id]))
   wrong = if names.is_empty() { "" } else { " --wrong {names.join(",")}" }
   "To pick up where you left off, run this again with:\n"
-    + "  --tower {tower} --parcel {parcel} --tips {tips}{starred}{wrong}"
+    + "  --tower {tower} --parcel {parcel} --tips {tips}{starred}{rang}{wrong}"
 }
 
 fn main() -> u8 {
@@ -182,7 +188,15 @@ fn main() -> u8 {
   line_count = week.parcels[options.parcel - 1].address.parts.size
   stars = read_stars(options, week.tower, line_count) catch e { return cli.report(e) }
   wrong_doors = read_wrong_doors(options, week) catch e { return cli.report(e) }
-  bookmark = Bookmark { tower, parcel: options.parcel, tips: options.tips, stars, wrong_doors }
+  bookmark = Bookmark {
+    tower,
+    parcel: options.parcel,
+    tips: options.tips,
+    stars,
+    has_rung: options.rang,
+    wrong_doors,
+  }
+
   var app = bookmark.open(week)
   ending = run_on_screen(edit app) catch e {
     return io.report(1, "parcels: can't use the terminal: {e}")

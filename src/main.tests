@@ -351,3 +351,48 @@ test "stars need a tower" {
   expect play("--stars Sara-Lotfy:1", "\r") == 2 and Stdout.out.is_empty()
   expect Log.lines == ["parcels: --stars needs --tower (see --help)"]
 }
+
+test "a call still counts after leaving, and isn't paid for again" {
+  way_back = sit_down("--tower 1 --parcel 5 --tips 60", "\r@\r\r").parting_line.trim()
+  expect way_back == "--tower 1 --parcel 5 --tips 60 --rang"
+  expect sit_down(way_back, "\r@").screen.contains("Try floor 3.")
+
+  delivered = sit_down(way_back, "\r{each("", "@\r")}Soheir Ghali\r\r")
+  expect delivered.screen.contains("Delivered, for a tip of 10 pounds")
+  expect delivered.parting_line.trim() == "--tower 1 --parcel 6 --tips 70"
+}
+
+test "a call is printed between the stars and the wrong doors, and all three come back" {
+  keys = "\rNour Ghali*\x1b@\r\r" + wrong_door("Sara Lotfy")
+  way_back = sit_down("--tower 1 --parcel 5", keys).parting_line.trim()
+  expect way_back == "--tower 1 --parcel 5 --tips 0 --stars Nour-Ghali:1 --rang --wrong Sara-Lotfy"
+  expect sit_down(way_back, "\r").parting_line.trim() == way_back
+  expect sit_down(way_back, "\rSoheir Ghali\r\r").screen.contains("a tip of 5 pounds")
+}
+
+test "every way of leaving prints the call, once it has been agreed to" {
+  set_time_limit(120s)
+  run_as_written()
+  (keys, rang) = each(("@", ""), ("@\x1b", ""), ("@\r", " --rang"))
+  Env.arguments = ["--tower", "1", "--parcel", "5"]
+  Stdin.after(1s, "\r{keys}")
+  match each(0..4) {
+    0 => Stdin.after(2s, "\x11")
+    1 => Stdin.after(2s, "\x03")
+    2 => Signals.after(2s, :term)
+    else => Signals.after(2s, :hup)
+  }
+
+  _ = main()
+  expect Stdout.out.ends_with("  --tower 1 --parcel 5 --tips 0{rang}\n")
+}
+
+test "a call that's given twice counts once" {
+  keys = "\rSoheir Ghali\r\r"
+  expect sit_down("--tower 1 --parcel 5 --rang --rang", keys).screen.contains("a tip of 10 pounds")
+}
+
+test "a call needs a tower" {
+  expect play("--rang", "\r") == 2 and Stdout.out.is_empty()
+  expect Log.lines == ["parcels: --rang needs --tower (see --help)"]
+}
