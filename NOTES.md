@@ -44,6 +44,7 @@
 - `--stars` takes names in any case, and names and lines in any order. Repeats within it add together, but if the option itself is given twice, the last one counts. The parcel's owner is accepted like anyone else, and stars for someone in `--wrong` are dropped.
 - `--stars` is refused without `--tower`, when empty, or if an entry has no resident's name, no lines, or a line that this label lacks. That goes for an entry that would be dropped, too.
 - At 80 by 24, labels, the help, the key lines and the call's two dialogs show in full, as do each row's role, name, trade, flat and first piece of gossip. A row that has a role shows no gossip beside it.
+- The main screen gives `@` in its header, since the key lines are full. It's left out if it would cut the header short, which at 80 columns takes a tower number of ten characters or more.
 - If the uncle has been rung about the parcel in hand, the printed options have `--rang`, after any `--stars` and before any `--wrong`. Starting with it is as if that call had been agreed to and made, without its dialogs. It's refused without `--tower`.
 - If the parcel in hand has wrong doors, the printed options end with `--wrong` and those residents, in the order in which each was last tried.
 - Starting with `--wrong` is as if those doors had just been tried in that order, without their dialogs. Each name is written as `Sara-Lotfy`, in any case, and one that's given twice counts once. If the option itself is repeated, the last one counts, as with the others.

@@ -31,11 +31,14 @@ It saves no file. When you leave, it prints the options that bring you back. The
 | `!` | Star or unstar everyone on the page for the current line, if there are at most 12 |
 | `/` | Open your suspects, with the most stars first and the wrong doors last |
 | `#` | Open your notebook |
+| `@` | Ring your uncle for the owner's floor |
 | `Enter` | Deliver the parcel to them |
 | `?` | Help |
 | `Ctrl-Q` | Leave |
 
 Star everyone who fits a line, move to the next, and then see who has the most stars. The margin shows the lines that you've starred someone for, or the ✓ and ✗ that their door gave you.
+
+If you're stuck, ring your uncle. You're told the price first: the call lowers this parcel's tip as one more wrong door would. After that, `@` repeats his answer for free.
 
 ## What's proved, checked and tested
 

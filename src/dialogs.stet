@@ -21,6 +21,7 @@ const keys: List<(Str, Str)> = [
   ("[ ]", "move to the label's previous line, or its next"),
   ("* !", "star them for the current line, or everyone on the page"),
   ("/ #", "open your suspects, or your notebook"),
+  ("@", "ring your uncle for the floor, which lowers the tip"),
   ("Enter", "deliver the parcel to them"),
 ]
 

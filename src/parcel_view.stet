@@ -4,6 +4,7 @@ import extra/tui { Style }
 import ./app { App }
 import ./calendar { day_of, parcel_count }
 import ./game { Miss }
+import ./key_line
 import ./story
 import ./styles
 
@@ -14,13 +15,25 @@ pub fn show(app: App) {
   ui.row(padding: (1, 0), () => {
     ui.label("Hoopoe Tower {app.tower_number}", style: styles.strong)
     ui.label(" · {day_of(game.delivered).title} · parcel {game.delivered + 1} of {parcel_count}")
-    ui.spacer()
+    ring_key()
     ui.label("{game.tips} pounds in tips")
   })
 
   miss: Miss? = if selected is some(one) { game.miss_at(one.id) } else { none }
   title = "{story.parcels[game.delivered].title}, for someone who is"
   ui.panel(title, border_style: styles.lit, () => address_lines(app, miss))
+}
+
+// The key lines are full, and a third would cost the book a row. So this key is in the header's
+// gap, unless a very long tower number needs the room.
+fn ring_key() {
+  ui.with_size(height: :fixed(1), (columns, _) => if columns >= " @ ring ".size {
+    ui.row(() => {
+      ui.spacer()
+      key_line.show([("@", "ring")])
+      ui.spacer()
+    })
+  })
 }
 
 // A numbered line for each part, with a tick or a cross if there's a wrong delivery to explain.

@@ -169,6 +169,25 @@ test "the key lines and the help are shown in full" {
       "[ ] move to the label's previous line, or its next "
         + "* ! star them for the current line, or everyone on the page "
         + "/ # open your suspects, or your notebook "
+        + "@ ring your uncle for the floor, which lowers the tip "
         + "Enter deliver the parcel to them Enter close"
     )
+}
+
+// Wednesday's header is the longest.
+fn header(number: Int) -> Text {
+  var desk = Desk { app: App.new(number, Game.new(senders.invent_week(number), 14, 280)) }
+  desk.press("\r")
+  desk.screen.lines()[0].words().list().join(" ")
+}
+
+test "the header gives the key that rings the uncle" {
+  number = each(1, 9999, 999_999_999)
+  expect header(number)
+    == "Hoopoe Tower {number} · Wednesday · parcel 15 of 18 @ ring 280 pounds in tips"
+}
+
+test "that key never cuts the header short" {
+  number = each(1_000_000_000, 1_000_000_000_000_000)
+  expect header(number) == "Hoopoe Tower {number} · Wednesday · parcel 15 of 18 280 pounds in tips"
 }
