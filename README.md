@@ -49,11 +49,12 @@ The proofs are about the game's state, and stop short of the screen and of the E
 - Family ties agree from both ends.
 - A parcel is offered to the selected resident, and accepted exactly when they fit every part of its address, going by the book and the notes earned so far. That adds one note, which hasn't been heard before.
 - A refusal leaves you the parcel and your tips, marks at least one part as failed, and is right about every part. Drawing those marks is only tested.
-- A tip is 20 pounds, 10 after one wrong door, and 5 after more. The same wrong door counts once. A delivery clears the stars and the wrong doors, and reports the tip and the note that you really got.
+- A tip is 20 pounds, 10 after one wrong door, and 5 after more. The same wrong door counts once, and a call to your uncle counts as one more, once. A delivery clears the stars, the wrong doors and the call, and reports the tip and the note that you really got.
+- Your uncle's floor is always that of the resident who would take the parcel in hand, and he gives it only once he has been rung about that parcel. Until then you're asked, and afterward you're answered at once. Asking, thinking again and hearing him again cost nothing. A call keeps the tips that you've earned, and your page, search, selection, current line, stars and wrong doors. That a call comes only from the dialog with its price is checked on every call. That just `Enter` agrees to it, and the two dialogs' words, are only tested.
 - The selected resident's household page lists just the people in their flat. The pages above, below and across list just the people whom an address would call that, and so does each role on the relatives page, including ties from gossip that you've heard. The notebook lists just the people whom each piece of your gossip is about. Which key opens which page, and drawing it, are only tested.
 - A game begins with just the stars that it's given, less any for wrong doors, and only your own starring adds one. That stars or unstars the selected resident, or everyone on a page of at most 12, for the current line alone. It costs nothing, and it makes no difference who really fits the line. A wrong door loses its stars and never gets another, and everyone else keeps theirs. Drawing the stars is only tested.
 - Whenever the suspects page is open, it lists just the starred and the wrong doors, once each. Their order, and whom the selection follows, are only tested.
-- The place that you leave gives the same label, notebook, tips, stars and wrong doors when it's opened in the same week. Each star is on the same line, each wrong door has the same marks, and the parcel in hand is worth the same. Printing that place as options, reading them back and inventing that week again are only tested, though the compiler keeps clocks and outside chance out of the inventing.
+- The place that you leave gives the same label, notebook, tips, stars, wrong doors and answer from your uncle when it's opened in the same week. Each star is on the same line, each wrong door has the same marks, and the parcel in hand is worth the same. Printing that place as options, reading them back and inventing that week again are only tested, though the compiler keeps clocks and outside chance out of the inventing.
 
 **Checked each time a tower is made,** with a proof that no game can begin unless all of these hold. If one didn't, the program would stop before it opened.
 - Every address fits exactly one resident, who is an adult and gets no other parcel.
@@ -70,11 +71,12 @@ The proofs are about the game's state, and stop short of the screen and of the E
 - That what the uncle says about a day's labels is true of them, in 32 towers.
 - That typing the name, trade, nickname, habit or named flat that ends a line finds just the people whom it means, that typing more of the line finds nobody whom it doesn't fit, and the rest of the search box.
 - That labels, marks and gossip are shown in full at 80 by 24, in eight towers, and that each card names or counts all of a resident's relatives, in four.
-- That the help and the key lines are shown in full at that size, and so are each row's role, name, trade, flat and first piece of gossip, in the book and the notebook of three towers.
+- That the help, the key lines, the header and the call's dialogs are shown in full at that size, and so are each row's role, name, trade, flat and first piece of gossip, in the book and the notebook of three towers.
 - That after random keys, the current line, the margin, and the suspects' order and selection agree with a test player's own notes.
 - That leaving at each of the 18 parcels, and running again with the printed options, shows the same label, notebook and tips. Six whole weeks are pinned, so that a change to the search can't strand a player unnoticed.
 - That `--wrong` is printed however you leave, with the door that was last tried at its end, that it brings back the same crosses, marks and tip, and which names it refuses.
 - That `--stars` is printed however you leave, that it brings back every star, even if all the residents have some, and which entries it refuses.
+- That `--rang` is printed however you leave, once you've agreed to a call, and that it brings back the same answer and tip.
 - The keys, the other options, and that a wife keeps her family name.
 
 ## Where things are
@@ -82,7 +84,7 @@ The proofs are about the game's state, and stop short of the screen and of the E
 | In src/ | What it has |
 |-|-|
 | floor_plan, resident, tower | The building and its families |
-| lore, address, week, game | The gossip, what an address means, what makes one fair, and delivering |
+| lore, address, week, game | The gossip, what an address means, what makes one fair, delivering, and ringing the uncle |
 | names, census, calendar, clues, senders | Inventing a tower and its addresses from a number |
 | book, stars, app | The book's pages, the player's guesses, and the player's way through the book |
 | view, book_view, parcel_view, tower_map, dialogs, key_line, styles, story | The screen and its words |

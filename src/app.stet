@@ -53,6 +53,8 @@ pub type App {
   claim every star in @stars { not @game.was_refused_by(star.resident) }
   // `--stars` would refuse any other.
   claim is_a_line(@game, @line) and every star in @stars { is_on_label(@game, star) }
+  // The floor on the screen was paid for, and is never left over from an earlier parcel.
+  claim if @dialog is some(:uncle(floor)) { @game.uncles_answer() == floor }
 
 // Line 0 is current even when the week is over, and there's no label.
 fn is_a_line(game: Game, line: Size) -> Bool {
@@ -317,6 +319,9 @@ pub fn App.deliver(edit self, one: Resident) {
 
 // A call costs something, so it's asked about first. Hearing the answer again is free.
 pub fn App.pick_up_phone(edit self) {
+  claim if @game.has_rung { @dialog is some(:uncle(_)) } else { @dialog is some(:call_price) }
+  claim @place == old @place and @trail == old @trail
+
   @dialog = if @game.uncles_answer() is some(floor) { :uncle(floor) } else { :call_price }
   @notice.clear()
 }
@@ -325,6 +330,11 @@ pub fn App.pick_up_phone(edit self) {
 pub fn App.ring(edit self) {
   require @dialog is some(:call_price)
 
+  // The player gets an answer, pays the price that was given, and loses nothing else.
+  claim @dialog is some(:uncle(_)) and @game.next_tip() == (old @game).tip_with_call()
+  claim @game.tips == old @game.tips and @game.delivered == old @game.delivered
+  claim @game.misses == old @game.misses and @place == old @place and @trail == old @trail
+
   @game.ring()
   @pick_up_phone()
 }
@@ -332,6 +342,8 @@ pub fn App.ring(edit self) {
 pub fn App.open_help(edit self) { @dialog = :help }
 
 pub fn App.close_dialog(edit self) {
+  claim @place == old @place and @trail == old @trail
+
   is_new_day = @dialog is some(:accepted(_, _, _)) and @game.delivered % parcels_per_day == 0
   @dialog = if @game.is_over() { :ending } else if is_new_day { :morning } else { none }
 }

@@ -121,16 +121,33 @@ pub fn Game.next_tip(self) -> Size {
 }
 
 // What it will earn once the uncle has been rung.
-pub fn Game.tip_with_call(self) -> Size { tip_for(@misses.size + 1) }
+pub fn Game.tip_with_call(self) -> Size {
+  claim result == tip_after(@misses.size, true)
+
+  tip_for(@misses.size + 1)
+}
 
 pub fn Game.ring(edit self) {
   require not @is_over()
+  claim identical(self, Game { ..old self, has_rung: true })
+
+  // Nobody pays twice.
+  claim if old @has_rung { @next_tip() == (old self).next_tip() }
 
   @has_rung = true
 }
 
 // The floor that the uncle gave for the parcel in hand. There's none until he has been rung.
 pub fn Game.uncles_answer(self) -> Floor? {
+  claim (result is not none) == @has_rung
+
+  // He never sends the player to a floor other than that of whoever would take the parcel.
+  claim if result is some(floor) {
+    every id: ResidentId {
+      if @address().fits(@tower(), @notebook(), id) { @tower().residents[id].flat.floor == floor }
+    }
+  }
+
   if not @has_rung { return none }
   @tower().residents[@week.parcels[@delivered].recipient].flat.floor
 }
