@@ -1,4 +1,5 @@
 // A Session runs the view with no terminal.
+import ./desk { Desk }
 import ./game { Game }
 import ./sample { short_week }
 
@@ -194,5 +195,20 @@ test "any keys on any screen leave a resident or a dialog to act on" (
     _ = session.render((edit provider) => with ui.View = edit provider { show(edit app) })
     expect app.entries().is_empty() or app.selected() is not none
     expect not app.game.is_over() or app.dialog is not none
+  }
+}
+
+test "after any keys, a call was paid for just if Enter was pressed at its price" (
+  choices: List<u8>,
+) {
+  keys: List<Text> = ["@", "@", "\r", "\r", "\r", escape, "?", "*", "/", down, "hoda"]
+  var desk = Desk { app: App.new(1, Game.new(short_week())) }, has_agreed = false
+  for choice in choices.first_items(60) {
+    key = keys[choice % keys.size]
+    if key == "\r" and desk.screen.contains("Ring your uncle?") { has_agreed = true }
+    desk.press(key)
+    if desk.screen.contains("Delivered, for a tip") { has_agreed = false }
+    expect desk.app.game.has_rung == has_agreed
+    expect not desk.screen.contains(if has_agreed { "Ring your uncle?" } else { "Try floor" })
   }
 }
