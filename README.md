@@ -42,25 +42,31 @@ If you're stuck, ring your uncle. You're told the price first: the call lowers t
 
 ## What's proved, checked and tested
 
-The proofs are about the game's state, and stop short of the screen and of the English of labels and gossip. They don't rule out a crash. What an address means, and the rules' numbers, are stated apart from the code, so loosening the code fails a proof.
+The proofs are about the game's state. Which key does what, what's drawn on the screen, and the English of labels, gossip and dialogs are only tested. The proofs don't rule out a crash.
 
 **Proved**
 - The floor plan agrees from both ends: above and below are opposites, A faces B, and C faces D.
 - Family ties agree from both ends.
-- A parcel is offered to the selected resident, and accepted exactly when they fit every part of its address, going by the book and the notes earned so far. That adds one note, which hasn't been heard before.
-- A refusal leaves you the parcel and your tips, marks at least one part as failed, and is right about every part. Drawing those marks is only tested.
-- A tip is 20 pounds, 10 after one wrong door, and 5 after more. The same wrong door counts once, and a call to your uncle counts as one more, once. A delivery clears the stars, the wrong doors and the call, and reports the tip and the note that you really got.
-- Your uncle's floor is always that of the resident who would take the parcel in hand, and he gives it only once he has been rung about that parcel. Until then you're asked, and afterward you're answered at once. Asking, thinking again and hearing him again cost nothing. A call keeps the tips that you've earned, and your page, search, selection, current line, stars and wrong doors. That a call comes only from the dialog with its price is checked on every call. That just `Enter` agrees to it, and the two dialogs' words, are only tested.
-- The selected resident's household page lists just the people in their flat. The pages above, below and across list just the people whom an address would call that, and so does each role on the relatives page, including ties from gossip that you've heard. The notebook lists just the people whom each piece of your gossip is about. Which key opens which page, and drawing it, are only tested.
-- A game begins with just the stars that it's given, less any for wrong doors, and only your own starring adds one. That stars or unstars the selected resident, or everyone on a page of at most 12, for the current line alone. It costs nothing, and it makes no difference who really fits the line. A wrong door loses its stars and never gets another, and everyone else keeps theirs. Drawing the stars is only tested.
-- Whenever the suspects page is open, it lists just the starred and the wrong doors, once each. Their order, and whom the selection follows, are only tested.
-- The place that you leave gives the same label, notebook, tips, stars, wrong doors and answer from your uncle when it's opened in the same week. Each star is on the same line, each wrong door has the same marks, and the parcel in hand is worth the same. Printing that place as options, reading them back and inventing that week again are only tested, though the compiler keeps clocks and outside chance out of the inventing.
+- A parcel is offered to the selected resident. They take it exactly when they fit every line of its label, going by the book and the gossip that you've heard.
+- A delivery earns a tip and one new piece of gossip, and reports both truly. It clears the stars, the wrong doors and the call.
+- A wrong door leaves you the parcel and the tips that you've earned. It marks at least one line as failed, and is right about every line.
+- A tip is 20 pounds, 10 after one wrong door, and 5 after more. The same wrong door counts once. A call to your uncle counts as one more, and only once for a parcel.
+- Your uncle's floor is always the owner's, and you get it only after a call about that parcel.
+- When you go to ring him, you're asked first, unless you've already rung about that parcel. Being asked, thinking again and hearing him again are free. That you're never charged for a call without agreeing to it is only tested.
+- A call keeps the tips that you've earned, and your page, search, selection, current line, stars and wrong doors.
+- A household page lists just the people in that flat. The pages above, below and across, and each role on the relatives page, list just the people whom a label would call that. This includes partners and enemies that you've heard of.
+- The notebook lists just the people whom each piece of your gossip is about.
+- Only you add stars, by starring or with `--stars`. They cost nothing, and it makes no difference who really fits a line.
+- Starring changes just the current line's star, for the selected resident or for everyone on a page of at most 12.
+- A wrong door loses its stars, and gets no more for that parcel. Everyone else keeps theirs.
+- The suspects page lists just the starred and the wrong doors, once each. Their order, and whom the selection follows, are only tested.
+- Resuming keeps your label, notebook, tips, stars, wrong doors with their marks, your uncle's answer, and what the parcel is worth. Printing the options, reading them back and rebuilding the same tower from its number are only tested.
 
 **Checked each time a tower is made,** with a proof that no game can begin unless all of these hold. If one didn't, the program would stop before it opened.
-- Every address fits exactly one resident, who is an adult and gets no other parcel.
-- From 3 to 12 people fit each part of an address, and every part is needed.
-- An address mentions only gossip that you've already heard, and later gossip never changes whom a part fits.
-- Every address after the first fits at least two residents if you lack the latest gossip, taking it that this might be about anyone and that every other word still counts.
+- Every label fits exactly one resident, who is an adult and gets no other parcel.
+- From 3 to 12 people fit each line, and every line is needed. Children count here, so a line may fit just one adult.
+- A label mentions only gossip that you've already heard, and later gossip never changes whom a line fits.
+- Every label after the first needs the latest gossip. If that gossip could be about anyone, at least two residents would fit the label, though just one of them may be an adult.
 - Gossip about a flat is about its whole household, a nickname is about one person, and a tie is between two.
 - Nobody has two mothers, fathers, wives or husbands, no two people are family in two ways, and no two have the same full name.
 
