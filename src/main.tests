@@ -396,3 +396,29 @@ test "a call needs a tower" {
   expect play("--rang", "\r") == 2 and Stdout.out.is_empty()
   expect Log.lines == ["parcels: --rang needs --tower (see --help)"]
 }
+
+test "holding Enter only asks, and holding y hands over one parcel and leaves its gossip up" {
+  args = "--tower 1 --parcel 5 --tips 60"
+  var keys = "\rsoheir ghali" + "\r".repeat(6)
+  asked = sit_down(args, keys).screen
+  expect asked.contains("Hand the parcel to Soheir Ghali?") and asked.contains("60 pounds in tips")
+
+  keys.add("y".repeat(6))
+  delivered = sit_down(args, keys).screen
+  expect delivered.contains("Delivered, for a tip of 20 pounds") and delivered.contains("Zamalek")
+
+  keys.add("\r".repeat(6))
+  next = sit_down(args, keys).screen
+  expect next.contains("Hand the parcel to Adel Habib?") and next.contains("Find: _")
+  expect sit_down(args, "{keys}\x1b").parting_line.trim() == "--tower 1 --parcel 6 --tips 80"
+}
+
+test "holding Enter through a call tries no door, and a capital Y does" {
+  args = "--tower 1 --parcel 5 --tips 60"
+  held = "\r@" + "\r".repeat(6)
+  expect sit_down(args, held).parting_line.trim() == "{args} --rang"
+
+  left = sit_down(args, "{held}\x1bfarida fahmy\rY")
+  expect left.screen.contains("Wrong door")
+  expect left.parting_line.trim() == "{args} --rang --wrong Farida-Fahmy"
+}
