@@ -4,6 +4,7 @@ import ./app { App }
 import ./book { Page }
 import ./book_view
 import ./dialogs
+import ./game { Game }
 import ./key_line
 import ./parcel_view
 import ./styles
@@ -14,6 +15,11 @@ const pages_shown = 4
 
 // This runs again after every key, so it changes the state only inside a handler.
 pub fn show(edit app: App) {
+  // Only y or Y hands a parcel over, so no run of Enter presses can, on any screen.
+  claim before Game.deliver(_, _) {
+    last ui.is_pressed(key, _, _) returned true and key is :char('y') | :char('Y')
+  }
+
   quit_on_ctrl_q()
 
   // The next parcel stays out of sight until the player has come down from the last one.

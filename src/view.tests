@@ -212,3 +212,24 @@ test "after any keys, a call was paid for just if Enter was pressed at its price
     expect not desk.screen.contains(if has_agreed { "Ring your uncle?" } else { "Try floor" })
   }
 }
+
+// Each key is held for a few presses, as a finger would.
+test "after any keys, a parcel is handed over just when y or Y is pressed at a door" (
+  choices: List<u8>,
+) {
+  keys: List<Text> = ["\r", "\r", "\r", "y", "Y", "n", " ", escape, "@", "?", down, "hoda", "nabil"]
+  var desk = Desk { app: App.new(1, Game.new(short_week())) }
+  for choice in choices.first_items(30) {
+    key = keys[choice % keys.size]
+    for _ in 0..=choice / 100 {
+      has_agreed = key is "y" | "Y" and desk.screen.contains("Hand the parcel to")
+      (delivered, misses) = (desk.app.game.delivered, copy desk.app.game.misses)
+      desk.press(key)
+      if has_agreed {
+        expect desk.screen.contains("Delivered, for a tip") or desk.screen.contains("Wrong door")
+      } else {
+        expect desk.app.game.delivered == delivered and desk.app.game.misses == misses
+      }
+    }
+  }
+}
