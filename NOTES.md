@@ -19,6 +19,7 @@
 13. Leaving and coming back with the printed options keeps every star on its line.
 14. The floor that my uncle gives is always the owner's.
 15. I pay for a call only after agreeing to it, and only once for a parcel.
+16. No run of `Enter` presses, on any screen, ever hands a parcel over.
 
 ## Other rules that a player would notice
 - The tower has 12 floors of four flats. A faces B, and C faces D. "Above" and "below" mean one floor, at the same letter.
@@ -30,6 +31,7 @@
 - Children count among the three or more people who fit a line, so a line may fit just one adult.
 - Parcels go to adults, and nobody gets two.
 - A tip is 20 pounds, 10 after one wrong door, and 5 after more. Trying the same wrong door again costs nothing, and the game can't be lost.
+- At "Hand the parcel to ...?", `y` or `Y` hands it over, and `Enter` does nothing. Other dialogs ignore `y`, and with no dialog open it types.
 - A call to the uncle lowers the tip as one more wrong door would, and never touches tips that were already earned.
 - `@` works on any page, even an empty one, but not while a dialog is open, and it never types into the search. It gives the price and asks first, even if the tip will stay at 5 pounds. `Enter` rings, and `Esc` costs nothing.
 - The uncle gives the floor and no more. Hanging up, with `Enter` or `Esc`, leaves the page, search, selection, current line, stars and wrong doors as they were. After that, `@` shows his answer at once, for free.

@@ -32,7 +32,7 @@ It saves no file. When you leave, it prints the options that bring you back. The
 | `/` | Open your suspects, with the most stars first and the wrong doors last |
 | `#` | Open your notebook |
 | `@` | Ring your uncle for the owner's floor |
-| `Enter` | Deliver the parcel to them |
+| `Enter` | Knock at their door with the parcel. Then `y` hands it over, and `Esc` thinks again |
 | `?` | Help |
 | `Ctrl-Q` | Leave |
 
@@ -42,12 +42,13 @@ If you're stuck, ring your uncle. You're told the price first: the call lowers t
 
 ## What's proved, checked and tested
 
-The proofs are about the game's state. Which key does what, what's drawn on the screen, and the English of labels, gossip and dialogs are only tested. The proofs don't rule out a crash.
+The proofs are about the game's state. Apart from the key that hands a parcel over, which key does what, what's drawn on the screen, and the English of labels, gossip and dialogs are only tested. The proofs don't rule out a crash.
 
 **Proved**
 - The floor plan agrees from both ends: above and below are opposites, A faces B, and C faces D.
 - Family ties agree from both ends.
 - A parcel is offered to the selected resident. They take it exactly when they fit every line of its label, going by the book and the gossip that you've heard.
+- No key but `y` or `Y` hands a parcel over, so no run of `Enter` presses does, on any screen. That `y` does so at a door, and nowhere else, is only tested.
 - A delivery earns a tip and one new piece of gossip, and reports both truly. It clears the stars, the wrong doors and the call.
 - A wrong door leaves you the parcel and the tips that you've earned. It marks at least one line as failed, and is right about every line.
 - A tip is 20 pounds, 10 after one wrong door, and 5 after more. The same wrong door counts once. A call to your uncle counts as one more, and only once for a parcel.

@@ -69,8 +69,10 @@ fn help(edit app: App) {
 fn knock(edit app: App, one: Resident) {
   box("At the door of {one.flat.number()}", () => {
     ui.text("Hand the parcel to {one.full_name()}?")
-    key_line.show([("Enter", "hand it over"), ("Esc", "think again")])
-    if ui.is_pressed(:enter) { app.deliver(one) }
+    key_line.show([("y", "hand it over"), ("Esc", "think again")])
+
+    // Enter opens this dialog, so it mustn't also agree, or holding it would try a door.
+    if ui.is_pressed(:char('y')) or ui.is_pressed(:char('Y')) { app.deliver(one) }
     if ui.is_pressed(:escape) { app.close_dialog() }
   })
 }

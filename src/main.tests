@@ -51,7 +51,7 @@ fn play(args: Str, keys: Str) -> u8 {
 test "leaving prints the way back" {
   week = senders.invent_week(1)
   recipient = week.tower.residents[week.parcels[0].recipient]
-  expect play("--tower 1", "\r{recipient.full_name()}\r\r") == 0
+  expect play("--tower 1", "\r{recipient.full_name()}\ry") == 0
   expect Stdout.out.contains("--tower 1 --parcel 2 --tips 20")
 }
 
@@ -77,7 +77,7 @@ fn sit_down(args: Str, keys: Str) -> Sitting {
 }
 
 // The keys that try a wrong door, and go back to the whole book.
-fn wrong_door(full_name: Str) -> Text { "{full_name}\r\r\r\x1b" }
+fn wrong_door(full_name: Str) -> Text { "{full_name}\ry\r\x1b" }
 
 // The keys that deliver the first `count` parcels, after no wrong door, one or two, in turn.
 fn deliveries(week: Week, count: Size) -> Text {
@@ -87,7 +87,7 @@ fn deliveries(week: Week, count: Size) -> Text {
       keys.add(wrong_door(stranger.full_name()))
     }
 
-    keys.add("{week.tower.residents[parcel.recipient].full_name()}\r\r\r")
+    keys.add("{week.tower.residents[parcel.recipient].full_name()}\ry\r")
     if i % 3 == 2 and i < 17 { keys.add("\r") }  // the uncle's call
   }
 
@@ -114,7 +114,7 @@ test "wrong doors still count after leaving" {
   farida = sit_down(way_back, "\rFarida Fahmy").screen
   expect farida.contains("✗✓ Farida Fahmy") and marks(farida) == "✗ ✓"
 
-  delivered = sit_down(way_back, "\rSoheir Ghali\r\r")
+  delivered = sit_down(way_back, "\rSoheir Ghali\ry")
   expect delivered.screen.contains("Delivered, for a tip of 5 pounds")
   expect delivered.parting_line.trim() == "--tower 1 --parcel 6 --tips 65"
 }
@@ -131,12 +131,12 @@ fn marks(screen: Str) -> Text {
 test "with no wrong doors, the way back has three options and the whole tip" {
   way_back = sit_down("--tower 1 --parcel 5 --tips 60", "").parting_line.trim()
   expect way_back == "--tower 1 --parcel 5 --tips 60"
-  expect sit_down(way_back, "\rSoheir Ghali\r\r").screen.contains("a tip of 20 pounds")
+  expect sit_down(way_back, "\rSoheir Ghali\ry").screen.contains("a tip of 20 pounds")
 }
 
 test "a wrong door counts once, in any case, however often it's named or tried" {
   args = "--tower 1 --parcel 5 --wrong sara-lotfy,Sara-Lotfy"
-  keys = "\r" + wrong_door("Sara Lotfy") + "Soheir Ghali\r\r"
+  keys = "\r" + wrong_door("Sara Lotfy") + "Soheir Ghali\ry"
   expect sit_down(args, keys).screen.contains("a tip of 10 pounds")
 }
 
@@ -145,7 +145,7 @@ test "wrong doors are printed in the order in which each was last tried" {
   expect named_twice.parting_line.ends_with(" --wrong Farida-Fahmy,Sara-Lotfy")
 
   Stdout.out.clear()
-  expect play("--tower 1 --parcel 5 --wrong Sara-Lotfy,Farida-Fahmy", "\rSara Lotfy\r\r\x03") == 130
+  expect play("--tower 1 --parcel 5 --wrong Sara-Lotfy,Farida-Fahmy", "\rSara Lotfy\ry\x03") == 130
   expect Stdout.out.ends_with(" --wrong Farida-Fahmy,Sara-Lotfy\n")
 }
 
@@ -173,7 +173,7 @@ test "a player who leaves and comes back sees the same marks and tip as one who 
   start = "--tower {tower} --parcel {parcel}"
   keys = "\r" + doors.map(door => wrong_door(door)).join("")
   way_back = sit_down(start, keys).parting_line
-  deliver = "{owner.full_name()}\r\r"
+  deliver = "{owner.full_name()}\ry"
   for next in strangers[..3] + [deliver, wrong_door(doors[0]) + deliver] {
     expect sit_down(way_back, "\r{next}") == sit_down(start, "{keys}{next}")
   }
@@ -183,10 +183,7 @@ test "every way of leaving prints the stars and the wrong doors, whatever is on 
   set_time_limit(120s)
   run_as_written()
   Env.arguments = ["--tower", "1", "--parcel", "5"]
-  Stdin.after(
-    1s,
-    "\rNour Ghali]*\x1bSara Lotfy\r\r" + each("", "\r", "\r?", "\r\x1bFarida Fahmy\r"),
-  )
+  Stdin.after(1s, "\rNour Ghali]*\x1bSara Lotfy\ry" + each("", "\r", "\r?", "\r\x1bFarida Fahmy\r"))
   match each(0..4) {
     0 => Stdin.after(2s, "\x11")
     1 => Stdin.after(2s, "\x03")
@@ -268,7 +265,7 @@ fn suspects(screen: Str) -> List<Text> {
 
 test "stars are still on their lines after leaving, until the parcel is delivered" {
   line_1 = "Mariam Naguib*\x1bNadia Awad*\x1bNour Ghali*\x1bSoheir Ghali*\x1b"
-  keys = "\r{line_1}]Hoda Helmy-!/\x1b[B\r\r\r"
+  keys = "\r{line_1}]Hoda Helmy-!/\x1b[B\ry\r"
   left = sit_down("--tower 1 --parcel 5 --tips 60", keys)
   way_back = left.parting_line.trim()
   expect way_back
@@ -279,9 +276,9 @@ test "stars are still on their lines after leaving, until the parcel is delivere
   expect back.contains("▸1 ")
     and suspects(back) == suspects(left.screen)
     and suspects(back).size == 6
-  expect sit_down(way_back, "\r/]\r\r").screen.contains("a tip of 10 pounds")
+  expect sit_down(way_back, "\r/]\ry").screen.contains("a tip of 10 pounds")
 
-  next = sit_down(way_back, "\r/]\r\r\r/")
+  next = sit_down(way_back, "\r/]\ry\r/")
   expect next.screen.contains("▸1 ") and not next.screen.contains("╭ Suspects")
   expect next.parting_line.trim() == "--tower 1 --parcel 6 --tips 70"
 }
@@ -357,7 +354,7 @@ test "a call still counts after leaving, and isn't paid for again" {
   expect way_back == "--tower 1 --parcel 5 --tips 60 --rang"
   expect sit_down(way_back, "\r@").screen.contains("Try floor 3.")
 
-  delivered = sit_down(way_back, "\r{each("", "@\r")}Soheir Ghali\r\r")
+  delivered = sit_down(way_back, "\r{each("", "@\r")}Soheir Ghali\ry")
   expect delivered.screen.contains("Delivered, for a tip of 10 pounds")
   expect delivered.parting_line.trim() == "--tower 1 --parcel 6 --tips 70"
 }
@@ -367,7 +364,7 @@ test "a call is printed between the stars and the wrong doors, and all three com
   way_back = sit_down("--tower 1 --parcel 5", keys).parting_line.trim()
   expect way_back == "--tower 1 --parcel 5 --tips 0 --stars Nour-Ghali:1 --rang --wrong Sara-Lotfy"
   expect sit_down(way_back, "\r").parting_line.trim() == way_back
-  expect sit_down(way_back, "\rSoheir Ghali\r\r").screen.contains("a tip of 5 pounds")
+  expect sit_down(way_back, "\rSoheir Ghali\ry").screen.contains("a tip of 5 pounds")
 }
 
 test "every way of leaving prints the call, once it has been agreed to" {
@@ -388,7 +385,7 @@ test "every way of leaving prints the call, once it has been agreed to" {
 }
 
 test "a call that's given twice counts once" {
-  keys = "\rSoheir Ghali\r\r"
+  keys = "\rSoheir Ghali\ry"
   expect sit_down("--tower 1 --parcel 5 --rang --rang", keys).screen.contains("a tip of 10 pounds")
 }
 

@@ -106,13 +106,13 @@ test "a whole week can be solved from the screen" {
 
     // First try someone who fits only some of the lines.
     stranger = fits[parcel % fits.size].keys().filter(person => person != owners[0])[0]
-    player.press("{escape}{stranger}\r\r\r")
+    player.press("{escape}{stranger}\ry\r")
     signs = player.label_rows()
       .filter_map(line => line.words().first())
       .filter(word => word == "✓" or word == "✗")
     expect signs == fits.map(people => if people.has(stranger) { "✓" } else { "✗" })
 
-    player.press("{escape}{owners[0]}\r\r")
+    player.press("{escape}{owners[0]}\ry")
     expect player.screen.contains("Delivered, for a tip of 10 pounds")
     player.press("\r")
   }

@@ -28,11 +28,11 @@ fn Desk.says_floor(self, floor: Int) -> Bool {
 }
 
 // Tries a door, and closes the dialog with what was said there.
-fn Desk.try_door(edit self, full_name: Str) { @press("{escape}{full_name}\r\r\r") }
+fn Desk.try_door(edit self, full_name: Str) { @press("{escape}{full_name}\ry\r") }
 
 // Delivers the parcel, goes on, and returns the tip that was shown.
 fn Desk.tip_from(edit self, owner: Str) -> Int? {
-  @press("{escape}{owner}\r\r")
+  @press("{escape}{owner}\ry")
   after = try @screen.cut_text("Delivered, for a tip of ").1
   tip = after.cut(' ').0.to_int()
   @press("\r")
@@ -137,14 +137,8 @@ test "hanging up on any page gives back the same screen, and the same way back" 
 
 test "@ does nothing while a dialog is open" {
   // The knock, the wrong door, the delivery, the next morning, the price and the answer.
-  opening = each(
-    "sara\r",
-    "sara\r\r",
-    "soheir ghali\r\r",
-    "soheir ghali\r\r\rmedhat labib\r\r\r",
-    "@",
-    "@\r",
-  )
+  opening =
+    each("sara\r", "sara\ry", "soheir ghali\ry", "soheir ghali\ry\rmedhat labib\ry\r", "@", "@\r")
   var desk = desk_at_parcel_5()
   desk.press(opening)
   (screen, tip) = (copy desk.screen, desk.app.game.next_tip())
@@ -155,7 +149,7 @@ test "@ does nothing while a dialog is open" {
 
 test "no key but Enter agrees to a call" {
   var desk = desk_at_parcel_5()
-  desk.press("@y \t*!/#?]{down}{right}{left}\x7f")
+  desk.press("@yY \t*!/#?]{down}{right}{left}\x7f")
   expect desk.asks("drop from 20 to 10") and not desk.app.game.has_rung
 }
 

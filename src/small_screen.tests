@@ -28,10 +28,10 @@ test "each label, its marks and its gossip are shown in full" {
       "{at + 1} {if fits[at].has(stranger) { "✓" } else { "✗" }} {parts[at].wording()}"
     })
 
-    desk.press("{tower.residents[stranger].full_name()}\r\r")
+    desk.press("{tower.residents[stranger].full_name()}\ry")
     expect desk.box("Wrong door").contains("you: ▸{marked.join(" ")} Enter")
 
-    desk.press("\r{escape}{tower.residents[parcel.recipient].full_name()}\r\r")
+    desk.press("\r{escape}{tower.residents[parcel.recipient].full_name()}\ry")
     expect desk.box("Delivered").contains(week.notes[i].text(tower))
   }
 }

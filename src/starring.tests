@@ -33,21 +33,21 @@ fn line_after(parcel: Size, keys: Str) -> Text {
 }
 
 test line_after {
-  5, ""                    => "1"
-  5, "]"                   => "2"
-  5, "]]"                  => "1"
-  18, "]]"                 => "3"
-  18, "]]]"                => "1"
-  18, "["                  => "3"
-  18, "[["                 => "2"
-  18, "]sara\t\x1b"        => "2"
-  5, "]soheir ghali\r\r\r" => "1"
+  5, ""                   => "1"
+  5, "]"                  => "2"
+  5, "]]"                 => "1"
+  18, "]]"                => "3"
+  18, "]]]"               => "1"
+  18, "["                 => "3"
+  18, "[["                => "2"
+  18, "]sara\t\x1b"       => "2"
+  5, "]soheir ghali\ry\r" => "1"
 }
 
 test "the pointer stays beside a wrong door's marks" {
   var desk = desk_at(5)
   marked = "1 ✗ the sister of Dina ▸2 ✓ below the tawla partner of Sara"
-  desk.press("]farida fahmy\r\r")
+  desk.press("]farida fahmy\ry")
   expect desk.box("Wrong door").contains(marked)
   desk.press("\r")
   expect desk.box("") == marked
@@ -74,15 +74,15 @@ fn margin_after(parcel: Size, keys: Str) -> Text {
 }
 
 test margin_after {
-  5, ""          => "   "
-  5, "*"         => "1  "
-  5, "]*"        => " 2 "
-  5, "*]*"       => "12 "
-  5, "*]*]*"     => " 2 "
-  18, "*[*"      => "1 3"
-  18, "*]*]*"    => "123"
-  5, "*]*\r\r\r" => "✗✗ "
-  5, "\r\r\r*"   => "✗✗ "
+  5, ""         => "   "
+  5, "*"        => "1  "
+  5, "]*"       => " 2 "
+  5, "*]*"      => "12 "
+  5, "*]*]*"    => " 2 "
+  18, "*[*"     => "1 3"
+  18, "*]*]*"   => "123"
+  5, "*]*\ry\r" => "✗✗ "
+  5, "\ry\r*"   => "✗✗ "
 }
 
 test "the margin is on every page" {
@@ -94,7 +94,7 @@ test "the margin is on every page" {
 
 test "a wrong door loses its stars, and says why it takes no more" {
   var desk = desk_at(5)
-  desk.press("nour ghali*{escape}farida fahmy*]*\r\r\r*")
+  desk.press("nour ghali*{escape}farida fahmy*]*\ry\r*")
   expect desk.margin("Farida Fahmy") == "✗✓ "
   expect desk.screen.contains(
     " Farida Fahmy has already told you which lines fit. No need to guess."
@@ -106,7 +106,7 @@ test "a wrong door loses its stars, and says why it takes no more" {
 
 test "stars cost nothing, and a delivery clears them all" {
   var desk = desk_at(5)
-  desk.press("nour ghali*]*{escape}soheir ghali*\r\r")
+  desk.press("nour ghali*]*{escape}soheir ghali*\ry")
   expect desk.screen.contains("a tip of 20 pounds") and desk.app.stars.is_empty()
 }
 
@@ -142,13 +142,13 @@ test "! stars rows that are out of sight" {
 
 test "! passes over wrong doors, though they count toward its 12" {
   var desk = desk_at(5)
-  desk.press("mourad\r\r\r!")
+  desk.press("mourad\ry\r!")
   expect desk.rows()[0].starts_with("✗✗ ") and desk.app.stars.size == 11
   desk.press("!")
   expect desk.rows()[0].starts_with("✗✗ ") and desk.app.stars.is_empty()
 
   desk.press("{escape}mo")
-  for _ in 0..4 { desk.press("{down}\r\r\r") }
+  for _ in 0..4 { desk.press("{down}\ry\r") }
   desk.press("!")
   expect desk.screen.contains("There are 16 people") and desk.app.stars.is_empty()
 }
@@ -220,7 +220,7 @@ test "the selection follows a suspect up and down the page" {
 test "a wrong door goes last, and is still selected on coming back" {
   var desk = desk_with_six_suspects()
   page = [six_suspects[0]] + six_suspects[2..] + ["✗✓ Farida Fahmy"]
-  desk.press("{down}\r\r\r")
+  desk.press("{down}\ry\r")
   expect desk.listing() == page and desk.selected() == "Farida Fahmy"
   desk.press("*")
   expect desk.listing() == page and desk.screen.contains("Farida Fahmy has already told you")
@@ -258,7 +258,7 @@ test "a suspect who moves down a long page stays in sight" {
   desk.press("mourad!{escape}helmy!/{home}")
   first = desk.selected()
   expect desk.rows().size < desk.app.entries().size
-  desk.press("\r\r\r")
+  desk.press("\ry\r")
   expect desk.selected() == first and desk.margin(first).contains("✗")
 }
 
@@ -325,7 +325,7 @@ test "after any keys, the margin, the suspects and the selection agree with pape
       "*" => if selected is some(name) { paper.toggle([copy name]) }
       "!" => if Set.of(page).size <= 12 { paper.toggle(page) }
       "\r" => if selected is some(name) {
-        desk.press("\r")
+        desk.press("y")
         some(:refused(miss)) = desk.app.dialog else panic("only the owner takes it")
         paper.wrong_doors[name] = miss.fitted
         paper.stars.retain(((of, _)) => of != name)

@@ -113,22 +113,42 @@ test "a delivery is asked about first" {
   expect screen_after("zz\r") == screen_after("zz")
 }
 
+test "at a door, the dialog gives the key, and Enter does nothing" {
+  expect screen_after("mona\r").contains(" y hand it over  Esc think again ")
+  expect screen_after("mona\r\r") == screen_after("mona\r")
+}
+
+test "other dialogs ignore y, and with none open it types" {
+  letter = each("y", "Y")
+  expect screen_after(letter).contains("Find: {letter}_")
+
+  // The morning's message is already closed in screen_after.
+  var desk = Desk { app: App.new(1, Game.new(short_week())) }
+  desk.press(letter)
+  expect desk.app.dialog is some(:morning) and desk.app.place.page == :search("")
+
+  for keys in ["?", "@", "@\r", "mona\ry", "hoda\ry", "hoda\ry\rnabil\ry\r"] {
+    expect screen_after("{keys}{letter}") == screen_after(keys)
+    expect screen_after("{keys}{letter}\r") == screen_after("{keys}\r")
+  }
+}
+
 test "a wrong delivery shows which part failed, then and afterward" {
-  screen = screen_after(each("mona\r\r", "mona\r\r\r", "mona\r\r\r{escape}2b{down}"))
+  screen = screen_after(each("mona\ry", "mona\ry\r", "mona\ry\r{escape}2b{down}"))
   expect screen.contains("✓ the mother of someone above the dentist")
   expect screen.contains("✗ across the landing from Samia")
-  expect screen_after("mona\r\r\r{escape}").contains("✓✗ Mona Ghali")
+  expect screen_after("mona\ry\r{escape}").contains("✓✗ Mona Ghali")
 }
 
 test "the right delivery tells some lore, which the next address uses" {
   expect not screen_after("hoda").contains("pigeon")
-  expect screen_after("hoda\r\r").contains("Samia Riad (3B), Mona Ghali (2B) and Laila Habib (1B)")
-  expect not screen_after("hoda\r\r").contains("• the son of the pigeon keeper")
-  expect screen_after("hoda\r\r\r").contains("• the son of the pigeon keeper")
+  expect screen_after("hoda\ry").contains("Samia Riad (3B), Mona Ghali (2B) and Laila Habib (1B)")
+  expect not screen_after("hoda\ry").contains("• the son of the pigeon keeper")
+  expect screen_after("hoda\ry\r").contains("• the son of the pigeon keeper")
 }
 
 test "the last delivery ends the week" {
-  screen = screen_after("hoda\r\r\rdina\r\r\r{escape}nabil\r\r\r")
+  screen = screen_after("hoda\ry\rdina\ry\r{escape}nabil\ry\r")
   expect screen.contains("Friday") and screen.contains("30 pounds")
 }
 
@@ -142,10 +162,10 @@ test "what's been learned can be searched for, and read again" {
   expect screen_after("pigeon").contains("0 found")
   expect screen_after("#").contains("Your notebook is empty")
 
-  found = screen_after("hoda\r\r\rpigeon")
+  found = screen_after("hoda\ry\rpigeon")
   expect found.contains("3 found") and found.contains("2B pigeon")
 
-  notebook = screen_after("hoda\r\r\r#")
+  notebook = screen_after("hoda\ry\r#")
   expect notebook.contains("pigeon   Mona Ghali") and notebook.contains("swears")
 }
 
@@ -154,11 +174,12 @@ test "a star follows a suspect through the book, until the parcel is delivered" 
   expect screen_after("mona*{escape}sabry").contains("mother  *Mona")
   expect screen_after("mona*{escape}hoda").contains(" 2 ·* ··")
   expect screen_after("mona**") == screen_after("mona")
-  expect screen_after("mona*{escape}hoda\r\r\r") == screen_after("hoda\r\r\r")
+  expect screen_after("mona*{escape}hoda\ry\r") == screen_after("hoda\ry\r")
 }
 
 const any_keys: List<Text> = [
   "\r",
+  "y",
   "\t",
   "+",
   "-",
@@ -201,7 +222,7 @@ test "any keys on any screen leave a resident or a dialog to act on" (
 test "after any keys, a call was paid for just if Enter was pressed at its price" (
   choices: List<u8>,
 ) {
-  keys: List<Text> = ["@", "@", "\r", "\r", "\r", escape, "?", "*", "/", down, "hoda"]
+  keys: List<Text> = ["@", "@", "\r", "\r", "\r", "y", "y", escape, "?", "*", "/", down, "hoda"]
   var desk = Desk { app: App.new(1, Game.new(short_week())) }, has_agreed = false
   for choice in choices.first_items(60) {
     key = keys[choice % keys.size]
