@@ -118,6 +118,13 @@ test found_at_parcel {
   5, "the tawla partner of"               => "Hoda Helmy, Sara Lotfy"
   5, "tawla partner of the"               => "Hoda Helmy, Sara Lotfy"
   5, "tawla sara"                         => "Sara Lotfy"
+  9, "tawla partner Sara"                 => ""
+  9, "tawla partners of Sara"             => ""
+  9, "sworn enemy florist"                => ""
+  9, "tawla partner"                      => "Hoda Helmy, Sara Lotfy"
+  9, "tawla partner of the"               => "Hoda Helmy, Sara Lotfy"
+  9, "tawla Sara"                         => "Sara Lotfy"
+  9, "Sara tawla partner"                 => "Sara Lotfy"
   14, "the sworn enemy of the florist"    => ""
   14, "the pickle partner of the teacher" => ""
 }

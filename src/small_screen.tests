@@ -95,11 +95,15 @@ fn empty_card(parcel: Size, query: Str) -> Text {
   rows.flat_map(row => row.cut_text("│").0.words().list()).join(" ")
 }
 
-test "a search with \"of\" that finds nobody says what to do, even under the tallest label" {
+test "a search with a tie that finds nobody says what to do, even under the tallest label" {
   (parcel, query) = each(
     (5, "the tawla partner of Sara"),
     (5, "PARTNER OF s"),
     (5, "the mother of Karim"),
+    (9, "tawla partner Sara"),
+    (9, "tawla partners of Sara"),
+    (9, "sworn enemy florist"),
+    (9, "Enemys zzz"),
     (14, "the sworn enemy of the florist"),
     (14, "the pickle partner of the teacher"),
     (18, "the sister of"),
@@ -110,7 +114,8 @@ test "a search with \"of\" that finds nobody says what to do, even under the tal
 }
 
 test "any other search that finds nobody just says so" {
-  expect empty_card(5, each("zzz", "the officer", "roof")) == "Nobody in the book fits that."
+  expect empty_card(5, each("zzz", "the officer", "roof", "zzz partner"))
+    == "Nobody in the book fits that."
 }
 
 test "Wednesday's advice is to begin with the newest gossip" {
