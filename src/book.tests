@@ -69,13 +69,36 @@ test "typing more of a line never finds someone whom those words don't fit" {
   }
 }
 
+// Ways to type a bond such as "the tawla partner of", in full or in a hurry.
+fn spellings(bond: Lore) -> List<Text> {
+  ["the", kind, noun, "of"] = bond.phrase.words().list() else panic("a bond has four words")
+  [
+    copy bond.phrase,
+    "{bond.phrase} the",
+    "{kind} {noun}",
+    "{kind} {noun}s of",
+    "{noun.upper_ascii()} the",
+    "{noun}s",
+  ]
+}
+
+// The words that the book shows for a resident.
+fn shown_words(one: Resident, heard: [Note]) -> List<Text> {
+  gossip = notes_about(heard, one.id).map(note => note.lore.phrase).join(" ")
+  "{one.full_name()} {one.trade else ""} {one.flat.number()} {gossip}".words()
+    .filter(word => word != "the" and word != "of")
+    .map(word => "{word}")
+}
+
 test "nobody is found as their own partner or enemy, by any word or part of one" {
   week = senders.invent_week(each(1..=3))
   for note in week.notes.filter(note => note.lore.subject is :bond) {
     for id in note.people {
-      for word in search_words(description(week.tower.residents[id], week.notes)) {
-        for query in ["{note.lore.phrase} {word}", "{note.lore.phrase} the {word.first_bytes(1)}"] {
-          expect not search(week.tower, week.notes, query).any(one => one.id == id)
+      for word in shown_words(week.tower.residents[id], week.notes) {
+        for bond in spellings(note.lore) {
+          for query in ["{bond} {word}", "{bond} {word.first_bytes(1)}"] {
+            expect not search(week.tower, week.notes, query).any(one => one.id == id)
+          }
         }
       }
     }
@@ -84,7 +107,7 @@ test "nobody is found as their own partner or enemy, by any word or part of one"
 
 // Every query of up to five of these words, against the rule in NOTES.md. Laila is a sworn enemy
 // and a tawla partner here, so each word alone finds her.
-test "a search finds nobody just when it goes on past \"partner of\" or \"enemy of\"" {
+test "a search finds nobody just when it goes on past \"partner\" or \"enemy\"" {
   heard = notes + [Note { lore: :tawla, people: [hoda, laila] }]
   words: List<Text> = ["", "Partner", "enemy", "partn", "OF", "the", "laila"]
   first = each(words)
@@ -96,7 +119,7 @@ test "a search finds nobody just when it goes on past \"partner of\" or \"enemy 
   tower = small_tower()
   for query in queries {
     spaced = " {query.lower_ascii().words().list().join(" ")} "
-    goes_on = [" partner of ", " enemy of "].any(tie => {
+    goes_on = [" partner ", " enemy "].any(tie => {
       (spaced.cut_text(tie).1 else "").words().any(word => word != "the" and word != "of")
     })
 
