@@ -11,7 +11,7 @@
 5. Family ties agree from both ends: if she's his mother then he's her son, and nobody has two mothers or two wives.
 6. The floor plan agrees from both ends: if I live above you then you live below me, and if I'm across the landing from you then you're across from me.
 7. A wrong delivery tells me truthfully which parts of the address failed, and I keep the parcel.
-8. No search answers "the partner of" or "the enemy of" someone with that very person.
+8. No search that goes on past "partner" or "enemy" answers with the person whom it names there.
 9. Leaving and coming back with the printed options never changes what the parcel in hand is worth, or what its wrong doors and my uncle told me.
 10. Every tower keeps its residents, labels and gossip, so options that were printed earlier still open the same game.
 11. Stars are only my guesses. The game never adds one, and nothing about them depends on who really fits a line, beyond what a wrong door has told me.
@@ -52,6 +52,6 @@
 - Starting with `--wrong` is as if those doors had just been tried in that order, without their dialogs. Each name is written as `Sara-Lotfy`, in any case, and one that's given twice counts once. If the option itself is repeated, the last one counts, as with the others.
 - `--wrong` is refused without `--tower`, with no names, with a name that isn't a resident's, or with the owner's. A stray comma counts as a name that isn't a resident's. A bad option gets one line on standard error and exit status 2, before the screen opens.
 - A search matches the beginnings of words, in any case, and ignores "the" and "of". Pasted text is ignored.
-- Following a tie is the player's job. So a search finds nobody if it has "partner of" or "enemy of", as whole words in any case, with any later word other than "the" or "of".
-- When a search that has the word "of" finds nobody, the card adds: "Type just the end of the line, then press → for relatives and partners."
+- Following a tie is the player's job. So a search finds nobody if it has the whole word "partner" or "enemy", in any case and with or without an added "s", and any later word other than "the" or "of". `tawla Sara` and `Sara tawla partner` still find the Sara who plays.
+- After such a search, or any that has the word "of" and finds nobody, the card adds: "Type just the end of the line, then press → for relatives and partners."
 - A resident's card names their relatives. If they don't all fit, its last row says how many more `→` will show.

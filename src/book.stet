@@ -191,17 +191,13 @@ fn search(tower: Tower, notes: [Note], query: Str) -> List<Resident> {
 }
 
 // Whether the query seems to have a tie in it, as "the mother of Karim" does.
-pub fn has_word_of(query: Str) -> Bool { lowercase_words(query).has("of") }
+pub fn has_a_tie(query: Str) -> Bool { lowercase_words(query).has("of") or follows_a_bond(query) }
 
-// Whether the query goes on past a bond, as "the tawla partner of Sara" does. Following it is the
-// player's job, and matching those words would find Sara herself.
+// Whether the query goes on past a bond, as "tawla partner Sara" does, with or without "of".
+// Following it is the player's job, and matching those words would find Sara herself.
 fn follows_a_bond(query: Str) -> Bool {
-  words = lowercase_words(query)
-  any at in 1..words.size {
-    words[at - 1] is "partner" | "enemy"
-      and words[at] == "of"
-      and not words[at + 1..].all(is_ignored)
-  }
+  words = search_words(query)
+  any at in 1..words.size { words[at - 1] is "partner" | "partners" | "enemy" | "enemys" }
 }
 
 fn description(one: Resident, notes: [Note]) -> Text {

@@ -118,7 +118,7 @@ fn card(app: App, selected: Resident?) {
     }
 
     ui.text(why, style: styles.faint)
-    if app.place.page is :search(query) and book.has_word_of(query) {
+    if app.place.page is :search(query) and book.has_a_tie(query) {
       ui.text("Type just the end of the line, then press → for relatives and partners.")
     }
   })
