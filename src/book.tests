@@ -141,6 +141,15 @@ test found_at_parcel {
   5, "the tawla partner of"               => "Hoda Helmy, Sara Lotfy"
   5, "tawla partner of the"               => "Hoda Helmy, Sara Lotfy"
   5, "tawla sara"                         => "Sara Lotfy"
+  5, "floor 3 dina"                       => "Dina Badr"
+  5, "dina floor 3"                       => "Dina Badr"
+  5, "flat 3A"                            => "Farida Fahmy, Samir Fahmy, Soheir Ghali"
+  5, "pigeons"                            => "Sara Yassin, Soheir Rushdy, Youssef Badr"
+  5, "pigeon keepers"                     => "Sara Yassin, Soheir Rushdy, Youssef Badr"
+  5, "dentists"                           => "Karim Labib, Raouf Selim, Sherif Tawfik, Soheir Rushdy"
+  5, "dinas"                              => ""
+  5, "zamalek fans"                       => ""
+  9, "tawla partners"                     => "Hoda Helmy, Sara Lotfy"
   9, "tawla partner Sara"                 => ""
   9, "tawla partners of Sara"             => ""
   9, "sworn enemy florist"                => ""
@@ -150,6 +159,20 @@ test found_at_parcel {
   9, "Sara tawla partner"                 => "Sara Lotfy"
   14, "the sworn enemy of the florist"    => ""
   14, "the pickle partner of the teacher" => ""
+}
+
+// The flat of each person whom a search finds in tower 1, while parcel 5 is in hand.
+fn flats_found(query: Str) -> List<Text> {
+  week = senders.invent_week(1)
+  search(week.tower, week.notes[..4], query).map(one => one.flat.number())
+}
+
+test "a floor can be listed by itself" {
+  expect flats_found("floor 3").size == 16 and flats_found("floor 10").size == 13
+  expect flats_found("Floor 1").size == 12 and flats_found("1").size == 56
+  expect flats_found("Floor 1").all(flat => flat is "1A" | "1B" | "1C" | "1D")
+  expect flats_found("floor 13") == [] and flats_found("floor 0") == []
+  expect flats_found("flooded flat") == ["3C", "3C", "3C", "3C"]
 }
 
 test "a bond is listed among relatives, from both ends" {
