@@ -180,6 +180,11 @@ pub fn in_book_order(people: [Resident]) -> List<Resident> {
 fn search(tower: Tower, notes: [Note], query: Str) -> List<Resident> {
   claim every one in result { tower.residents.has(one) }
 
+  // A search for a floor lists everyone who lives there, and nobody else.
+  claim if lowercase_words(query) is ["floor", number] and number.parse_digits(10) is some(floor) {
+    every one in tower.residents { result.has(one) == (one.flat.floor == floor) }
+  }
+
   if follows_a_bond(query) { return [] }
   prefixes = search_words(query)
   found = tower.residents.filter(one => {

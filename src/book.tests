@@ -1,8 +1,10 @@
 import ./address { Landmark, Part }
+import ./floor_plan { all_flats }
 import ./lore { Lore }
 import ./names
 import ./sample { hoda, laila, samia, small_tower }
 import ./senders
+import ./week { Week }
 
 const notes: List<Note> = [
   Note { lore: :countess, people: [hoda] },
@@ -69,6 +71,96 @@ test "typing more of a line never finds someone whom those words don't fit" {
   }
 }
 
+// The ids of those whom a search finds, once this many pieces of gossip have been heard.
+fn Week.finds(self, query: Str, heard: Size = 18) -> List<ResidentId> {
+  search(@tower, @notes[..heard], query).map(one => one.id).sorted()
+}
+
+fn Week.ids_where(self, is_wanted: fn(Resident) -> Bool) -> List<ResidentId> {
+  @tower.residents.filter(is_wanted).map(one => one.id)
+}
+
+test "a floor as the uncle gives it, or a flat as a card does, finds just those who live there" {
+  week = senders.invent_week(each(1..=3))
+  for floor in 0..=21 {
+    living_there = week.ids_where(one => one.flat.floor == floor)
+    for query in ["floor {floor}", " the FLOOR  0{floor} "] {
+      expect week.finds(query) == living_there
+    }
+
+    expect week.finds("Flat {floor}") == week.finds("{floor}")
+  }
+
+  for flat in all_flats() {
+    expect week.finds("flat {flat.number()}") == week.ids_where(one => one.flat == flat)
+  }
+}
+
+test "\"floor\" and \"flat\" are plain words unless a number comes straight after" {
+  week = senders.invent_week(1)
+  for query in ["floor", "3 floor", "floor 3a", "floor three", "floor {"9".repeat(30)}"] {
+    expect week.finds(query) == []
+  }
+
+  // Before any flat has a name, nobody has the word "flat".
+  for query in ["flat", "3a flat", "flat dina", "flat the 3a", "flats 3a", "fla 3a"] {
+    expect week.finds(query, heard: 2) == []
+  }
+}
+
+test "a trade is also found with an added \"s\", but a name or a flat isn't" {
+  week = senders.invent_week(each(1..=3))
+  for trade in names.trades {
+    expect week.finds("{trade}S") == week.ids_where(one => one.trade == trade)
+    expect week.finds("{trade}ss") == []
+    expect week.finds("{trade[..trade.size - 1]}s") == []
+  }
+
+  for word in names.women + names.men + names.families + all_flats().map(flat => flat.number()) {
+    expect week.finds("{word}s") == []
+  }
+}
+
+test "a label's word for some gossip is also found with an added \"s\", once it's been heard" {
+  week = senders.invent_week(each(1..=3))
+  for i, note in week.notes {
+    for word in note.lore.phrase.words().filter(word => word != "the" and word != "of") {
+      for heard in [i, i + 1] {
+        sharing = week.notes[..heard].filter(other => other.lore.phrase.words().has(word))
+        expect week.finds("{word}s", heard)
+          == week.ids_where(one => sharing.any(other => other.people.has(one.id)))
+      }
+    }
+  }
+}
+
+test "of a story's words, just the label's are searched, with or without an added \"s\"" {
+  week = senders.invent_week(1)
+  for note in week.notes {
+    labels_words = note.lore.phrase.lower_ascii().words().map(word => "{word}")
+    for written in note.lore.story.words() {
+      word = written.trim_chars(ascii_set(".,")).lower_ascii()
+      finds = search(week.tower, [note], word).map(one => one.id)
+      if labels_words.any(own => word == own or word == "{own}s") {
+        expect note.people.all(id => finds.has(id))
+      } else if not labels_words.any(own => own.starts_with(word)) {
+        expect finds.sorted() == week.finds(word, heard: 0)
+      }
+    }
+  }
+}
+
+test "floors, flats, plurals and other words narrow each other, in any order" {
+  week = senders.invent_week(1)
+  clues = ["floor 1", "floor 3", "flat 3a", "flat 3", "1", "flooded flat", "dentists", "fans", "s"]
+  for first in clues {
+    for second in clues {
+      others = week.finds(second)
+      expect week.finds("{first} {second}") == week.finds(first).filter(id => others.has(id))
+    }
+  }
+}
+
 // Ways to type a bond such as "the tawla partner of", in full or in a hurry.
 fn spellings(bond: Lore) -> List<Text> {
   ["the", kind, noun, "of"] = bond.phrase.words().list() else panic("a bond has four words")
@@ -109,7 +201,7 @@ test "nobody is found as their own partner or enemy, by any word or part of one"
 // and a tawla partner here, so each word alone finds her.
 test "a search finds nobody just when it goes on past \"partner\" or \"enemy\"" {
   heard = notes + [Note { lore: :tawla, people: [hoda, laila] }]
-  words: List<Text> = ["", "Partner", "enemy", "partn", "OF", "the", "laila"]
+  words: List<Text> = ["", "Partner", "partners", "enemy", "Enemys", "partn", "OF", "the", "laila"]
   first = each(words)
   var queries: List<Text> = [first]
   for _ in 0..4 {
@@ -119,7 +211,7 @@ test "a search finds nobody just when it goes on past \"partner\" or \"enemy\"" 
   tower = small_tower()
   for query in queries {
     spaced = " {query.lower_ascii().words().list().join(" ")} "
-    goes_on = [" partner ", " enemy "].any(tie => {
+    goes_on = [" partner ", " partners ", " enemy ", " enemys "].any(tie => {
       (spaced.cut_text(tie).1 else "").words().any(word => word != "the" and word != "of")
     })
 
