@@ -20,6 +20,7 @@
 14. The floor that my uncle gives is always the owner's.
 15. I pay for a call only after agreeing to it, and only once for a parcel.
 16. No run of `Enter` presses, on any screen, ever hands a parcel over.
+17. A search for a floor by "floor" and its number lists everyone who lives there, and nobody else.
 
 ## Other rules that a player would notice
 - The tower has 12 floors of four flats. A faces B, and C faces D. "Above" and "below" mean one floor, at the same letter.
@@ -51,7 +52,8 @@
 - If the parcel in hand has wrong doors, the printed options end with `--wrong` and those residents, in the order in which each was last tried.
 - Starting with `--wrong` is as if those doors had just been tried in that order, without their dialogs. Each name is written as `Sara-Lotfy`, in any case, and one that's given twice counts once. If the option itself is repeated, the last one counts, as with the others.
 - `--wrong` is refused without `--tower`, with no names, with a name that isn't a resident's, or with the owner's. A stray comma counts as a name that isn't a resident's. A bad option gets one line on standard error and exit status 2, before the screen opens.
-- A search matches the beginnings of words, in any case, and ignores "the" and "of". Pasted text is ignored.
+- A search ignores "the" and "of". Pasted text is ignored.
+- "floor" gives a floor only straight before a word that's all digits, so `floor 03` is floor 3, and `floor`, `floor 3A` and `floor 13` find nobody. "flat" is ignored only straight before a word that begins with a digit. Anywhere else it's a word of gossip, as in `flooded flat`.
 - Following a tie is the player's job. So a search finds nobody if it has the whole word "partner" or "enemy", in any case and with or without an added "s", and any later word other than "the" or "of". `tawla Sara` and `Sara tawla partner` still find the Sara who plays.
 - After such a search, or any that has the word "of" and finds nobody, the card adds: "Type just the end of the line, then press → for relatives and partners."
 - A resident's card names their relatives. If they don't all fit, its last row says how many more `→` will show.

@@ -19,7 +19,7 @@ It saves no file. When you leave, it prints the options that bring you back. The
 
 | Key | What it does |
 |-|-|
-| letters and digits | Narrow the book by name, trade, flat or gossip that you've heard |
+| letters and digits | Narrow the book by name, trade, flat, floor or gossip that you've heard |
 | `↑` `↓` | Select a resident |
 | `Tab` | Open their household |
 | `→` | Open their relatives |
@@ -35,6 +35,13 @@ It saves no file. When you leave, it prints the options that bring you back. The
 | `Enter` | Knock at their door with the parcel. Then `y` hands it over, and `Esc` thinks again |
 | `?` | Help |
 | `Ctrl-Q` | Leave |
+
+A search matches the beginnings of words, in any case, and each word narrows it further. It also knows these forms:
+- `floor 3` finds just the people on that floor.
+- `flat 3A` is the same as `3A`.
+- A whole word of a trade or of gossip may have an "s" added, as in `dentists` or `pigeon keepers`. A person's name may not.
+
+Gossip is found only by the words that labels use for it, once you've heard it. The other words of its story aren't searched, so `roof` doesn't find the pigeon keepers.
 
 Star everyone who fits a line, move to the next, and then see who has the most stars. The margin shows the lines that you've starred someone for, or the ✓ and ✗ that their door gave you.
 
@@ -55,6 +62,7 @@ The proofs are about the game's state. Apart from the key that hands a parcel ov
 - Your uncle's floor is always the owner's, and you get it only after a call about that parcel.
 - When you go to ring him, you're asked first, unless you've already rung about that parcel. Being asked, thinking again and hearing him again are free. That you're never charged for a call without agreeing to it is only tested.
 - A call keeps the tips that you've earned, and your page, search, selection, current line, stars and wrong doors.
+- A search for just "floor" and a number lists everyone who lives on that floor, and nobody else. Splitting what you type into words, and adding other words to such a search, are only tested.
 - A household page lists just the people in that flat. The pages above, below and across, and each role on the relatives page, list just the people whom a label would call that. This includes partners and enemies that you've heard of.
 - The notebook lists just the people whom each piece of your gossip is about.
 - Only you add stars, by starring or with `--stars`. They cost nothing, and it makes no difference who really fits a line.
@@ -77,6 +85,7 @@ The proofs are about the game's state. Apart from the key that hands a parcel ov
 - That each day's labels have their number of lines and links, and use older gossip on the right days.
 - That what the uncle says about a day's labels is true of them, in 32 towers.
 - That typing the name, trade, nickname, habit or named flat that ends a line finds just the people whom it means, that typing more of the line finds nobody whom it doesn't fit, and the rest of the search box.
+- That no search that goes on past "partner" or "enemy" finds the person whom it names there, with or without "of".
 - That labels, marks and gossip are shown in full at 80 by 24, in eight towers, and that each card names or counts all of a resident's relatives, in four.
 - That the help, the key lines, the header and the call's dialogs are shown in full at that size, and so are each row's role, name, trade, flat and first piece of gossip, in the book and the notebook of three towers.
 - That after random keys, the current line, the margin, and the suspects' order and selection agree with a test player's own notes.

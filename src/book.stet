@@ -176,7 +176,10 @@ pub fn in_book_order(people: [Resident]) -> List<Resident> {
   people.sorted_by(one => (one.name[..], one.family_name[..]))
 }
 
-// The residents who have a word that begins with each word of the query.
+// One thing that a query asks of a resident: to live on a floor, or have a word that begins so.
+type Term = floor(Int) | prefix(Text)
+
+// The residents who match every term of the query.
 fn search(tower: Tower, notes: [Note], query: Str) -> List<Resident> {
   claim every one in result { tower.residents.has(one) }
 
@@ -186,13 +189,39 @@ fn search(tower: Tower, notes: [Note], query: Str) -> List<Resident> {
   }
 
   if follows_a_bond(query) { return [] }
-  prefixes = search_words(query)
+  terms = search_terms(lowercase_words(query))
   found = tower.residents.filter(one => {
-    words = search_words(description(one, notes))
-    prefixes.all(prefix => words.any(word => word.starts_with(prefix)))
+    words = words_for(one, notes)
+    terms.all(term => match term {
+      :floor(floor) => one.flat.floor == floor
+      :prefix(prefix) => words.any(word => word.starts_with(prefix))
+    })
   })
 
   in_book_order(found)
+}
+
+// The uncle says "floor 3" and a card says "flat 3A", so a query may too.
+fn search_terms(words: [Text]) -> List<Term> {
+  claim if words is ["floor", number] and number.parse_digits(10) is some(floor) {
+    result == [:floor(floor)]
+  }
+
+  var terms = List<Term>(), at = 0
+  while at < words.size {
+    match words[at..] {
+      ["floor", number, ..] if number.parse_digits(10) is some(floor) => {
+        terms.push(:floor(floor))
+        at += 1
+      }
+      ["flat", next, ..] if next[0].is_digit() => {}
+      else => if not is_ignored(words[at]) { terms.push(:prefix(words[at])) }
+    }
+
+    at += 1
+  }
+
+  terms
 }
 
 // Whether the query seems to have a tie in it, as "the mother of Karim" does.
@@ -201,13 +230,18 @@ pub fn has_a_tie(query: Str) -> Bool { lowercase_words(query).has("of") or follo
 // Whether the query goes on past a bond, as "tawla partner Sara" does, with or without "of".
 // Following it is the player's job, and matching those words would find Sara herself.
 fn follows_a_bond(query: Str) -> Bool {
-  words = search_words(query)
-  any at in 1..words.size { words[at - 1] is "partner" | "partners" | "enemy" | "enemys" }
+  words = lowercase_words(query)
+  any at, word in words {
+    word is "partner" | "partners" | "enemy" | "enemys" and not words[at + 1..].all(is_ignored)
+  }
 }
 
-fn description(one: Resident, notes: [Note]) -> Text {
+// The words that a resident is found by. Those of a trade or of gossip have an "s" added, so that
+// both "pigeon" and "pigeons" begin one.
+fn words_for(one: Resident, notes: [Note]) -> List<Text> {
   lore = notes_about(notes, one.id).map(note => note.lore.phrase).join(" ")
-  "{one.full_name()} {one.trade else ""} {one.flat.number()} {lore}"
+  plurals = search_words("{one.trade else ""} {lore}").map(word => "{word}s")
+  lowercase_words("{one.full_name()} {one.flat.number()}") + plurals
 }
 
 fn search_words(text: Str) -> List<Text> {
