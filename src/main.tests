@@ -419,3 +419,15 @@ test "holding Enter through a call tries no door, and a capital Y does" {
   expect left.screen.contains("Wrong door")
   expect left.parting_line.trim() == "{args} --rang --wrong Farida-Fahmy"
 }
+
+test "Friday's verdict goes by the tips" {
+  little_help = "\"You needed a little help, but they're all asking after you.\""
+  (options, pounds, verdict): (Str, Int, Str) = each(
+    ("--tips 165 --rang", 175, "I hear that you knocked"),
+    ("--tips 170 --rang", 180, little_help),
+    ("--tips 245", 265, little_help),
+    ("--tips 250", 270, "It took me a year"),
+  )
+  ending = sit_down("--tower 1 --parcel 18 {options}", "\rNadia Fahmy\ry\r")
+  expect ending.screen.contains("{pounds} pounds.") and ending.screen.contains(verdict)
+}
