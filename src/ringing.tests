@@ -3,6 +3,7 @@ import ./app { App }
 import ./desk { Desk }
 import ./game { Game }
 import ./senders
+import ./story
 
 const down = "\x1b[B"
 const right = "\x1b[C"
@@ -167,4 +168,18 @@ test "through a whole week, the uncle gives the floor of whoever then takes the 
   }
 
   expect desk.app.game.tips == 180
+}
+
+test "however often he was rung, the uncle never blames doors that weren't tried" {
+  week = senders.invent_week(1)
+  for calls in 0..=18 {
+    var game = Game.new(week)
+    for i, parcel in week.parcels {
+      if i < calls { game.ring() }
+      expect game.deliver(parcel.recipient) is :accepted(_)
+    }
+
+    said = story.verdict(game.tips).trim_prefix("Not one wrong door.")
+    expect not said.contains("door") and not said.contains("knock")
+  }
 }
