@@ -1,7 +1,7 @@
 # Notes
 
 ## Open questions about the spec
-- Should Friday's verdict tell calls from wrong doors? For now it goes by the tips alone, so a player who rang about most parcels and never tried a wrong door hears "A few doors too many".
+None.
 
 ## Rules that must always hold
 1. Every address fits exactly one resident, and that resident always accepts the parcel.
@@ -36,6 +36,7 @@
 - A call to the uncle lowers the tip as one more wrong door would, and never touches tips that were already earned.
 - `@` works on any page, even an empty one, but not while a dialog is open, and it never types into the search. It gives the price and asks first, even if the tip will stay at 5 pounds. `Enter` rings, and `Esc` costs nothing.
 - The uncle gives the floor and no more. Hanging up, with `Enter` or `Esc`, leaves the page, search, selection, current line, stars and wrong doors as they were. After that, `@` shows his answer at once, for free.
+- Friday's verdict goes by the tips alone. There's one for 360 pounds, one from 270, one from 180, and one for less. From 180 to 269 it's "You needed a little help, but they're all asking after you."
 - Stars cost nothing. Stars, wrong doors and the call are forgotten when the parcel is delivered.
 - The label's lines are numbered, and a pointer shows the current one, also beside a wrong door's marks. `]` and `[` wrap around. Each parcel, and each run, begins at line 1.
 - `!` stars everyone on the page for the current line, including rows out of sight, or unstars them if all have that star already. Someone listed twice counts once. On a page of more than 12 people, it changes nothing and says why.

@@ -93,6 +93,7 @@ The proofs are about the game's state. Apart from the key that hands a parcel ov
 - That `--wrong` is printed however you leave, with the door that was last tried at its end, that it brings back the same crosses, marks and tip, and which names it refuses.
 - That `--stars` is printed however you leave, that it brings back every star, even if all the residents have some, and which entries it refuses.
 - That `--rang` is printed however you leave, once you've agreed to a call, and that it brings back the same answer and tip.
+- That Friday's verdict never blames wrong doors after a whole week without one, however often you rang.
 - The keys, the other options, and that a wife keeps her family name.
 
 ## Where things are

@@ -119,8 +119,9 @@ pub fn verdict(tips: Int) -> Str {
     return "It took me a year to learn what you did in a week. Tell no one."
   }
 
+  // Calls alone can bring the tips this low, so he mustn't blame wrong doors.
   if tips * 2 >= most {
-    return "A few doors too many, but they're all asking after you."
+    return "You needed a little help, but they're all asking after you."
   }
 
   "I hear that you knocked on every door in the tower. Well, that's how I began."
@@ -128,5 +129,5 @@ pub fn verdict(tips: Int) -> Str {
 
 test "the uncle's verdict depends on the tips" {
   expect verdict(360).starts_with("Not one") and verdict(350).starts_with("It took")
-  expect verdict(265).starts_with("A few") and verdict(90).starts_with("I hear")
+  expect verdict(265).starts_with("You needed") and verdict(90).starts_with("I hear")
 }
