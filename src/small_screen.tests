@@ -196,3 +196,16 @@ test "that key never cuts the header short" {
   number = each(1_000_000_000, 1_000_000_000_000_000)
   expect header(number) == "Hoopoe Tower {number} · Wednesday · parcel 15 of 18 280 pounds in tips"
 }
+
+test "the help warns that a line may lead back to where it began, as Laila's does" {
+  var desk = Desk { app: App.new(43, Game.new(senders.invent_week(43), 14)) }
+  desk.press("\r")
+  expect desk.box("").starts_with("▸1 • the sister of someone across the landing from Laila 2 ")
+
+  desk.press("?")
+  expect desk.box("How to find someone")
+    .contains("Then try the next Karim. Even Karim himself may fit.")
+
+  desk.press("\rlaila awad\ry")
+  expect desk.screen.contains("Delivered, for a tip of 20 pounds")
+}
