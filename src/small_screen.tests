@@ -1,6 +1,7 @@
 // Whatever the rules promise the player has to be readable, in full, on the smallest terminal that
 // the game asks for.
 import extra/term_ui as ui
+import ./address { Part }
 import ./app { App }
 import ./book { Entry }
 import ./desk { Desk }
@@ -208,4 +209,45 @@ test "the help warns that a line may lead back to where it began, as Laila's doe
 
   desk.press("\rlaila awad\ry")
   expect desk.screen.contains("Delivered, for a tip of 20 pounds")
+}
+
+const whole_help = [
+  "Every line on the label describes the same person. Work through a line from its end:",
+  "for \"above the mother of Karim\", type karim, press → for his relatives, select his mother",
+  "and press +. Then try the next Karim. Even Karim himself may fit.",
+  "Above and below mean one floor, at the same letter. A faces B across the landing, and C faces D.",
+  "a-z 0-9 search by name, trade, flat or something you've learned",
+  "↑ ↓ select a resident",
+  "Tab → open their household, or their relatives",
+  "+ - = open the flat above, below or across the landing",
+  "← Esc go back a page, or back to the whole book",
+  "[ ] move to the label's previous line, or its next",
+  "* ! star them for the current line, or everyone on the page",
+  "/ # open your suspects, or your notebook",
+  "@ ring your uncle for the floor, which lowers the tip",
+  "Enter deliver the parcel to them",
+  "Enter close",
+]
+
+test "wherever a line ends at the parcel's own owner, the help says in full that it may" {
+  set_time_limit(120s)
+  var seen = 0
+  for number in 31..=45 {
+    week = senders.invent_week(number)
+    for i, parcel in week.parcels {
+      ends = parcel.address.parts.map(part => Part { links: [], landmark: part.landmark })
+      if not ends.any(end => end.matches(week.tower, week.notes[..i]).has(parcel.recipient)) {
+        continue
+      }
+
+      var desk = Desk { app: App.new(number, Game.new(week, i)) }
+      desk.press("\r?")
+      expect desk.box("How to find someone") == whole_help.join(" ")
+      desk.press("\r{week.tower.residents[parcel.recipient].full_name()}\ry")
+      expect desk.screen.contains("Delivered, for a tip of 20 pounds")
+      seen += 1
+    }
+  }
+
+  expect seen > 0
 }
