@@ -43,6 +43,8 @@ A search matches the beginnings of words, in any case, and each word narrows it 
 
 Gossip is found only by the words that labels use for it, once you've heard it. The other words of its story aren't searched, so `roof` doesn't find the pigeon keepers.
 
+A line can lead back to where it began, so don't rule out the person whom you started from. *The sister of someone across the landing from Laila* may be that same Laila.
+
 Star everyone who fits a line, move to the next, and then see who has the most stars. The margin shows the lines that you've starred someone for, or the ✓ and ✗ that their door gave you.
 
 If you're stuck, ring your uncle. You're told the price first: the call lowers this parcel's tip as one more wrong door would. After that, `@` repeats his answer for free.

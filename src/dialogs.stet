@@ -52,7 +52,7 @@ fn morning(edit app: App) {
 fn help(edit app: App) {
   box("How to find someone", () => {
     ui.text(
-      "Every line on the label describes the same person. Work through a line from its end: for \"above the mother of Karim\", type karim, press → for his relatives, select his mother and press +. Then try the next Karim."
+      "Every line on the label describes the same person. Work through a line from its end: for \"above the mother of Karim\", type karim, press → for his relatives, select his mother and press +. Then try the next Karim. Even Karim himself may fit."
     )
     ui.text(
       "Above and below mean one floor, at the same letter. A faces B across the landing, and C faces D."
