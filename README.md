@@ -51,7 +51,7 @@ If you're stuck, ring your uncle. You're told the price first: the call lowers t
 
 ## What's proved, checked and tested
 
-The proofs are about the game's state. Apart from the key that hands a parcel over, which key does what, what's drawn on the screen, and the English of labels, gossip and dialogs are only tested. The proofs don't rule out a crash.
+The proofs are about the game's state, and the key that hands a parcel over. What the other keys do, what's drawn on the screen, and the English of labels, gossip and dialogs are only tested. The proofs don't rule out a crash.
 
 **Proved**
 - The floor plan agrees from both ends: above and below are opposites, A faces B, and C faces D.

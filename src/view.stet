@@ -17,7 +17,9 @@ const pages_shown = 4
 pub fn show(edit app: App) {
   // Only y or Y hands a parcel over, so no run of Enter presses can, on any screen.
   claim before Game.deliver(_, _) {
-    last ui.is_pressed(key, _, _) returned true and key is :char('y') | :char('Y')
+    last ui.is_pressed(key, mods, _) returned true
+      and key is :char('y') | :char('Y')
+      and mods is :plain
   }
 
   quit_on_ctrl_q()
