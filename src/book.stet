@@ -66,6 +66,14 @@ pub fn entries(
   page: Page,
 ) -> List<Entry> {
   claim every entry in result { tower.residents.has(entry.resident) }
+
+  // A search for a floor lists everyone who lives there, and nobody else.
+  claim if page is :search(query)
+      and lowercase_words(query) is ["floor", number]
+      and number.parse_digits(10) is some(floor) {
+    every one in tower.residents { lists(result, one, "") == (one.flat.floor == floor) }
+  }
+
   claim if page is :household(flat) {
     every one: Resident {
       lists(result, one, "") == (tower.residents.has(one) and one.flat == flat)
@@ -182,11 +190,6 @@ type Term = floor(Int) | prefix(Text)
 // The residents who match every term of the query.
 fn search(tower: Tower, notes: [Note], query: Str) -> List<Resident> {
   claim every one in result { tower.residents.has(one) }
-
-  // A search for a floor lists everyone who lives there, and nobody else.
-  claim if lowercase_words(query) is ["floor", number] and number.parse_digits(10) is some(floor) {
-    every one in tower.residents { result.has(one) == (one.flat.floor == floor) }
-  }
 
   if follows_a_bond(query) { return [] }
   terms = search_terms(lowercase_words(query))
