@@ -1,9 +1,56 @@
-// The game on a screen of 80 by 24, for the tests of other modules.
+// The game on a screen with no terminal. Every test that presses keys without running main does it
+// here.
 import extra/term_ui as ui
 import ./app { App }
+import ./game { Game }
+import ./sample { short_week }
+import ./senders
 import ./view
+import ./week { Week }
 
-pub data Desk { app: App, session: ui.Session = ui.Session.new((80, 24)), screen: Text = "" }
+pub const up = "\x1b[A"
+pub const down = "\x1b[B"
+pub const right = "\x1b[C"
+pub const left = "\x1b[D"
+pub const home = "\x1b[H"
+pub const end = "\x1b[F"
+pub const escape = "\x1b"
+pub const backspace = "\x7f"
+
+const smallest_screen = (80, 24)
+
+pub data Desk { app: App, session: ui.Session, screen: Text = "" }
+
+// A game as it opens, at the morning's message. Parcels count from 1, as they do for `--parcel`.
+pub fn Desk.new(
+  take week: Week,
+  parcel: Size = 1,
+  tower: Int = 1,
+  tips: Size = 0,
+  size: (Int, Int) = smallest_screen,
+) -> Desk {
+  Desk { app: App.new(tower, Game.new(week, parcel - 1, tips)), session: ui.Session.new(size) }
+}
+
+// A real tower, once the morning's message is closed. In tower 1, parcel 5 has two lines and is for
+// Soheir Ghali in 3A, and parcel 18 has three and is for Nadia Fahmy.
+pub fn desk_at(
+  parcel: Size,
+  tower: Int = 1,
+  tips: Size = 0,
+  size: (Int, Int) = smallest_screen,
+) -> Desk {
+  var desk = Desk.new(senders.invent_week(tower), parcel, tower, tips, size)
+  desk.press("\r")
+  desk
+}
+
+// The sample tower's screen, after the morning's message is closed and these keys are pressed.
+pub fn screen_after(keys: Str) -> Text {
+  var desk = Desk.new(short_week())
+  desk.press("\r{keys}")
+  desk.screen
+}
 
 pub fn Desk.press(edit self, keys: Str) {
   @session.send_keys(keys, uses_alt: false)
@@ -15,12 +62,12 @@ pub fn Desk.press(edit self, keys: Str) {
 pub fn Desk.box(self, title: Str) -> Text {
   lines = @screen.lines()
   top = lines.find_where(line => line.contains("╭ {title}")) else panic("no {title} in\n{@screen}")
-  left = lines[top].cut_text("╭ {title}").0.char_count()
+  edge = lines[top].cut_text("╭ {title}").0.char_count()
   var inside = ""
   for line in lines[top + 1..] {
     chars = line.char_list()
-    if chars[left] == '╰' { break }
-    for c in chars[left + 1..] {
+    if chars[edge] == '╰' { break }
+    for c in chars[edge + 1..] {
       if c == '│' { break }
       inside.push_char(c)
     }

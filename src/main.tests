@@ -4,6 +4,7 @@ import sockets { FakeSignals }
 import system { FakeEnv, FakeLog, FakeStdin, FakeStdout }
 import unix { FakeTerminal }
 import extra/tui
+import ./desk { down, end, escape }
 
 with Env = FakeEnv.new(),
   Log = FakeLog.new(),
@@ -77,7 +78,7 @@ fn sit_down(args: Str, keys: Str) -> Sitting {
 }
 
 // The keys that try a wrong door, and go back to the whole book.
-fn wrong_door(full_name: Str) -> Text { "{full_name}\ry\r\x1b" }
+fn wrong_door(full_name: Str) -> Text { "{full_name}\ry\r{escape}" }
 
 // The keys that deliver the first `count` parcels, after no wrong door, one or two, in turn.
 fn deliveries(week: Week, count: Size) -> Text {
@@ -183,7 +184,10 @@ test "every way of leaving prints the stars and the wrong doors, whatever is on 
   set_time_limit(120s)
   run_as_written()
   Env.arguments = ["--tower", "1", "--parcel", "5"]
-  Stdin.after(1s, "\rNour Ghali]*\x1bSara Lotfy\ry" + each("", "\r", "\r?", "\r\x1bFarida Fahmy\r"))
+  Stdin.after(
+    1s,
+    "\rNour Ghali]*{escape}Sara Lotfy\ry" + each("", "\r", "\r?", "\r{escape}Farida Fahmy\r"),
+  )
   match each(0..4) {
     0 => Stdin.after(2s, "\x11")
     1 => Stdin.after(2s, "\x03")
@@ -264,8 +268,8 @@ fn suspects(screen: Str) -> List<Text> {
 }
 
 test "stars are still on their lines after leaving, until the parcel is delivered" {
-  line_1 = "Mariam Naguib*\x1bNadia Awad*\x1bNour Ghali*\x1bSoheir Ghali*\x1b"
-  keys = "\r{line_1}]Hoda Helmy-!/\x1b[B\ry\r"
+  line_1 = "Mariam Naguib*{escape}Nadia Awad*{escape}Nour Ghali*{escape}Soheir Ghali*{escape}"
+  keys = "\r{line_1}]Hoda Helmy-!/{down}\ry\r"
   left = sit_down("--tower 1 --parcel 5 --tips 60", keys)
   way_back = left.parting_line.trim()
   expect way_back
@@ -290,7 +294,7 @@ test "stars are taken in any case and order, and repeats add together" {
   three: List<Text> = ["123Nadia Fahmy", "12 Mona Fahmy", " 23Soheir Ghali"]
   expect suspects(sit_down(args, "\r/").screen) == three + ["  3Adel Habib"]
 
-  left = sit_down(args, "\r/[\x1b[F*")
+  left = sit_down(args, "\r/[{end}*")
   expect suspects(left.screen) == three
   expect left.screen.contains("▸3 ") and left.screen.contains("╭ Nadia Fahmy ")
   expect left.parting_line.trim()
@@ -360,7 +364,7 @@ test "a call still counts after leaving, and isn't paid for again" {
 }
 
 test "a call is printed between the stars and the wrong doors, and all three come back" {
-  keys = "\rNour Ghali*\x1b@\r\r" + wrong_door("Sara Lotfy")
+  keys = "\rNour Ghali*{escape}@\r\r" + wrong_door("Sara Lotfy")
   way_back = sit_down("--tower 1 --parcel 5", keys).parting_line.trim()
   expect way_back == "--tower 1 --parcel 5 --tips 0 --stars Nour-Ghali:1 --rang --wrong Sara-Lotfy"
   expect sit_down(way_back, "\r").parting_line.trim() == way_back
@@ -370,7 +374,7 @@ test "a call is printed between the stars and the wrong doors, and all three com
 test "every way of leaving prints the call, once it has been agreed to" {
   set_time_limit(120s)
   run_as_written()
-  (keys, rang) = each(("@", ""), ("@\x1b", ""), ("@\r", " --rang"))
+  (keys, rang) = each(("@", ""), ("@{escape}", ""), ("@\r", " --rang"))
   Env.arguments = ["--tower", "1", "--parcel", "5"]
   Stdin.after(1s, "\r{keys}")
   match each(0..4) {
@@ -407,7 +411,7 @@ test "holding Enter only asks, and holding y hands over one parcel and leaves it
   keys.add("\r".repeat(6))
   next = sit_down(args, keys).screen
   expect next.contains("Hand the parcel to Adel Habib?") and next.contains("Find: _")
-  expect sit_down(args, "{keys}\x1b").parting_line.trim() == "--tower 1 --parcel 6 --tips 80"
+  expect sit_down(args, "{keys}{escape}").parting_line.trim() == "--tower 1 --parcel 6 --tips 80"
 }
 
 test "holding Enter through a call tries no door, and a capital Y does" {
@@ -415,7 +419,7 @@ test "holding Enter through a call tries no door, and a capital Y does" {
   held = "\r@" + "\r".repeat(6)
   expect sit_down(args, held).parting_line.trim() == "{args} --rang"
 
-  left = sit_down(args, "{held}\x1bfarida fahmy\rY")
+  left = sit_down(args, "{held}{escape}farida fahmy\rY")
   expect left.screen.contains("Wrong door")
   expect left.parting_line.trim() == "{args} --rang --wrong Farida-Fahmy"
 }

@@ -1,34 +1,16 @@
 // A player who has only the screen and the keys. It reads each label as English and looks people up
 // in the book, so it shares nothing with the code that writes or judges addresses.
-import extra/term_ui as ui
-import ./app { App }
-import ./game { Game }
+import ./desk { Desk, escape, right }
 import ./senders
-import ./view
 
-const right = "\x1b[C"
-const escape = "\x1b"
-
-type Player { app: App, session: ui.Session, screen: Text = "" }
+type Player { desk: Desk }
 
 // A row of the open page.
 type Row { role: Text, full_name: Text }
 
-fn Player.new(tower_number: Int) -> Player {
-  // The screen is tall enough that no page scrolls.
-  game = Game.new(senders.invent_week(tower_number))
-  Player { app: App.new(tower_number, game), session: ui.Session.new((100, 36)) }
-}
-
-fn Player.press(edit self, keys: Str) {
-  @session.send_keys(keys, uses_alt: false)
-  frame = @session.render((edit provider) => with ui.View = edit provider { view.show(edit @app) })
-  @screen = frame.text()
-}
-
 // The text in the leftmost panel of each line, between the nth top border and the next bottom one.
 fn Player.panel(self, n: Size) -> List<Text> {
-  lines = @screen.lines()
+  lines = @desk.screen.lines()
   top = List.filled_by(lines.size, i => i).filter(i => lines[i].starts_with("╭"))[n]
   var inside = List<Text>()
   for line in lines[top + 1..] {
@@ -74,7 +56,7 @@ fn Player.solve(edit self, line: Str) -> Set<Text> {
     return @look_around(rest, right, "Relatives", relation.words().list())
   }
 
-  @press("{escape}{text}")
+  @desk.press("{escape}{text}")
   Set.of(@rows().map(row => row.full_name))
 }
 
@@ -82,8 +64,8 @@ fn Player.solve(edit self, line: Str) -> Set<Text> {
 fn Player.look_around(edit self, line: Str, key: Str, title: Str, roles: [Str]) -> Set<Text> {
   var found = Set<Text>()
   for full_name in @solve(line) {
-    @press("{escape}{full_name}{key}")
-    if not @screen.contains("╭ {title} of") { continue }
+    @desk.press("{escape}{full_name}{key}")
+    if not @desk.screen.contains("╭ {title} of") { continue }
     for row in @rows() {
       if roles.has(row.role) { found.add(row.full_name) }
     }
@@ -94,10 +76,13 @@ fn Player.look_around(edit self, line: Str, key: Str, title: Str, roles: [Str]) 
 
 test "a whole week can be solved from the screen" {
   set_time_limit(300s)
-  var player = Player.new(each(1, 2027))
+  tower = each(1, 2027)
+
+  // The screen is tall enough that no page scrolls.
+  var player = Player { desk: Desk.new(senders.invent_week(tower), tower: tower, size: (100, 36)) }
   for parcel in 1..=18 {
-    if parcel % 3 == 1 { player.press("\r") }  // the uncle's call
-    expect player.screen.contains("parcel {parcel} of 18")
+    if parcel % 3 == 1 { player.desk.press("\r") }  // the uncle's call
+    expect player.desk.screen.contains("parcel {parcel} of 18")
     label = player.label()
     fits = label.map(line => player.solve(line))
     expect fits.all(people => people.size >= 3)
@@ -106,18 +91,18 @@ test "a whole week can be solved from the screen" {
 
     // First try someone who fits only some of the lines.
     stranger = fits[parcel % fits.size].keys().filter(person => person != owners[0])[0]
-    player.press("{escape}{stranger}\ry\r")
+    player.desk.press("{escape}{stranger}\ry\r")
     signs = player.label_rows()
       .filter_map(line => line.words().first())
       .filter(word => word == "✓" or word == "✗")
     expect signs == fits.map(people => if people.has(stranger) { "✓" } else { "✗" })
 
-    player.press("{escape}{owners[0]}\ry")
-    expect player.screen.contains("Delivered, for a tip of 10 pounds")
-    player.press("\r")
+    player.desk.press("{escape}{owners[0]}\ry")
+    expect player.desk.screen.contains("Delivered, for a tip of 10 pounds")
+    player.desk.press("\r")
   }
 
-  expect player.screen.contains("Friday") and player.screen.contains("180 pounds")
-  player.press("\r")
-  expect player.session.has_quit()
+  expect player.desk.screen.contains("Friday") and player.desk.screen.contains("180 pounds")
+  player.desk.press("\r")
+  expect player.desk.session.has_quit()
 }

@@ -1,21 +1,8 @@
 // Ringing the uncle, as the player sees it at 80 by 24.
-import ./app { App }
-import ./desk { Desk }
+import ./desk { Desk, backspace, desk_at, down, escape, left, right }
 import ./game { Game }
 import ./senders
 import ./story
-
-const down = "\x1b[B"
-const right = "\x1b[C"
-const left = "\x1b[D"
-const escape = "\x1b"
-
-// Tower 1, with 60 pounds. Parcel 5 is for Soheir Ghali, in 3A.
-fn desk_at_parcel_5() -> Desk {
-  var desk = Desk { app: App.new(1, Game.new(senders.invent_week(1), 4, 60)) }
-  desk.press("\r")
-  desk
-}
 
 fn Desk.asks(self, change: Str) -> Bool {
   not @screen.contains("Try floor")
@@ -41,7 +28,7 @@ fn Desk.tip_from(edit self, owner: Str) -> Int? {
 }
 
 test "thinking again gives no floor, and costs nothing" {
-  var desk = desk_at_parcel_5()
+  var desk = desk_at(5, tips: 60)
   before = desk.screen
   for _ in 0..2 {
     desk.press("@")
@@ -54,7 +41,7 @@ test "thinking again gives no floor, and costs nothing" {
 }
 
 test "a call leaves the player's work alone, and its answer can be heard again for free" {
-  var desk = desk_at_parcel_5()
+  var desk = desk_at(5, tips: 60)
   desk.press("ghali")
   while not desk.screen.contains("╭ Nour Ghali ") { desk.press(down) }
   desk.press("]*@\r")
@@ -74,7 +61,7 @@ test "a call leaves the player's work alone, and its answer can be heard again f
 }
 
 test "each parcel begins with no call made" {
-  var desk = desk_at_parcel_5()
+  var desk = desk_at(5, tips: 60)
   desk.press("@\r\r")
   expect desk.tip_from("Soheir Ghali") == 10
   desk.press("@")
@@ -84,7 +71,7 @@ test "each parcel begins with no call made" {
 }
 
 test "a wrong door after a call leaves 5 pounds" {
-  var desk = desk_at_parcel_5()
+  var desk = desk_at(5, tips: 60)
   desk.press("@\r\r")
   desk.try_door("Farida Fahmy")
   desk.press("@")
@@ -95,7 +82,7 @@ test "a wrong door after a call leaves 5 pounds" {
 
 test "a call after wrong doors gives its price, and leaves 5 pounds" {
   (wrong_doors, change) = each((1, "drop from 10 to 5"), (2, "stay at 5"))
-  var desk = desk_at_parcel_5()
+  var desk = desk_at(5, tips: 60)
   for name in ["Farida Fahmy", "Sara Lotfy"][..wrong_doors] { desk.try_door(name) }
   desk.press("@")
   expect desk.asks(change)
@@ -106,8 +93,8 @@ test "a call after wrong doors gives its price, and leaves 5 pounds" {
 }
 
 test "the uncle can be rung from an empty search, about the week's last parcel" {
-  var desk = Desk { app: App.new(1, Game.new(senders.invent_week(1), 17)) }
-  desk.press("\r?")
+  var desk = desk_at(18)
+  desk.press("?")
   help = desk.screen
   desk.press("@")
   expect desk.screen == help
@@ -125,7 +112,7 @@ test "the uncle can be rung from an empty search, about the week's last parcel" 
 }
 
 test "hanging up on any page gives back the same screen, and the same way back" {
-  var desk = desk_at_parcel_5()
+  var desk = desk_at(5, tips: 60)
   desk.try_door("Farida Fahmy")
   desk.press("]{escape}")
   desk.press(each(down.repeat(40), "sara\t", "hoda helmy{right}", "#{down}", "sara*/{down}", "zzz"))
@@ -140,7 +127,7 @@ test "@ does nothing while a dialog is open" {
   // The knock, the wrong door, the delivery, the next morning, the price and the answer.
   opening =
     each("sara\r", "sara\ry", "soheir ghali\ry", "soheir ghali\ry\rmedhat labib\ry\r", "@", "@\r")
-  var desk = desk_at_parcel_5()
+  var desk = desk_at(5, tips: 60)
   desk.press(opening)
   (screen, tip) = (copy desk.screen, desk.app.game.next_tip())
   expect desk.app.dialog is not none
@@ -149,15 +136,15 @@ test "@ does nothing while a dialog is open" {
 }
 
 test "no key but Enter agrees to a call" {
-  var desk = desk_at_parcel_5()
-  desk.press("@yY \t*!/#?]{down}{right}{left}\x7f")
+  var desk = desk_at(5, tips: 60)
+  desk.press("@yY \t*!/#?]{down}{right}{left}{backspace}")
   expect desk.asks("drop from 20 to 10") and not desk.app.game.has_rung
 }
 
 test "through a whole week, the uncle gives the floor of whoever then takes the parcel" {
   number = each(1, 2027, -7)
   week = senders.invent_week(number)
-  var desk = Desk { app: App.new(number, Game.new(week)) }
+  var desk = Desk.new(week, tower: number)
   for i, parcel in week.parcels {
     if i % 3 == 0 { desk.press("\r") }  // the morning
     owner = week.tower.residents[parcel.recipient]

@@ -1,15 +1,9 @@
 // Whatever the rules promise the player has to be readable, in full, on the smallest terminal that
 // the game asks for.
-import extra/term_ui as ui
 import ./address { Part }
-import ./app { App }
 import ./book { Entry }
-import ./desk { Desk }
-import ./game { Game }
+import ./desk { Desk, desk_at, down, escape }
 import ./senders
-
-const down = "\x1b[B"
-const escape = "\x1b"
 
 test "each label, its marks and its gossip are shown in full" {
   set_time_limit(120s)
@@ -17,7 +11,7 @@ test "each label, its marks and its gossip are shown in full" {
   week = senders.invent_week(number)
   tower = week.tower
   for i, parcel in week.parcels {
-    var desk = Desk { app: App.new(number, Game.new(week, i)) }
+    var desk = Desk.new(week, i + 1, number)
     parts = parcel.address.parts
     desk.press("\r")
     expect desk.box("")
@@ -41,7 +35,7 @@ test "each piece of gossip can be read again in the notebook" {
   set_time_limit(120s)
   number = each(1..=8)
   week = senders.invent_week(number)
-  var desk = Desk { app: App.new(number, Game.new(week, 17)) }
+  var desk = Desk.new(week, 18, number)
   desk.press("\r#")
   for note in week.notes[..17].reversed() {
     for id in note.people {
@@ -53,8 +47,8 @@ test "each piece of gossip can be read again in the notebook" {
 
 // This label has "the son of the pickle partner of Salwa", and that partner is the last of her ten.
 test "a card with no room for a relative says so" {
-  var desk = Desk { app: App.new(36, Game.new(senders.invent_week(36), 13)) }
-  desk.press("\rsalwa selim")
+  var desk = desk_at(14, tower: 36)
+  desk.press("salwa selim")
   expect desk.box("Salwa Selim").ends_with("sister Mariam 4D → 2 more")
 }
 
@@ -62,9 +56,7 @@ test "a card with no room for a relative says so" {
 test "every card names each relative, or counts those that it has no room for" {
   set_time_limit(120s)
   (number, rows) = (each(1..=4), each(24, 25, 30))
-  week = senders.invent_week(number)
-  var desk = Desk { app: App.new(number, Game.new(week, 15)), session: ui.Session.new((80, rows)) }
-  desk.press("\r")
+  var desk = desk_at(16, tower: number, size: (80, rows))
   for Entry { resident, .. } in desk.app.entries() {
     relatives = desk.app.entries_on(:relatives(resident.id))
       .map(entry => "{entry.role} {entry.resident.name} {entry.resident.flat.number()}")
@@ -87,8 +79,8 @@ test "every card names each relative, or counts those that it has no room for" {
 
 // The words on the card after a search that finds nobody, in tower 1.
 fn empty_card(parcel: Size, query: Str) -> Text {
-  var desk = Desk { app: App.new(1, Game.new(senders.invent_week(1), parcel - 1)) }
-  desk.press("\r{query}\r")
+  var desk = desk_at(parcel)
+  desk.press("{query}\r")
   expect desk.app.entries().is_empty() and desk.app.dialog is none
 
   // The card has no title, but it's the second box on its rows.
@@ -120,7 +112,7 @@ test "any other search that finds nobody just says so" {
 }
 
 test "Wednesday's advice is to begin with the newest gossip" {
-  var desk = Desk { app: App.new(1, Game.new(senders.invent_week(1), each(12, 13))) }
+  var desk = Desk.new(senders.invent_week(1), each(13, 14))
   desk.press("")
   expect desk.box("Wednesday")
     == "Your uncle rings on the second day of the wedding, with his mouth full. \"Begin with the "
@@ -145,14 +137,13 @@ fn Desk.expect_whole_rows(edit self) {
 // The Minister of tower 40 and the Countess of 51 fill their rows, and have more gossip to follow.
 test "each row's role, name, trade, flat and first piece of gossip are shown in full" {
   set_time_limit(120s)
-  number = each(1, 40, 51)
-  var desk = Desk { app: App.new(number, Game.new(senders.invent_week(number), 17)) }
-  desk.press(each("\r", "\r#"))
+  var desk = desk_at(18, tower: each(1, 40, 51))
+  desk.press(each("", "#"))
   desk.expect_whole_rows()
 }
 
 test "Tuesday's advice is to star line by line" {
-  var desk = Desk { app: App.new(1, Game.new(senders.invent_week(1), 9)) }
+  var desk = Desk.new(senders.invent_week(1), 10)
   desk.press("")
   expect desk.box("Tuesday")
     == "Your uncle rings to say that the groom has been found. \"Three lines to a label now? Then "
@@ -161,8 +152,7 @@ test "Tuesday's advice is to star line by line" {
 }
 
 test "the key lines and the help are shown in full" {
-  var desk = Desk { app: App.new(1, Game.new(senders.invent_week(1), 17)) }
-  desk.press("\r")
+  var desk = desk_at(18)
   expect desk.screen.lines().last_items(2).map(line => "{line.trim()}") == [
     "Tab household  → relatives  + above  - below  = across  ← back  Esc new search",
     "Enter deliver  [ ] line  * star  ! all  / suspects  # notebook  ? help  ^Q quit",
@@ -182,9 +172,7 @@ test "the key lines and the help are shown in full" {
 
 // Wednesday's header is the longest.
 fn header(number: Int) -> Text {
-  var desk = Desk { app: App.new(number, Game.new(senders.invent_week(number), 14, 280)) }
-  desk.press("\r")
-  desk.screen.lines()[0].words().list().join(" ")
+  desk_at(15, tower: number, tips: 280).screen.lines()[0].words().list().join(" ")
 }
 
 test "the header gives the key that rings the uncle" {
@@ -199,8 +187,7 @@ test "that key never cuts the header short" {
 }
 
 test "the help warns that a line may lead back to where it began, as Laila's does" {
-  var desk = Desk { app: App.new(43, Game.new(senders.invent_week(43), 14)) }
-  desk.press("\r")
+  var desk = desk_at(15, tower: 43)
   expect desk.box("").starts_with("▸1 • the sister of someone across the landing from Laila 2 ")
 
   desk.press("?")
@@ -240,7 +227,7 @@ test "wherever a line ends at the parcel's own owner, the help says in full that
         continue
       }
 
-      var desk = Desk { app: App.new(number, Game.new(week, i)) }
+      var desk = Desk.new(week, i + 1, number)
       desk.press("\r?")
       expect desk.box("How to find someone") == whole_help.join(" ")
       desk.press("\r{week.tower.residents[parcel.recipient].full_name()}\ry")

@@ -1,24 +1,7 @@
 // Working through a label line by line, as the player sees it at 80 by 24.
 import random
-import extra/term_ui as ui
-import ./app { App }
-import ./desk { Desk }
-import ./game { Game }
-import ./senders
+import ./desk { Desk, backspace, desk_at, down, escape, home, left, right }
 import ./stars { Star }
-
-const home = "\x1b[H"
-const down = "\x1b[B"
-const right = "\x1b[C"
-const left = "\x1b[D"
-const escape = "\x1b"
-
-// Tower 1, after the uncle's call. Parcel 5 has two lines and is Soheir Ghali's, and 18 has three.
-fn desk_at(parcel: Size) -> Desk {
-  var desk = Desk { app: App.new(1, Game.new(senders.invent_week(1), parcel - 1)) }
-  desk.press("\r")
-  desk
-}
 
 // The number beside the label's pointer.
 fn Desk.current_line(self) -> Text {
@@ -40,7 +23,7 @@ test line_after {
   18, "]]]"               => "1"
   18, "["                 => "3"
   18, "[["                => "2"
-  18, "]sara\t\x1b"       => "2"
+  18, "]sara\t{escape}"   => "2"
   5, "]soheir ghali\ry\r" => "1"
 }
 
@@ -132,8 +115,7 @@ test "! stars the rest if some have that star, and leaves other lines alone" {
 }
 
 test "! stars rows that are out of sight" {
-  var desk = desk_at(5)
-  desk.session = ui.Session.new((80, 16))
+  var desk = desk_at(5, size: (80, 16))
   desk.press("mourad!")
   expect desk.rows().size < 12
   expect desk.app.stars
@@ -155,8 +137,8 @@ test "! passes over wrong doors, though they count toward its 12" {
 
 // Here two pieces of gossip are about the same person.
 test "! counts someone who is listed twice once" {
-  var desk = Desk { app: App.new(12, Game.new(senders.invent_week(12), 6)) }
-  desk.press("\r#!")
+  var desk = desk_at(7, tower: 12)
+  desk.press("#!")
   expect desk.rows().size == 13 and desk.rows().all(row => row.starts_with("1  "))
   expect desk.app.stars.size == 12
   desk.press("!")
@@ -235,7 +217,7 @@ test "a wrong door goes last, and is still selected on coming back" {
 
 test "coming back finds the same person on another row, or the first row if they've left" {
   var desk = desk_with_six_suspects()
-  back = each(left, "\x7f\x7f{left}")
+  back = each(left, "{backspace}{backspace}{left}")
   desk.press("{down.repeat(3)}adel habib*{back}")
   expect desk.listing()[4] == "1  Nadia Awad" and desk.selected() == "Nadia Awad"
   desk.press("nadia awad[*{back}")

@@ -1,26 +1,12 @@
-// A Session runs the view with no terminal.
-import ./desk { Desk }
-import ./game { Game }
+// What the keys do, mostly in the sample tower.
+import ./desk { Desk, backspace, down, end, escape, home, left, right, screen_after, up }
 import ./sample { short_week }
-
-const down = "\x1b[B"
-const right = "\x1b[C"
-const left = "\x1b[D"
-const escape = "\x1b"
-
-// Returns the text on the screen after the uncle's note is closed and these keys are typed.
-fn screen_after(keys: Str) -> Text {
-  var app = App.new(1, Game.new(short_week())), session = ui.Session.new((80, 24))
-  session.send_keys("\r{keys}", uses_alt: false)
-  frame = session.render((edit provider) => with ui.View = edit provider { show(edit app) })
-  frame.text()
-}
 
 test "typing narrows the book, and Backspace widens it" {
   expect screen_after("").contains("9 found")
   expect screen_after("dent").contains("2 found") and not screen_after("dent").contains("Mona")
   expect screen_after("dentx").contains("Nobody in the book")
-  expect screen_after("dentx\x7f") == screen_after("dent")
+  expect screen_after("dentx{backspace}") == screen_after("dent")
 }
 
 test "the advice about ties is only for a search that finds nobody" {
@@ -38,13 +24,13 @@ test "Backspace works on a terminal that sends it as Ctrl-H" {
 // Terminals disagree about Backspace, the arrows, Home and End.
 test "a key does the same however the terminal sends it" {
   spellings: List<List<Text>> = [
-    ["\x7f", "\x08"],
-    ["\x1b[A", "\x1bOA"],
+    [backspace, "\x08"],
+    [up, "\x1bOA"],
     [down, "\x1bOB"],
     [right, "\x1bOC"],
     [left, "\x1bOD"],
-    ["\x1b[H", "\x1bOH", "\x1b[1~", "\x1b[7~"],
-    ["\x1b[F", "\x1bOF", "\x1b[4~", "\x1b[8~"],
+    [home, "\x1bOH", "\x1b[1~", "\x1b[7~"],
+    [end, "\x1bOF", "\x1b[4~", "\x1b[8~"],
   ]
 
   key = each(spellings)
@@ -123,7 +109,7 @@ test "other dialogs ignore y, and with none open it types" {
   expect screen_after(letter).contains("Find: {letter}_")
 
   // The morning's message is already closed in screen_after.
-  var desk = Desk { app: App.new(1, Game.new(short_week())) }
+  var desk = Desk.new(short_week())
   desk.press(letter)
   expect desk.app.dialog is some(:morning) and desk.app.place.page == :search("")
 
@@ -192,12 +178,12 @@ const any_keys: List<Text> = [
   "#",
   "?",
   "@",
-  "\x7f",
+  backspace,
   " ",
   "é",
   "hoda",
   "nabil",
-  "\x1b[A",
+  up,
   "\x1b[6~",
   down,
   right,
@@ -210,12 +196,11 @@ test "any keys on any screen leave a resident or a dialog to act on" (
   columns: u8,
   rows: u8,
 ) {
-  var app = App.new(1, Game.new(short_week())), session = ui.Session.new((columns, rows / 4))
+  var desk = Desk.new(short_week(), size: (columns, rows / 4))
   for choice in choices.first_items(60) {
-    session.send_keys(any_keys[choice % any_keys.size], uses_alt: false)
-    _ = session.render((edit provider) => with ui.View = edit provider { show(edit app) })
-    expect app.entries().is_empty() or app.selected() is not none
-    expect not app.game.is_over() or app.dialog is not none
+    desk.press(any_keys[choice % any_keys.size])
+    expect desk.app.entries().is_empty() or desk.app.selected() is not none
+    expect not desk.app.game.is_over() or desk.app.dialog is not none
   }
 }
 
@@ -223,7 +208,7 @@ test "after any keys, a call was paid for just if Enter was pressed at its price
   choices: List<u8>,
 ) {
   keys: List<Text> = ["@", "@", "\r", "\r", "\r", "y", "y", escape, "?", "*", "/", down, "hoda"]
-  var desk = Desk { app: App.new(1, Game.new(short_week())) }, has_agreed = false
+  var desk = Desk.new(short_week()), has_agreed = false
   for choice in choices.first_items(60) {
     key = keys[choice % keys.size]
     if key == "\r" and desk.screen.contains("Ring your uncle?") { has_agreed = true }
@@ -239,7 +224,7 @@ test "after any keys, a parcel is handed over just when y or Y is pressed at a d
   choices: List<u8>,
 ) {
   keys: List<Text> = ["\r", "\r", "\r", "y", "Y", "n", " ", escape, "@", "?", down, "hoda", "nabil"]
-  var desk = Desk { app: App.new(1, Game.new(short_week())) }
+  var desk = Desk.new(short_week())
   for choice in choices.first_items(30) {
     key = keys[choice % keys.size]
     for _ in 0..=choice / 100 {
