@@ -4,6 +4,7 @@ import extra/term_ui as ui
 import ./app { App }
 import ./game { Game }
 import ./sample { short_week }
+import ./screen { Screen }
 import ./senders
 import ./view
 import ./week { Week }
@@ -19,7 +20,7 @@ pub const backspace = "\x7f"
 
 const smallest_screen = (80, 24)
 
-pub data Desk { app: App, session: ui.Session, screen: Text = "" }
+pub data Desk { app: App, session: ui.Session, screen: Screen = Screen {} }
 
 // A game as it opens, at the morning's message. Parcels count from 1, as they do for `--parcel`.
 pub fn Desk.new(
@@ -46,7 +47,7 @@ pub fn desk_at(
 }
 
 // The sample tower's screen, after the morning's message is closed and these keys are pressed.
-pub fn screen_after(keys: Str) -> Text {
+pub fn screen_after(keys: Str) -> Screen {
   var desk = Desk.new(short_week())
   desk.press("\r{keys}")
   desk.screen
@@ -55,33 +56,5 @@ pub fn screen_after(keys: Str) -> Text {
 pub fn Desk.press(edit self, keys: Str) {
   @session.send_keys(keys, uses_alt: false)
   frame = @session.render((edit provider) => with ui.View = edit provider { view.show(edit @app) })
-  @screen = frame.text()
-}
-
-// The words inside the box whose title begins this way, as one line.
-pub fn Desk.box(self, title: Str) -> Text {
-  lines = @screen.lines()
-  top = lines.find_where(line => line.contains("╭ {title}")) else panic("no {title} in\n{@screen}")
-  edge = lines[top].cut_text("╭ {title}").0.char_count()
-  var inside = ""
-  for line in lines[top + 1..] {
-    chars = line.char_list()
-    if chars[edge] == '╰' { break }
-    for c in chars[edge + 1..] {
-      if c == '│' { break }
-      inside.push_char(c)
-    }
-
-    inside.add(" ")
-  }
-
-  inside.words().list().join(" ")
-}
-
-// The rows in sight on the open page, each beginning with its margin.
-pub fn Desk.rows(self) -> List<Text> {
-  @screen.lines()
-    .filter(line => line.contains("││") and not line.contains("Find:"))
-    .map(line => "{line.trim_prefix("│").cut_text("│").0.trim_suffix("┃").trim_end()}")
-    .filter(row => not row.is_empty())
+  @screen = Screen { text: frame.text() }
 }

@@ -5,6 +5,7 @@ import system { FakeEnv, FakeLog, FakeStdin, FakeStdout }
 import unix { FakeTerminal }
 import extra/tui
 import ./desk { down, end, escape }
+import ./screen { Screen }
 
 with Env = FakeEnv.new(),
   Log = FakeLog.new(),
@@ -62,7 +63,7 @@ test "the way back leads to the same parcel, with the notes so far" {
 }
 
 // What was on the screen at Ctrl-Q, and the last line that was printed afterward.
-type Sitting { screen: Text, parting_line: Text }
+type Sitting { screen: Screen, parting_line: Text }
 
 // The screen is tall enough for the whole notebook.
 fn sit_down(args: Str, keys: Str) -> Sitting {
@@ -74,7 +75,7 @@ fn sit_down(args: Str, keys: Str) -> Sitting {
   var pane = tui.Pane.new(80, 70, 0)
   _ = pane.push(drawn)
   last_line = printed.utf8_lossy().lines().last() else panic("it printed nothing")
-  Sitting { screen: pane.frame(0).text(), parting_line: last_line }
+  Sitting { screen: Screen { text: pane.frame(0).text() }, parting_line: last_line }
 }
 
 // The keys that try a wrong door, and go back to the whole book.
@@ -111,22 +112,13 @@ test "wrong doors still count after leaving" {
   expect way_back == "--tower 1 --parcel 5 --tips 60 --wrong Sara-Lotfy,Farida-Fahmy"
 
   sara = sit_down(way_back, "\rSara Lotfy").screen
-  expect sara.contains("✗✗ Sara Lotfy") and marks(sara) == "✗ ✗"
+  expect sara.contains("✗✗ Sara Lotfy") and sara.marks() == "✗ ✗"
   farida = sit_down(way_back, "\rFarida Fahmy").screen
-  expect farida.contains("✗✓ Farida Fahmy") and marks(farida) == "✗ ✓"
+  expect farida.contains("✗✓ Farida Fahmy") and farida.marks() == "✗ ✓"
 
   delivered = sit_down(way_back, "\rSoheir Ghali\ry")
   expect delivered.screen.contains("Delivered, for a tip of 5 pounds")
   expect delivered.parting_line.trim() == "--tower 1 --parcel 6 --tips 65"
-}
-
-// The ticks and crosses beside the label's lines.
-fn marks(screen: Str) -> Text {
-  screen.lines()
-    .filter_map(line => ["✓", "✗"].first_where(sign => {
-      ["▸1", " 2", " 3"].any(number => line.starts_with("│{number} {sign} "))
-    }))
-    .join(" ")
 }
 
 test "with no wrong doors, the way back has three options and the whole tip" {
@@ -258,15 +250,6 @@ test "wrong doors need a tower" {
   expect Log.lines == ["parcels: --wrong needs --tower (see --help)"]
 }
 
-// The margin and the name of each row on the suspects page.
-fn suspects(screen: Str) -> List<Text> {
-  (_, some(page)) = screen.cut_text("╭ Suspects ") else return []
-  page.lines()
-    .filter(line => line.starts_with("│"))
-    .map(line => "{line.char_list()[1..19].map(c => "{c}").join("").trim_end()}")
-    .filter(row => not row.is_empty())
-}
-
 test "stars are still on their lines after leaving, until the parcel is delivered" {
   line_1 = "Mariam Naguib*{escape}Nadia Awad*{escape}Nour Ghali*{escape}Soheir Ghali*{escape}"
   keys = "\r{line_1}]Hoda Helmy-!/{down}\ry\r"
@@ -277,9 +260,8 @@ test "stars are still on their lines after leaving, until the parcel is delivere
       + "Nour-Ghali:1,Samir-Fahmy:2,Soheir-Ghali:12 --wrong Farida-Fahmy"
 
   back = sit_down(way_back, "\r/").screen
-  expect back.contains("▸1 ")
-    and suspects(back) == suspects(left.screen)
-    and suspects(back).size == 6
+  expect back.contains("▸1 ") and back.contains("╭ Suspects ")
+  expect back.listing() == left.screen.listing() and back.listing().size == 6
   expect sit_down(way_back, "\r/]\ry").screen.contains("a tip of 10 pounds")
 
   next = sit_down(way_back, "\r/]\ry\r/")
@@ -292,10 +274,10 @@ test "stars are taken in any case and order, and repeats add together" {
   args = "--tower 1 --parcel 18 --stars "
     + "nadia-fahmy:31,Soheir-Ghali:23,Nadia-Fahmy:2,Mona-Fahmy:12,Adel-Habib:3"
   three: List<Text> = ["123Nadia Fahmy", "12 Mona Fahmy", " 23Soheir Ghali"]
-  expect suspects(sit_down(args, "\r/").screen) == three + ["  3Adel Habib"]
+  expect sit_down(args, "\r/").screen.listing() == three + ["  3Adel Habib"]
 
   left = sit_down(args, "\r/[{end}*")
-  expect suspects(left.screen) == three
+  expect left.screen.contains("╭ Suspects ") and left.screen.listing() == three
   expect left.screen.contains("▸3 ") and left.screen.contains("╭ Nadia Fahmy ")
   expect left.parting_line.trim()
     == "--tower 1 --parcel 18 --tips 0 --stars Mona-Fahmy:12,Nadia-Fahmy:123,Soheir-Ghali:23"
@@ -308,7 +290,7 @@ test "a line that's given twice is starred once, and the last --stars counts" {
 
 test "stars for a wrong door are dropped" {
   left = sit_down("--tower 1 --parcel 5 --stars Sara-Lotfy:12 --wrong Sara-Lotfy", "\r/")
-  expect suspects(left.screen) == ["✗✗ Sara Lotfy"]
+  expect left.screen.contains("╭ Suspects ") and left.screen.listing() == ["✗✗ Sara Lotfy"]
   expect left.parting_line.trim() == "--tower 1 --parcel 5 --tips 0 --wrong Sara-Lotfy"
 }
 

@@ -10,7 +10,7 @@ type Row { role: Text, full_name: Text }
 
 // The text in the leftmost panel of each line, between the nth top border and the next bottom one.
 fn Player.panel(self, n: Size) -> List<Text> {
-  lines = @desk.screen.lines()
+  lines = @desk.screen.text.lines()
   top = List.filled_by(lines.size, i => i).filter(i => lines[i].starts_with("╭"))[n]
   var inside = List<Text>()
   for line in lines[top + 1..] {

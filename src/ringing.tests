@@ -6,12 +6,12 @@ import ./story
 
 fn Desk.asks(self, change: Str) -> Bool {
   not @screen.contains("Try floor")
-    and @box("At the telephone")
+    and @screen.box("At the telephone")
       == "Ring your uncle? This parcel's tip will {change} pounds. Enter ring Esc think again"
 }
 
 fn Desk.says_floor(self, floor: Int) -> Bool {
-  @box("Your uncle, at the wedding")
+  @screen.box("Your uncle, at the wedding")
     == "\"Try floor {floor}. I have to go, they're bringing out the sheep.\" Enter hang up"
 }
 
@@ -21,7 +21,7 @@ fn Desk.try_door(edit self, full_name: Str) { @press("{escape}{full_name}\ry\r")
 // Delivers the parcel, goes on, and returns the tip that was shown.
 fn Desk.tip_from(edit self, owner: Str) -> Int? {
   @press("{escape}{owner}\ry")
-  after = try @screen.cut_text("Delivered, for a tip of ").1
+  after = try @screen.text.cut_text("Delivered, for a tip of ").1
   tip = after.cut(' ').0.to_int()
   @press("\r")
   tip
@@ -49,11 +49,11 @@ test "a call leaves the player's work alone, and its answer can be heard again f
 
   desk.press(each("\r", escape))
   expect desk.screen.contains("Find: ghali_") and desk.screen.contains("╭ Nour Ghali ")
-  expect desk.screen.contains("│ 2 Nour Ghali") and desk.box("").contains("▸2")
+  expect desk.screen.contains("│ 2 Nour Ghali") and desk.screen.box("").contains("▸2")
   expect desk.screen.contains("60 pounds in tips")
 
   desk.press("/")
-  expect desk.rows().size == 1 and desk.rows()[0].starts_with(" 2 Nour Ghali")
+  expect desk.screen.rows().size == 1 and desk.screen.rows()[0].starts_with(" 2 Nour Ghali")
   desk.press("@")
   expect desk.says_floor(3)
   desk.press("\r")
@@ -104,7 +104,7 @@ test "the uncle can be rung from an empty search, about the week's last parcel" 
   desk.press("\r")
   expect desk.screen.contains("Find: zzz_") and desk.screen.contains(" 0 found")
   expect desk.tip_from("Nadia Fahmy") == 10
-  expect desk.box("Friday").contains("counts the tips: 10 pounds.")
+  expect desk.screen.box("Friday").contains("counts the tips: 10 pounds.")
 
   ending = desk.screen
   desk.press("@")

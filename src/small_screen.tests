@@ -14,7 +14,7 @@ test "each label, its marks and its gossip are shown in full" {
     var desk = Desk.new(week, i + 1, number)
     parts = parcel.address.parts
     desk.press("\r")
-    expect desk.box("")
+    expect desk.screen.box("")
       == "▸" + List.filled_by(parts.size, at => "{at + 1} • {parts[at].wording()}").join(" ")
 
     fits = parts.map(part => part.matches(tower, week.notes[..i]))
@@ -24,10 +24,10 @@ test "each label, its marks and its gossip are shown in full" {
     })
 
     desk.press("{tower.residents[stranger].full_name()}\ry")
-    expect desk.box("Wrong door").contains("you: ▸{marked.join(" ")} Enter")
+    expect desk.screen.box("Wrong door").contains("you: ▸{marked.join(" ")} Enter")
 
     desk.press("\r{escape}{tower.residents[parcel.recipient].full_name()}\ry")
-    expect desk.box("Delivered").contains(week.notes[i].text(tower))
+    expect desk.screen.box("Delivered").contains(week.notes[i].text(tower))
   }
 }
 
@@ -39,7 +39,7 @@ test "each piece of gossip can be read again in the notebook" {
   desk.press("\r#")
   for note in week.notes[..17].reversed() {
     for id in note.people {
-      expect desk.box(week.tower.residents[id].full_name()).contains(note.text(week.tower))
+      expect desk.screen.box(week.tower.residents[id].full_name()).contains(note.text(week.tower))
       desk.press(down)
     }
   }
@@ -49,7 +49,7 @@ test "each piece of gossip can be read again in the notebook" {
 test "a card with no room for a relative says so" {
   var desk = desk_at(14, tower: 36)
   desk.press("salwa selim")
-  expect desk.box("Salwa Selim").ends_with("sister Mariam 4D → 2 more")
+  expect desk.screen.box("Salwa Selim").ends_with("sister Mariam 4D → 2 more")
 }
 
 // Thursday's labels are the tallest, and leave the least room for a card.
@@ -60,7 +60,7 @@ test "every card names each relative, or counts those that it has no room for" {
   for Entry { resident, .. } in desk.app.entries() {
     relatives = desk.app.entries_on(:relatives(resident.id))
       .map(entry => "{entry.role} {entry.resident.name} {entry.resident.flat.number()}")
-    card = desk.box(resident.full_name()).cut_text("─ ").1 else ""
+    card = desk.screen.box(resident.full_name()).cut_text("─ ").1 else ""
     named = relatives.count(relative => card.contains(relative))
     if named == relatives.size {
       expect card == relatives.join(" ")
@@ -68,7 +68,7 @@ test "every card names each relative, or counts those that it has no room for" {
       expect card == "{relatives[..named].join(" ")} → {relatives.size - named} more"
 
       // It counts them only on its last row, and where that row wouldn't hold them.
-      expect desk.screen.cut_text(" more ").1?.lines().get(1)?.starts_with("╰") == true
+      expect desk.screen.text.cut_text(" more ").1?.lines().get(1)?.starts_with("╰") == true
       expect relatives.size - named >= 2
     }
 
@@ -84,7 +84,7 @@ fn empty_card(parcel: Size, query: Str) -> Text {
   expect desk.app.entries().is_empty() and desk.app.dialog is none
 
   // The card has no title, but it's the second box on its rows.
-  rows = desk.screen.lines().filter_map(line => line.split_text("││").get(1))
+  rows = desk.screen.text.lines().filter_map(line => line.split_text("││").get(1))
   rows.flat_map(row => row.cut_text("│").0.words().list()).join(" ")
 }
 
@@ -114,7 +114,7 @@ test "any other search that finds nobody just says so" {
 test "Wednesday's advice is to begin with the newest gossip" {
   var desk = Desk.new(senders.invent_week(1), each(13, 14))
   desk.press("")
-  expect desk.box("Wednesday")
+  expect desk.screen.box("Wednesday")
     == "Your uncle rings on the second day of the wedding, with his mouth full. \"Begin with the "
       + "line that has the newest gossip in it, while it's fresh in your mind. And if you're "
       + "stuck, knock. It costs you half a tip, but they'll tell you what you got wrong.\" "
@@ -128,7 +128,7 @@ fn Desk.expect_whole_rows(edit self) {
     gossip = if role.is_empty() { heard?.lore.keyword else "" } else { "" }
     trade = resident.trade else ""
     whole = "{role} {resident.full_name()} {resident.age} {trade} {resident.flat.number()} {gossip}"
-    expect @rows()
+    expect @screen.rows()
       .any(row => row.words().list().join(" ").starts_with(whole.words().list().join(" ")))
     @press(down)
   }
@@ -145,7 +145,7 @@ test "each row's role, name, trade, flat and first piece of gossip are shown in 
 test "Tuesday's advice is to star line by line" {
   var desk = Desk.new(senders.invent_week(1), 10)
   desk.press("")
-  expect desk.box("Tuesday")
+  expect desk.screen.box("Tuesday")
     == "Your uncle rings to say that the groom has been found. \"Three lines to a label now? Then "
       + "they've begun to trust you. Star everyone who fits a line with *, move to the next line "
       + "with ], and press / to see who has the most stars.\" Enter open the book"
@@ -153,13 +153,13 @@ test "Tuesday's advice is to star line by line" {
 
 test "the key lines and the help are shown in full" {
   var desk = desk_at(18)
-  expect desk.screen.lines().last_items(2).map(line => "{line.trim()}") == [
+  expect desk.screen.text.lines().last_items(2).map(line => "{line.trim()}") == [
     "Tab household  → relatives  + above  - below  = across  ← back  Esc new search",
     "Enter deliver  [ ] line  * star  ! all  / suspects  # notebook  ? help  ^Q quit",
   ]
 
   desk.press("?")
-  help = desk.box("How to find someone")
+  help = desk.screen.box("How to find someone")
   expect help.starts_with("Every line on the label")
     and help.ends_with(
       "[ ] move to the label's previous line, or its next "
@@ -172,7 +172,7 @@ test "the key lines and the help are shown in full" {
 
 // Wednesday's header is the longest.
 fn header(number: Int) -> Text {
-  desk_at(15, tower: number, tips: 280).screen.lines()[0].words().list().join(" ")
+  desk_at(15, tower: number, tips: 280).screen.text.lines()[0].words().list().join(" ")
 }
 
 test "the header gives the key that rings the uncle" {
@@ -188,10 +188,11 @@ test "that key never cuts the header short" {
 
 test "the help warns that a line may lead back to where it began, as Laila's does" {
   var desk = desk_at(15, tower: 43)
-  expect desk.box("").starts_with("▸1 • the sister of someone across the landing from Laila 2 ")
+  expect desk.screen.box("")
+    .starts_with("▸1 • the sister of someone across the landing from Laila 2 ")
 
   desk.press("?")
-  expect desk.box("How to find someone")
+  expect desk.screen.box("How to find someone")
     .contains("Then try the next Karim. Even Karim himself may fit.")
 
   desk.press("\rlaila awad\ry")
@@ -229,7 +230,7 @@ test "wherever a line ends at the parcel's own owner, the help says in full that
 
       var desk = Desk.new(week, i + 1, number)
       desk.press("\r?")
-      expect desk.box("How to find someone") == whole_help.join(" ")
+      expect desk.screen.box("How to find someone") == whole_help.join(" ")
       desk.press("\r{week.tower.residents[parcel.recipient].full_name()}\ry")
       expect desk.screen.contains("Delivered, for a tip of 20 pounds")
       seen += 1

@@ -3,16 +3,10 @@ import random
 import ./desk { Desk, backspace, desk_at, down, escape, home, left, right }
 import ./stars { Star }
 
-// The number beside the label's pointer.
-fn Desk.current_line(self) -> Text {
-  [_, after] = @box("").split_text("▸").list() else panic("the label needs just one pointer")
-  after.first_bytes(1)
-}
-
 fn line_after(parcel: Size, keys: Str) -> Text {
   var desk = desk_at(parcel)
   desk.press(keys)
-  desk.current_line()
+  desk.screen.current_line()
 }
 
 test line_after {
@@ -31,9 +25,9 @@ test "the pointer stays beside a wrong door's marks" {
   var desk = desk_at(5)
   marked = "1 ✗ the sister of Dina ▸2 ✓ below the tawla partner of Sara"
   desk.press("]farida fahmy\ry")
-  expect desk.box("Wrong door").contains(marked)
+  expect desk.screen.box("Wrong door").contains(marked)
   desk.press("\r")
-  expect desk.box("") == marked
+  expect desk.screen.box("") == marked
 }
 
 test "moving between lines leaves the search alone" {
@@ -42,18 +36,11 @@ test "moving between lines leaves the search alone" {
   expect desk.screen.contains("Find: mourad_")
 }
 
-// The three columns of the margin, on the first row that has this name.
-fn Desk.margin(self, full_name: Str) -> Text {
-  row = @rows().first_where(row => row.contains(full_name))
-    else panic("no {full_name} in\n{@screen}")
-  row.char_list()[..3].map(c => "{c}").join("")
-}
-
 // Sara Lotfy's margin, after these keys are pressed on her.
 fn margin_after(parcel: Size, keys: Str) -> Text {
   var desk = desk_at(parcel)
   desk.press("sara lotfy{keys}")
-  desk.margin("Sara Lotfy")
+  desk.screen.margin("Sara Lotfy")
 }
 
 test margin_after {
@@ -72,19 +59,19 @@ test "the margin is on every page" {
   var desk = desk_at(5)
   desk.press("sara lotfy]*")
   desk.press(each("\t", "#", "{escape}hoda helmy{right}"))
-  expect desk.margin("Sara Lotfy") == " 2 "
+  expect desk.screen.margin("Sara Lotfy") == " 2 "
 }
 
 test "a wrong door loses its stars, and says why it takes no more" {
   var desk = desk_at(5)
   desk.press("nour ghali*{escape}farida fahmy*]*\ry\r*")
-  expect desk.margin("Farida Fahmy") == "✗✓ "
+  expect desk.screen.margin("Farida Fahmy") == "✗✓ "
   expect desk.screen.contains(
     " Farida Fahmy has already told you which lines fit. No need to guess."
   )
 
   desk.press("{escape}nour ghali")
-  expect desk.margin("Nour Ghali") == "1  " and desk.app.stars.size == 1
+  expect desk.screen.margin("Nour Ghali") == "1  " and desk.app.stars.size == 1
 }
 
 test "stars cost nothing, and a delivery clears them all" {
@@ -101,7 +88,7 @@ test "! stars a page of 12, and says why it won't star a longer one" {
 
   desk.press("urad!")
   expect desk.screen.contains("12 found") and not desk.screen.contains("at most")
-  expect desk.rows().size == 12 and desk.rows().all(row => row.starts_with("1  "))
+  expect desk.screen.rows().size == 12 and desk.screen.rows().all(row => row.starts_with("1  "))
   desk.press("!")
   expect desk.app.stars.is_empty()
 }
@@ -109,15 +96,16 @@ test "! stars a page of 12, and says why it won't star a longer one" {
 test "! stars the rest if some have that star, and leaves other lines alone" {
   var desk = desk_at(5)
   desk.press("mourad*]*!")
-  expect desk.rows()[0].starts_with("12 ") and desk.rows()[1..].all(row => row.starts_with(" 2 "))
+  expect desk.screen.rows()[0].starts_with("12 ")
+    and desk.screen.rows()[1..].all(row => row.starts_with(" 2 "))
   desk.press("!")
-  expect desk.rows()[0].starts_with("1  ") and desk.app.stars.size == 1
+  expect desk.screen.rows()[0].starts_with("1  ") and desk.app.stars.size == 1
 }
 
 test "! stars rows that are out of sight" {
   var desk = desk_at(5, size: (80, 16))
   desk.press("mourad!")
-  expect desk.rows().size < 12
+  expect desk.screen.rows().size < 12
   expect desk.app.stars
     == Set.of(desk.app.entries().map(entry => Star { resident: entry.resident.id, line: 0 }))
 }
@@ -125,9 +113,9 @@ test "! stars rows that are out of sight" {
 test "! passes over wrong doors, though they count toward its 12" {
   var desk = desk_at(5)
   desk.press("mourad\ry\r!")
-  expect desk.rows()[0].starts_with("✗✗ ") and desk.app.stars.size == 11
+  expect desk.screen.rows()[0].starts_with("✗✗ ") and desk.app.stars.size == 11
   desk.press("!")
-  expect desk.rows()[0].starts_with("✗✗ ") and desk.app.stars.is_empty()
+  expect desk.screen.rows()[0].starts_with("✗✗ ") and desk.app.stars.is_empty()
 
   desk.press("{escape}mo")
   for _ in 0..4 { desk.press("{down}\ry\r") }
@@ -139,21 +127,10 @@ test "! passes over wrong doors, though they count toward its 12" {
 test "! counts someone who is listed twice once" {
   var desk = desk_at(7, tower: 12)
   desk.press("#!")
-  expect desk.rows().size == 13 and desk.rows().all(row => row.starts_with("1  "))
+  expect desk.screen.rows().size == 13 and desk.screen.rows().all(row => row.starts_with("1  "))
   expect desk.app.stars.size == 12
   desk.press("!")
   expect desk.app.stars.is_empty()
-}
-
-// Each row's margin and name, on a page without roles.
-fn Desk.listing(self) -> List<Text> {
-  @rows().map(row => "{row.char_list()[..18].map(c => "{c}").join("").trim_end()}")
-}
-
-// The name on the card.
-fn Desk.selected(self) -> Text {
-  (_, some(title)) = @screen.cut_text("╮╭ ") else panic("nobody is selected in\n{@screen}")
-  title.cut_text(" ─").0
 }
 
 const six_suspects: List<Text> = [
@@ -173,8 +150,9 @@ fn desk_with_six_suspects() -> Desk {
   }
 
   desk.press("]{escape}hoda helmy-!")
-  expect desk.screen.contains("Household of flat 3A") and desk.margin("Soheir Ghali") == "12 "
-  expect desk.margin("Samir Fahmy") == " 2 " and desk.margin("Farida Fahmy") == " 2 "
+  expect desk.screen.contains("Household of flat 3A")
+    and desk.screen.margin("Soheir Ghali") == "12 "
+  expect desk.screen.margin("Samir Fahmy") == " 2 " and desk.screen.margin("Farida Fahmy") == " 2 "
   desk.press("/")
   desk
 }
@@ -188,47 +166,47 @@ test "with nobody to list, the suspects page stays shut and says how to star som
 
 test "the suspects have the most stars first, and ties in the book's order" {
   desk = desk_with_six_suspects()
-  expect desk.screen.contains("╭ Suspects ") and desk.listing() == six_suspects
+  expect desk.screen.contains("╭ Suspects ") and desk.screen.listing() == six_suspects
 }
 
 test "the selection follows a suspect up and down the page" {
   var desk = desk_with_six_suspects()
   desk.press("{down.repeat(4)}*")
-  expect desk.listing()[0] == "12 Nour Ghali" and desk.selected() == "Nour Ghali"
+  expect desk.screen.listing()[0] == "12 Nour Ghali" and desk.screen.selected() == "Nour Ghali"
   desk.press("*")
-  expect desk.listing() == six_suspects and desk.selected() == "Nour Ghali"
+  expect desk.screen.listing() == six_suspects and desk.screen.selected() == "Nour Ghali"
 }
 
 test "a wrong door goes last, and is still selected on coming back" {
   var desk = desk_with_six_suspects()
   page = [six_suspects[0]] + six_suspects[2..] + ["✗✓ Farida Fahmy"]
   desk.press("{down}\ry\r")
-  expect desk.listing() == page and desk.selected() == "Farida Fahmy"
+  expect desk.screen.listing() == page and desk.screen.selected() == "Farida Fahmy"
   desk.press("*")
-  expect desk.listing() == page and desk.screen.contains("Farida Fahmy has already told you")
+  expect desk.screen.listing() == page and desk.screen.contains("Farida Fahmy has already told you")
 
   desk.press("\t!")
-  expect desk.listing().sorted() == ["   Samir Fahmy", "1  Soheir Ghali", "✗✓ Farida Fahmy"]
+  expect desk.screen.listing().sorted() == ["   Samir Fahmy", "1  Soheir Ghali", "✗✓ Farida Fahmy"]
   desk.press("!")
-  expect desk.listing().sorted() == [" 2 Samir Fahmy", "12 Soheir Ghali", "✗✓ Farida Fahmy"]
+  expect desk.screen.listing().sorted() == [" 2 Samir Fahmy", "12 Soheir Ghali", "✗✓ Farida Fahmy"]
   desk.press(left)
-  expect desk.listing() == page and desk.selected() == "Farida Fahmy"
+  expect desk.screen.listing() == page and desk.screen.selected() == "Farida Fahmy"
 }
 
 test "coming back finds the same person on another row, or the first row if they've left" {
   var desk = desk_with_six_suspects()
   back = each(left, "{backspace}{backspace}{left}")
   desk.press("{down.repeat(3)}adel habib*{back}")
-  expect desk.listing()[4] == "1  Nadia Awad" and desk.selected() == "Nadia Awad"
+  expect desk.screen.listing()[4] == "1  Nadia Awad" and desk.screen.selected() == "Nadia Awad"
   desk.press("nadia awad[*{back}")
-  expect desk.listing().size == 6 and desk.selected() == "Soheir Ghali"
+  expect desk.screen.listing().size == 6 and desk.screen.selected() == "Soheir Ghali"
 }
 
 test "a suspects page that empties says so" {
   var desk = desk_at(5)
   desk.press("sara lotfy*/")
   desk.press(each("*", "!", "\t*{left}"))
-  expect desk.screen.contains("╭ Suspects ") and desk.rows().is_empty()
+  expect desk.screen.contains("╭ Suspects ") and desk.screen.rows().is_empty()
   expect desk.screen.contains("No suspects are left.")
 
   desk.press("*!\t\r")
@@ -238,10 +216,10 @@ test "a suspects page that empties says so" {
 test "a suspect who moves down a long page stays in sight" {
   var desk = desk_at(18)
   desk.press("mourad!{escape}helmy!/{home}")
-  first = desk.selected()
-  expect desk.rows().size < desk.app.entries().size
+  first = desk.screen.selected()
+  expect desk.screen.rows().size < desk.app.entries().size
   desk.press("\ry\r")
-  expect desk.selected() == first and desk.margin(first).contains("✗")
+  expect desk.screen.selected() == first and desk.screen.margin(first).contains("✗")
 }
 
 // What a player with a pencil would keep, by full name. It's written from the rules, and takes only
@@ -316,11 +294,11 @@ test "after any keys, the margin, the suspects and the selection agree with pape
       else => {}
     }
 
-    expect desk.current_line() == "{paper.line}"
+    expect desk.screen.current_line() == "{paper.line}"
     expect desk.app.entries_on(:suspects).map(entry => entry.resident.full_name())
       == paper.suspects()
     if desk.app.selected() is some(one) {
-      expect desk.margin(one.full_name()) == paper.margin(one.full_name())
+      expect desk.screen.margin(one.full_name()) == paper.margin(one.full_name())
     }
 
     if desk.app.place.page is :suspects and key is "*" | "!" | "\r" {

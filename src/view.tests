@@ -78,8 +78,8 @@ test "the way here is shown" {
 }
 
 test "typing on any page begins a search" {
-  expect screen_after("adel+mona").replace("adel › 3A › mona", "mona").words().list()
-    == screen_after("mona").words().list()
+  expect screen_after("adel+mona").text.replace("adel › 3A › mona", "mona").words().list()
+    == screen_after("mona").text.words().list()
   expect screen_after("adel+mona{left}") == screen_after("adel+")
 }
 
