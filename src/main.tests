@@ -90,7 +90,7 @@ fn deliveries(week: Week, count: Size) -> Text {
     }
 
     keys.add("{week.tower.residents[parcel.recipient].full_name()}\ry\r")
-    if i % 3 == 2 and i < 17 { keys.add("\r") }  // the uncle's call
+    if i % 3 == 2 and i < 17 { keys.add("\r") }  // the morning's message
   }
 
   keys
@@ -172,14 +172,11 @@ test "a player who leaves and comes back sees the same marks and tip as one who 
   }
 }
 
-test "every way of leaving prints the stars and the wrong doors, whatever is on the screen" {
-  set_time_limit(120s)
+// Types the keys at parcel 5 of tower 1. The test then runs once for each way to leave.
+fn play_and_leave_each_way(keys: Str) {
   run_as_written()
   Env.arguments = ["--tower", "1", "--parcel", "5"]
-  Stdin.after(
-    1s,
-    "\rNour Ghali]*{escape}Sara Lotfy\ry" + each("", "\r", "\r?", "\r{escape}Farida Fahmy\r"),
-  )
+  Stdin.after(1s, keys)
   match each(0..4) {
     0 => Stdin.after(2s, "\x11")
     1 => Stdin.after(2s, "\x03")
@@ -188,6 +185,12 @@ test "every way of leaving prints the stars and the wrong doors, whatever is on 
   }
 
   _ = main()
+}
+
+test "every way of leaving prints the stars and the wrong doors, whatever is on the screen" {
+  set_time_limit(120s)
+  last_keys = each("", "\r", "\r?", "\r{escape}Farida Fahmy\r")
+  play_and_leave_each_way("\rNour Ghali]*{escape}Sara Lotfy\ry{last_keys}")
   expect Stdout.out.ends_with(
     "  --tower 1 --parcel 5 --tips 0 --stars Nour-Ghali:2 --wrong Sara-Lotfy\n"
   )
@@ -218,36 +221,35 @@ test "a place that no game could reach is refused" {
     "--tower 1 --parcel 2 --tips 21",
     "--tips -1",
   )
-  expect play(args, "\r") == 2
+  expect refusal(args.words().list()).starts_with("parcels: ")
 }
 
-test "doors that couldn't have been wrong are refused in one line, before the screen opens" {
+// Expects main to refuse these arguments in one line, before the screen opens. Returns that line.
+fn refusal(args: [Str]) -> Text {
   run_as_written()
-  Env.arguments = [
-    "--tower",
-    "1",
-    "--parcel",
-    "5",
-    "--wrong",
-    each(
-      "",
-      ",",
-      "Sara",
-      "Sara-Nobody",
-      "Sara-Lotfy,",
-      "Sara\nLotfy",
-      "Soheir-Ghali",
-      "Sara-Lotfy,soheir-ghali",
-    ),
-  ]
+  Env.arguments = args.map(arg => "{arg}")
   expect main() == 2 and Stdout.out.is_empty()
-  expect Log.lines.size == 1 and Log.lines[0].starts_with("parcels: --wrong ")
-  expect not Log.lines[0].contains("\n")
+  expect Log.lines.size == 1 and not Log.lines[0].contains("\n")
+  Log.lines[0]
+}
+
+test "doors that couldn't have been wrong are refused" {
+  names = each(
+    "",
+    ",",
+    "Sara",
+    "Sara-Nobody",
+    "Sara-Lotfy,",
+    "Sara\nLotfy",
+    "Soheir-Ghali",
+    "Sara-Lotfy,soheir-ghali",
+  )
+  expect refusal(["--tower", "1", "--parcel", "5", "--wrong", names])
+    .starts_with("parcels: --wrong ")
 }
 
 test "wrong doors need a tower" {
-  expect play("--wrong Sara-Lotfy", "\r") == 2 and Stdout.out.is_empty()
-  expect Log.lines == ["parcels: --wrong needs --tower (see --help)"]
+  expect refusal(["--wrong", "Sara-Lotfy"]) == "parcels: --wrong needs --tower (see --help)"
 }
 
 test "stars are still on their lines after leaving, until the parcel is delivered" {
@@ -304,8 +306,7 @@ test "every resident can have stars at once, on any lines" {
     == "{start} {entries.join(",")}"
 }
 
-test "stars that no game could have are refused in one line, before the screen opens" {
-  run_as_written()
+test "stars that no game could have are refused" {
   stars = each(
     "",
     ",",
@@ -324,15 +325,12 @@ test "stars that no game could have are refused in one line, before the screen o
     "Sara-Nobody:1",
     "Farida-Fahmy:3",
   )
-  Env.arguments = ["--tower", "1", "--parcel", "5", "--stars", stars, "--wrong", "Farida-Fahmy"]
-  expect main() == 2 and Stdout.out.is_empty()
-  expect Log.lines.size == 1 and Log.lines[0].starts_with("parcels: --stars ")
-  expect not Log.lines[0].contains("\n")
+  expect refusal(["--tower", "1", "--parcel", "5", "--stars", stars, "--wrong", "Farida-Fahmy"])
+    .starts_with("parcels: --stars ")
 }
 
 test "stars need a tower" {
-  expect play("--stars Sara-Lotfy:1", "\r") == 2 and Stdout.out.is_empty()
-  expect Log.lines == ["parcels: --stars needs --tower (see --help)"]
+  expect refusal(["--stars", "Sara-Lotfy:1"]) == "parcels: --stars needs --tower (see --help)"
 }
 
 test "a call still counts after leaving, and isn't paid for again" {
@@ -355,18 +353,8 @@ test "a call is printed between the stars and the wrong doors, and all three com
 
 test "every way of leaving prints the call, once it has been agreed to" {
   set_time_limit(120s)
-  run_as_written()
   (keys, rang) = each(("@", ""), ("@{escape}", ""), ("@\r", " --rang"))
-  Env.arguments = ["--tower", "1", "--parcel", "5"]
-  Stdin.after(1s, "\r{keys}")
-  match each(0..4) {
-    0 => Stdin.after(2s, "\x11")
-    1 => Stdin.after(2s, "\x03")
-    2 => Signals.after(2s, :term)
-    else => Signals.after(2s, :hup)
-  }
-
-  _ = main()
+  play_and_leave_each_way("\r{keys}")
   expect Stdout.out.ends_with("  --tower 1 --parcel 5 --tips 0{rang}\n")
 }
 
@@ -376,8 +364,7 @@ test "a call that's given twice counts once" {
 }
 
 test "a call needs a tower" {
-  expect play("--rang", "\r") == 2 and Stdout.out.is_empty()
-  expect Log.lines == ["parcels: --rang needs --tower (see --help)"]
+  expect refusal(["--rang"]) == "parcels: --rang needs --tower (see --help)"
 }
 
 test "holding Enter only asks, and holding y hands over one parcel and leaves its gossip up" {
