@@ -2,6 +2,7 @@
 import random
 import sockets { FakeSignals }
 import system { FakeEnv, FakeLog, FakeStdin, FakeStdout }
+import tasks
 import unix { FakeTerminal }
 import extra/tui
 import ./desk { down, end, escape }
@@ -65,14 +66,14 @@ test "the way back leads to the same parcel, with the notes so far" {
 // What was on the screen at Ctrl-Q, and the last line that was printed afterward.
 type Sitting { screen: Screen, parting_line: Text }
 
-// The screen is tall enough for the whole notebook.
-fn sit_down(args: Str, keys: Str) -> Sitting {
-  Terminal.rows = 70
+// Unless `rows` is given, the screen is tall enough for the whole notebook.
+fn sit_down(args: Str, keys: Str, rows: Size = 70) -> Sitting {
+  Terminal.rows = rows
   Stdout.out.clear()
   expect play(args, keys) == 0
 
   (drawn, some(printed)) = Stdout.out.cut_bytes("\x1b[?1049l") else panic("it left the screen up")
-  var pane = tui.Pane.new(80, 70, 0)
+  var pane = tui.Pane.new(80, rows, 0)
   _ = pane.push(drawn)
   last_line = printed.utf8_lossy().lines().last() else panic("it printed nothing")
   Sitting { screen: Screen { text: pane.frame(0).text() }, parting_line: last_line }
@@ -403,4 +404,55 @@ test "Friday's verdict goes by the tips" {
   )
   ending = sit_down("--tower 1 --parcel 18 {options}", "\rNadia Fahmy\ry\r")
   expect ending.screen.contains("{pounds} pounds.") and ending.screen.contains(verdict)
+}
+
+test "a card marks the relatives that the options have starred or tried" {
+  args = "--tower 1 --parcel 5 --tips 60 --stars Soheir-Ghali:1 --wrong Farida-Fahmy"
+  card = sit_down(args, "\rsamir fahmy", rows: 24).screen.box("Samir Fahmy")
+  expect card.contains("*Soheir") and card.contains("✗Farida") and card.words().has("Rania")
+}
+
+test "pasted text is ignored, and Ctrl-Y hands nothing over" {
+  args = "--tower 1 --parcel 5 --tips 60"
+  pasted = "\r\x1b[200~soheir\x1b[201~"
+  expect sit_down(args, pasted, rows: 24).screen.contains("Find: _")
+
+  left = sit_down(args, "{pasted}soheir ghali\r\x19", rows: 24)
+  expect left.screen.contains("Hand the parcel to Soheir Ghali?")
+  expect left.parting_line.trim() == args
+}
+
+test "a refusal says what's wrong, and with the stars before the wrong doors" {
+  (options, reason) = each(
+    (
+      "--stars Sara-Lotfy:3 --wrong Soheir-Ghali",
+      "--stars needs lines from 1 to 2 for each name, as in Sara-Lotfy:12",
+    ),
+    ("--wrong Soheir-Ghali", "--wrong can't name the parcel's owner"),
+    ("--wrong Sara", "--wrong takes residents as First-Last, and Sara isn't one"),
+    ("--stars Sara:1", "--stars takes residents as First-Last, and Sara isn't one"),
+  )
+  expect refusal("--tower 1 --parcel 5 {options}".words().list())
+    == "parcels: {reason} (see --help)"
+}
+
+test "--help lists the options" {
+  Env.arguments = ["--help"]
+  tasks.each_index(1, _ => { _ = main() })  // The help quits, which mustn't end the test too.
+  expect tasks.Exit.quit.calls.map(call => call.args.code) == [0]
+  listed = Stdout.out.utf8_lossy()
+    .lines()
+    .filter(line => line.starts_with("  --"))
+    .map(line => "{line.trim().cut_text("  ").0}")
+  expect listed
+    == ["--tower N", "--parcel N", "--tips N", "--stars STARS", "--rang", "--wrong NAMES"]
+}
+
+test "going home after a perfect week prints its tips" {
+  (args, keys) = ("--tower 1 --parcel 18 --tips 340", "\rNadia Fahmy\ry\r")
+  friday = sit_down(args, keys, rows: 24).screen.box("Friday")
+  expect friday.contains("360 pounds.")
+  expect friday.contains("\"Not one wrong door. Move along the bench, there's room for two.\"")
+  expect sit_down(args, "{keys}\r", rows: 24).parting_line
+    .ends_with("You delivered every parcel in tower 1, for 360 pounds.")
 }

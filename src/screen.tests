@@ -63,3 +63,6 @@ pub fn Screen.selected(self) -> Text {
   (_, some(title)) = @text.cut_text("╮╭ ") else panic("nobody is selected in\n{@text}")
   title.cut_text(" ─").0
 }
+
+// The line between the book and the two key lines.
+pub fn Screen.status_line(self) -> Text { @text.lines().last_items(3)[0].trim() }

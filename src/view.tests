@@ -1,5 +1,5 @@
 // What the keys do, mostly in the sample tower.
-import ./desk { Desk, backspace, down, end, escape, home, left, right, screen_after, up }
+import ./desk { Desk, backspace, desk_at, down, end, escape, home, left, right, screen_after, up }
 import ./sample { short_week }
 
 test "typing narrows the book, and Backspace widens it" {
@@ -49,6 +49,23 @@ test "the card and the map follow the selection" {
   expect screen.contains(" 2 ·█ ··")
 }
 
+test "a narrow screen loses the map, and then the card" {
+  (columns, has_card, has_map) = each(
+    (120, true, true),
+    (80, true, true),
+    (79, true, false),
+    (72, true, false),
+    (71, false, false),
+  )
+  screen = desk_at(5, tips: 60, size: (columns, 24)).screen
+  expect screen.contains("╭ Adel Habib ") == has_card and screen.contains("AB CD") == has_map
+}
+
+test "on a wide screen, the label is 100 columns wide and in the middle" {
+  top = desk_at(5, tips: 60, size: (120, 24)).screen.text.lines()[1].char_list()
+  expect top[..10].all(c => c == ' ') and top.find('╭') == 10 and top.find('╮') == 109
+}
+
 test "Tab opens a household, with the same person selected" {
   screen = screen_after("dina\t")
   expect screen.contains("Household of flat 3A") and screen.contains("woman, 21")
@@ -75,6 +92,25 @@ test "going back returns to the same row, and Esc to the whole book" {
 
 test "the way here is shown" {
   expect screen_after("adel+{right}").contains("adel › 3A › Nabil's relatives")
+}
+
+test "just the last four pages are shown, and Backspace goes back one" {
+  var desk = desk_at(5, tips: 60)
+  desk.press("hoda helmy-=+{right}")
+  expect desk.screen.status_line() == "3A › 3B › 4B › Hany's relatives"
+  desk.press(backspace)
+  expect desk.screen.contains("Household of flat 4B")
+  expect desk.screen.status_line() == "hoda helmy › 3A › 3B › 4B"
+}
+
+test "a key that leads nowhere says why, and isn't part of the way here" {
+  var desk = desk_at(5, tips: 60)
+  desk.press("amal shaker+")
+  expect desk.screen.contains("Find: amal shaker_")
+  expect desk.screen.status_line() == "There's only the roof above 12A."
+  desk.press("=")
+  expect desk.screen.contains("Household of flat 12B")
+  expect desk.screen.status_line() == "amal shaker › 12B"
 }
 
 test "typing on any page begins a search" {
