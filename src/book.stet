@@ -1,8 +1,9 @@
 // The residents' book, with the player's notes in its margins: which people are on each page.
 import ./address { Link }
 import ./floor_plan { Flat }
-import ./lore { Lore, Note, tells_about, tells_of }
+import ./lore { Lore, Note, notes_about, tells_about, tells_of }
 import ./resident { Kin, Resident, ResidentId }
+import ./search { Query }
 import ./stars { Stars, has_a_star, is_starred, star_count }
 import ./tower { Tower }
 
@@ -68,8 +69,8 @@ pub fn entries(
   claim every entry in result { tower.residents.has(entry.resident) }
 
   // A search for a floor lists everyone who lives there, and nobody else.
-  claim if page is :search(query)
-      and lowercase_words(query) is ["floor", number]
+  claim if page is :search(typed)
+      and Query(typed).words is ["floor", number]
       and number.parse_digits(10) is some(floor) {
     every one in tower.residents { lists(result, one, "") == (one.flat.floor == floor) }
   }
@@ -89,16 +90,13 @@ pub fn entries(
   claim if page is :suspects { lists_suspects(result, tower, stars, wrong_doors) }
 
   match page {
-    :search(query) => search(tower, notes, query).map(resident => Entry { resident })
+    :search(typed) =>
+      in_book_order(Query(typed).finds(tower, notes)).map(resident => Entry { resident })
     :household(flat) => tower.household(flat).map(resident => Entry { resident })
     :relatives(id) => relatives(tower, id) + bonds(tower, notes, id)
     :notebook => notes.reversed().flat_map(note => note_entries(tower, note))
     :suspects => suspects(tower, stars, wrong_doors).map(resident => Entry { resident })
   }
-}
-
-pub fn notes_about(notes: [Note], id: ResidentId) -> List<Note> {
-  notes.filter(note => note.people.has(id))
 }
 
 fn relatives(tower: Tower, id: ResidentId) -> List<Entry> {
@@ -183,75 +181,3 @@ fn suspects(tower: Tower, stars: Stars, wrong_doors: [ResidentId]) -> List<Resid
 pub fn in_book_order(people: [Resident]) -> List<Resident> {
   people.sorted_by(one => (one.name[..], one.family_name[..]))
 }
-
-// One thing that a query asks of a resident: to live on a floor, or have a word that begins so.
-type Term = floor(Int) | prefix(Text)
-
-// The residents who match every term of the query.
-fn search(tower: Tower, notes: [Note], query: Str) -> List<Resident> {
-  claim every one in result { tower.residents.has(one) }
-
-  if follows_a_bond(query) { return [] }
-  terms = search_terms(lowercase_words(query))
-  found = tower.residents.filter(one => {
-    words = words_for(one, notes)
-    terms.all(term => match term {
-      :floor(floor) => one.flat.floor == floor
-      :prefix(prefix) => words.any(word => word.starts_with(prefix))
-    })
-  })
-
-  in_book_order(found)
-}
-
-// The uncle says "floor 3" and a card says "flat 3A", so a query may too.
-fn search_terms(words: [Text]) -> List<Term> {
-  claim if words is ["floor", number] and number.parse_digits(10) is some(floor) {
-    result == [:floor(floor)]
-  }
-
-  var terms = List<Term>(), at = 0
-  while at < words.size {
-    match words[at..] {
-      ["floor", number, ..] if number.parse_digits(10) is some(floor) => {
-        terms.push(:floor(floor))
-        at += 1
-      }
-      ["flat", next, ..] if next[0].is_digit() => {}
-      else => if not is_ignored(words[at]) { terms.push(:prefix(words[at])) }
-    }
-
-    at += 1
-  }
-
-  terms
-}
-
-// Whether the query seems to have a tie in it, as "the mother of Karim" does.
-pub fn has_a_tie(query: Str) -> Bool { lowercase_words(query).has("of") or follows_a_bond(query) }
-
-// Whether the query goes on past a bond, as "tawla partner Sara" does, with or without "of".
-// Following it is the player's job, and matching those words would find Sara herself.
-fn follows_a_bond(query: Str) -> Bool {
-  words = lowercase_words(query)
-  any at, word in words {
-    word is "partner" | "partners" | "enemy" | "enemys" and not words[at + 1..].all(is_ignored)
-  }
-}
-
-// The words that a resident is found by. Those of a trade or of gossip have an "s" added, so that
-// both "pigeon" and "pigeons" begin one.
-fn words_for(one: Resident, notes: [Note]) -> List<Text> {
-  lore = notes_about(notes, one.id).map(note => note.lore.phrase).join(" ")
-  plurals = search_words("{one.trade else ""} {lore}").map(word => "{word}s")
-  lowercase_words("{one.full_name()} {one.flat.number()}") + plurals
-}
-
-fn search_words(text: Str) -> List<Text> {
-  lowercase_words(text).filter(word => not is_ignored(word))
-}
-
-fn lowercase_words(text: Str) -> List<Text> { text.words().map(word => word.lower_ascii()) }
-
-// Addresses are full of these.
-fn is_ignored(word: Str) -> Bool { word is "the" | "of" }

@@ -3,7 +3,9 @@ import extra/term_ui as ui
 import extra/tui { Run }
 import ./app { App }
 import ./book { Entry }
+import ./lore { notes_about }
 import ./resident { Resident }
+import ./search { Query }
 import ./stars { Star, is_starred }
 import ./styles
 import ./tower_map
@@ -67,7 +69,7 @@ fn entry_line(app: App, entry: Entry, width: Int) {
   name = one.full_name().pad_end(15)
   age = "{one.age}".pad_start(2)
   trade = (one.trade else "").pad_end(10)
-  heard = book.notes_about(app.game.notebook(), one.id).map(note => " {note.lore.keyword}")
+  heard = notes_about(app.game.notebook(), one.id).map(note => " {note.lore.keyword}")
   gossip = if role.is_empty() { heard[..] } else { [] }
   var runs = margin(app, one)
   runs.push(Run { text: "{role}{name} {age} {trade} {one.flat.number().pad_start(3)}" })
@@ -118,13 +120,13 @@ fn card(app: App, selected: Resident?) {
     }
 
     ui.text(why, style: styles.faint)
-    if app.place.page is :search(query) and book.has_a_tie(query) {
+    if app.place.page is :search(typed) and Query(typed).has_a_link() {
       ui.text("Type just the end of the line, then press → for relatives and partners.")
     }
   })
 
   ui.panel(one.full_name(), width: :fixed(card_width), () => {
-    notes = book.notes_about(app.game.notebook(), one.id)
+    notes = notes_about(app.game.notebook(), one.id)
     if app.place.page is :notebook {
       for note in notes.reversed() { ui.text(note.text(app.game.tower()), style: styles.lore) }
       return

@@ -55,6 +55,10 @@ pub fn is_known_for(notes: [Note], lore: Lore, id: ResidentId) -> Bool {
   notes.any(note => note.lore == lore and note.people.has(id))
 }
 
+pub fn notes_about(notes: [Note], id: ResidentId) -> List<Note> {
+  notes.filter(note => note.people.has(id))
+}
+
 // Addresses go by `people`, while the player goes by the story. The story of a flat names just the
 // flat, and that of a nickname or a bond is worded for one person or for two.
 pub spec fn Note.agrees_with_story(self, tower: Tower) -> Bool {
