@@ -11,6 +11,10 @@ pub type Subject =
 
 // In the order that they're heard. `keyword` goes in the book's margin, `phrase` goes in addresses,
 // and the % in `story` stands for the people or the flat.
+//
+// A bond's phrase has to end with its noun and "of". The search takes that noun from here, and
+// finds nobody for a query that goes on past it, so it mustn't be a name, a trade or another
+// gossip's word.
 pub table Lore | subject: Subject  | keyword: Str | phrase: Str             | story: Str {
   pigeons      | :habit            | "pigeon"     | "the pigeon keeper"     | "% keep pigeons on the roof. Each swears that the others steal them."
   countess     | :nickname(:woman) | "Countess"   | "the Countess"          | "% spent one summer in Vienna, and has been the Countess ever since."
@@ -30,6 +34,14 @@ pub table Lore | subject: Subject  | keyword: Str | phrase: Str             | st
   coffee       | :habit            | "coffee"     | "the coffee reader"     | "% read coffee cups. All of them have seen a parcel in your future."
   sphinx       | :nickname(:woman) | "Sphinx"     | "the Sphinx"            | "% has never said a word at a residents' meeting, and always gets her way. She's the Sphinx."
   supper       | :teller           | "supper"     | "the supper bringer"    | "It's % who leaves a covered plate on your uncle's bench each night. He has always known."
+}
+
+// The "partner" of "the tawla partner of". Other gossip has none.
+pub fn Lore.bond_noun(self) -> Str? {
+  if @subject is not :bond { return none }
+  [.., noun, "of"] =
+    @phrase.words().list() else panic("a bond's phrase ends with a noun and \"of\"")
+  noun
 }
 
 // A piece of lore, and whom it's about in this tower.

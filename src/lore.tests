@@ -1,3 +1,4 @@
+import ./names
 import ./sample { adel, hoda, laila, little_karim, mona, small_tower }
 
 test "a note names its people, or their flat" {
@@ -26,4 +27,13 @@ test "a note is about just the people that its story names" {
   expect is_well_cast(:feud, [hoda, mona])
   expect not is_well_cast(:feud, [hoda, hoda]) and not is_well_cast(:feud, [hoda, mona, adel])
   expect not is_well_cast(:flood, []) and not is_well_cast(:supper, [9])
+}
+
+test "a bond's noun is no other word in the book" {
+  others = Lore.all.filter(lore => lore.subject is not :bond).map(lore => "{lore.phrase}")
+  words = (names.women + names.men + names.families + names.trades + others).join(" ").lower_ascii()
+  for lore in Lore.all {
+    expect (lore.bond_noun() is not none) == (lore.subject is :bond)
+    if lore.bond_noun() is some(noun) { expect not words.words().has(noun) }
+  }
 }

@@ -1,7 +1,11 @@
 // The search's small language: what the player can type into the book, and whom it finds.
-import ./lore { Note, notes_about }
+import ./lore { Lore, Note, notes_about }
 import ./resident { Resident }
 import ./tower { Tower }
+
+// "partner" and "enemy", each with and without an added "s".
+const bond_words: List<Text> =
+  Lore.all.filter_map(lore => lore.bond_noun()).flat_map(noun => ["{noun}", "{noun}s"])
 
 // What the player has typed, split into lowercase words.
 pub type Query { pub readonly words: List<Text> }
@@ -33,7 +37,7 @@ pub fn Query.has_a_link(self) -> Bool { @words.has("of") or @follows_a_bond() }
 // Following it is the player's job, and matching those words would find Sara herself.
 fn Query.follows_a_bond(self) -> Bool {
   any at, word in @words {
-    word is "partner" | "partners" | "enemy" | "enemys" and not @words[at + 1..].all(is_ignored)
+    bond_words.has(word) and not @words[at + 1..].all(is_ignored)
   }
 }
 
