@@ -7,6 +7,7 @@ import unix { FakeTerminal }
 import extra/tui
 import ./desk { down, end, escape }
 import ./screen { Screen }
+import ./week { Week }
 
 with Env = FakeEnv.new(),
   Log = FakeLog.new(),
