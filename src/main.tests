@@ -4,10 +4,8 @@ import sockets { FakeSignals }
 import system { FakeEnv, FakeLog, FakeStdin, FakeStdout }
 import tasks
 import unix { FakeTerminal }
-import extra/tui
 import ./desk { down, end, escape }
-import ./screen { Screen }
-import ./week { Week }
+import ./sitting { Leaving, deliveries, play, refusal, sit_down, wrong_door }
 
 with Env = FakeEnv.new(),
   Log = FakeLog.new(),
@@ -43,59 +41,16 @@ test "it says so if there's no terminal" {
   expect main() == 1 and Log.lines.any(line => line.contains("can't use the terminal"))
 }
 
-// Runs main with these arguments, types the keys and then Ctrl-Q.
-fn play(args: Str, keys: Str) -> u8 {
-  run_as_written()
-  Env.arguments = args.words().map(word => "{word}")
-  Stdin.after(1s, keys)
-  Stdin.after(2s, "\x11")
-  main()
-}
-
 test "leaving prints the way back" {
   week = senders.invent_week(1)
   recipient = week.tower.residents[week.parcels[0].recipient]
-  expect play("--tower 1", "\r{recipient.full_name()}\ry") == 0
-  expect Stdout.out.contains("--tower 1 --parcel 2 --tips 20")
+  left = sit_down("--tower 1", "\r{recipient.full_name()}\ry")
+  expect left.parting_line.contains("--tower 1 --parcel 2 --tips 20")
 }
 
 test "the way back leads to the same parcel, with the notes so far" {
-  expect play("--tower 1 --parcel 3 --tips 30", "\r") == 0
-  expect Stdout.out.contains("below the Countess") and Stdout.out.contains("30 pounds")
-}
-
-// What was on the screen at Ctrl-Q, and the last line that was printed afterward.
-type Sitting { screen: Screen, parting_line: Text }
-
-// Unless `rows` is given, the screen is tall enough for the whole notebook.
-fn sit_down(args: Str, keys: Str, rows: Size = 70) -> Sitting {
-  Terminal.rows = rows
-  Stdout.out.clear()
-  expect play(args, keys) == 0
-
-  (drawn, some(printed)) = Stdout.out.cut_bytes("\x1b[?1049l") else panic("it left the screen up")
-  var pane = tui.Pane.new(80, rows, 0)
-  _ = pane.push(drawn)
-  last_line = printed.utf8_lossy().lines().last() else panic("it printed nothing")
-  Sitting { screen: Screen { text: pane.frame(0).text() }, parting_line: last_line }
-}
-
-// The keys that try a wrong door, and go back to the whole book.
-fn wrong_door(full_name: Str) -> Text { "{full_name}\ry\r{escape}" }
-
-// The keys that deliver the first `count` parcels, after no wrong door, one or two, in turn.
-fn deliveries(week: Week, count: Size) -> Text {
-  var keys = "\r"
-  for i, parcel in week.parcels[..count] {
-    for stranger in week.tower.residents.filter(one => one.id != parcel.recipient)[..i % 3] {
-      keys.add(wrong_door(stranger.full_name()))
-    }
-
-    keys.add("{week.tower.residents[parcel.recipient].full_name()}\ry\r")
-    if i % 3 == 2 and i < 17 { keys.add("\r") }  // the morning's message
-  }
-
-  keys
+  screen = sit_down("--tower 1 --parcel 3 --tips 30", "\r").screen
+  expect screen.contains("below the Countess") and screen.contains("30 pounds")
 }
 
 test "wherever the player leaves, the way back has the same label, notebook and tips" {
@@ -139,9 +94,10 @@ test "wrong doors are printed in the order in which each was last tried" {
   named_twice = sit_down("--tower 1 --parcel 5 --wrong SARA-LOTFY,Farida-Fahmy,Sara-Lotfy", "")
   expect named_twice.parting_line.ends_with(" --wrong Farida-Fahmy,Sara-Lotfy")
 
-  Stdout.out.clear()
-  expect play("--tower 1 --parcel 5 --wrong Sara-Lotfy,Farida-Fahmy", "\rSara Lotfy\ry\x03") == 130
-  expect Stdout.out.ends_with(" --wrong Farida-Fahmy,Sara-Lotfy\n")
+  args = ["--tower", "1", "--parcel", "5", "--wrong", "Sara-Lotfy,Farida-Fahmy"]
+  tried_again = play(args, "\rSara Lotfy\ry", :ctrl_c)
+  expect tried_again.status == 130
+  expect tried_again.output.ends_with(" --wrong Farida-Fahmy,Sara-Lotfy\n")
 }
 
 test "every resident but the owner can be a wrong door at once" {
@@ -174,26 +130,15 @@ test "a player who leaves and comes back sees the same marks and tip as one who 
   }
 }
 
-// Types the keys at parcel 5 of tower 1. The test then runs once for each way to leave.
-fn play_and_leave_each_way(keys: Str) {
-  run_as_written()
-  Env.arguments = ["--tower", "1", "--parcel", "5"]
-  Stdin.after(1s, keys)
-  match each(0..4) {
-    0 => Stdin.after(2s, "\x11")
-    1 => Stdin.after(2s, "\x03")
-    2 => Signals.after(2s, :term)
-    else => Signals.after(2s, :hup)
-  }
-
-  _ = main()
-}
-
 test "every way of leaving prints the stars and the wrong doors, whatever is on the screen" {
   set_time_limit(120s)
   last_keys = each("", "\r", "\r?", "\r{escape}Farida Fahmy\r")
-  play_and_leave_each_way("\rNour Ghali]*{escape}Sara Lotfy\ry{last_keys}")
-  expect Stdout.out.ends_with(
+  played = play(
+    ["--tower", "1", "--parcel", "5"],
+    "\rNour Ghali]*{escape}Sara Lotfy\ry{last_keys}",
+    each(Leaving.all),
+  )
+  expect played.output.ends_with(
     "  --tower 1 --parcel 5 --tips 0 --stars Nour-Ghali:2 --wrong Sara-Lotfy\n"
   )
 }
@@ -224,15 +169,6 @@ test "a place that no game could reach is refused" {
     "--tips -1",
   )
   expect refusal(args.words().list()).starts_with("parcels: ")
-}
-
-// Expects main to refuse these arguments in one line, before the screen opens. Returns that line.
-fn refusal(args: [Str]) -> Text {
-  run_as_written()
-  Env.arguments = args.map(arg => "{arg}")
-  expect main() == 2 and Stdout.out.is_empty()
-  expect Log.lines.size == 1 and not Log.lines[0].contains("\n")
-  Log.lines[0]
 }
 
 test "doors that couldn't have been wrong are refused" {
@@ -356,8 +292,8 @@ test "a call is printed between the stars and the wrong doors, and all three com
 test "every way of leaving prints the call, once it has been agreed to" {
   set_time_limit(120s)
   (keys, rang) = each(("@", ""), ("@{escape}", ""), ("@\r", " --rang"))
-  play_and_leave_each_way("\r{keys}")
-  expect Stdout.out.ends_with("  --tower 1 --parcel 5 --tips 0{rang}\n")
+  played = play(["--tower", "1", "--parcel", "5"], "\r{keys}", each(Leaving.all))
+  expect played.output.ends_with("  --tower 1 --parcel 5 --tips 0{rang}\n")
 }
 
 test "a call that's given twice counts once" {
