@@ -1,6 +1,7 @@
 // Ringing the uncle, as the player sees it at 80 by 24.
 import ./desk { Desk, backspace, desk_at, down, escape, left, right }
 import ./game { Game }
+import ./sample { short_week }
 import ./senders
 import ./story
 
@@ -168,5 +169,20 @@ test "however often he was rung, the uncle never blames doors that weren't tried
 
     said = story.verdict(game.tips).trim_prefix("Not one wrong door.")
     expect not said.contains("door") and not said.contains("knock")
+  }
+}
+
+test "after any keys, a call was paid for just if Enter was pressed at its price" (
+  choices: List<u8>,
+) {
+  keys: List<Text> = ["@", "@", "\r", "\r", "\r", "y", "y", escape, "?", "*", "/", down, "hoda"]
+  var desk = Desk.new(short_week()), has_agreed = false
+  for choice in choices.first_items(60) {
+    key = keys[choice % keys.size]
+    if key == "\r" and desk.screen.contains("Ring your uncle?") { has_agreed = true }
+    desk.press(key)
+    if desk.screen.contains("Delivered, for a tip") { has_agreed = false }
+    expect desk.app.game.has_rung == has_agreed
+    expect not desk.screen.contains(if has_agreed { "Ring your uncle?" } else { "Try floor" })
   }
 }

@@ -1,6 +1,7 @@
 // Working through a label line by line, as the player sees it at 80 by 24.
 import random
-import ./desk { Desk, backspace, desk_at, down, escape, home, left, right }
+import ./desk { Desk, backspace, desk_at, down, escape, home, left, right, screen_after }
+import ./sitting { sit_down }
 import ./stars { Star }
 
 fn line_after(parcel: Size, keys: Str) -> Text {
@@ -307,4 +308,18 @@ test "after any keys, the margin, the suspects and the selection agree with pape
         == if stays { selected } else { paper.suspects().first() }
     }
   }
+}
+
+test "a card marks the relatives that the options have starred or tried" {
+  args = "--tower 1 --parcel 5 --tips 60 --stars Soheir-Ghali:1 --wrong Farida-Fahmy"
+  card = sit_down(args, "\rsamir fahmy", rows: 24).screen.box("Samir Fahmy")
+  expect card.contains("*Soheir") and card.contains("✗Farida") and card.words().has("Rania")
+}
+
+test "a star follows a suspect through the book, until the parcel is delivered" {
+  expect screen_after("mona*{escape}").contains("1  Mona Ghali")
+  expect screen_after("mona*{escape}sabry").contains("mother  *Mona")
+  expect screen_after("mona*{escape}hoda").contains(" 2 ·* ··")
+  expect screen_after("mona**") == screen_after("mona")
+  expect screen_after("mona*{escape}hoda\ry\r") == screen_after("hoda\ry\r")
 }

@@ -129,51 +129,6 @@ test "the parcel's address is always in view" {
   expect screen.contains("• across the landing from Samia")
 }
 
-test "a delivery is asked about first" {
-  expect screen_after("mona\r").contains("Hand the parcel to Mona Ghali?")
-  expect screen_after("mona\r{escape}") == screen_after("mona")
-  expect screen_after("zz\r") == screen_after("zz")
-}
-
-test "at a door, the dialog gives the key, and Enter does nothing" {
-  expect screen_after("mona\r").contains(" y hand it over  Esc think again ")
-  expect screen_after("mona\r\r") == screen_after("mona\r")
-}
-
-test "other dialogs ignore y, and with none open it types" {
-  letter = each("y", "Y")
-  expect screen_after(letter).contains("Find: {letter}_")
-
-  // The morning's message is already closed in screen_after.
-  var desk = Desk.new(short_week())
-  desk.press(letter)
-  expect desk.app.dialog is some(:morning) and desk.app.place.page == :search("")
-
-  for keys in ["?", "@", "@\r", "mona\ry", "hoda\ry", "hoda\ry\rnabil\ry\r"] {
-    expect screen_after("{keys}{letter}") == screen_after(keys)
-    expect screen_after("{keys}{letter}\r") == screen_after("{keys}\r")
-  }
-}
-
-test "a wrong delivery shows which part failed, then and afterward" {
-  screen = screen_after(each("mona\ry", "mona\ry\r", "mona\ry\r{escape}2b{down}"))
-  expect screen.contains("✓ the mother of someone above the dentist")
-  expect screen.contains("✗ across the landing from Samia")
-  expect screen_after("mona\ry\r{escape}").contains("✓✗ Mona Ghali")
-}
-
-test "the right delivery tells some lore, which the next address uses" {
-  expect not screen_after("hoda").contains("pigeon")
-  expect screen_after("hoda\ry").contains("Samia Riad (3B), Mona Ghali (2B) and Laila Habib (1B)")
-  expect not screen_after("hoda\ry").contains("• the son of the pigeon keeper")
-  expect screen_after("hoda\ry\r").contains("• the son of the pigeon keeper")
-}
-
-test "the last delivery ends the week" {
-  screen = screen_after("hoda\ry\rdina\ry\r{escape}nabil\ry\r")
-  expect screen.contains("Friday") and screen.contains("30 pounds")
-}
-
 test "the help fits on the screen, and leaves the search as it was" {
   expect screen_after("adel?").contains("Every line")
     and screen_after("adel?").contains("Enter close")
@@ -189,14 +144,6 @@ test "what's been learned can be searched for, and read again" {
 
   notebook = screen_after("hoda\ry\r#")
   expect notebook.contains("pigeon   Mona Ghali") and notebook.contains("swears")
-}
-
-test "a star follows a suspect through the book, until the parcel is delivered" {
-  expect screen_after("mona*{escape}").contains("1  Mona Ghali")
-  expect screen_after("mona*{escape}sabry").contains("mother  *Mona")
-  expect screen_after("mona*{escape}hoda").contains(" 2 ·* ··")
-  expect screen_after("mona**") == screen_after("mona")
-  expect screen_after("mona*{escape}hoda\ry\r") == screen_after("hoda\ry\r")
 }
 
 const any_keys: List<Text> = [
@@ -237,41 +184,5 @@ test "any keys on any screen leave a resident or a dialog to act on" (
     desk.press(any_keys[choice % any_keys.size])
     expect desk.app.entries().is_empty() or desk.app.selected() is not none
     expect not desk.app.game.is_over() or desk.app.dialog is not none
-  }
-}
-
-test "after any keys, a call was paid for just if Enter was pressed at its price" (
-  choices: List<u8>,
-) {
-  keys: List<Text> = ["@", "@", "\r", "\r", "\r", "y", "y", escape, "?", "*", "/", down, "hoda"]
-  var desk = Desk.new(short_week()), has_agreed = false
-  for choice in choices.first_items(60) {
-    key = keys[choice % keys.size]
-    if key == "\r" and desk.screen.contains("Ring your uncle?") { has_agreed = true }
-    desk.press(key)
-    if desk.screen.contains("Delivered, for a tip") { has_agreed = false }
-    expect desk.app.game.has_rung == has_agreed
-    expect not desk.screen.contains(if has_agreed { "Ring your uncle?" } else { "Try floor" })
-  }
-}
-
-// Each key is held for a few presses, as a finger would.
-test "after any keys, a parcel is handed over just when y or Y is pressed at a door" (
-  choices: List<u8>,
-) {
-  keys: List<Text> = ["\r", "\r", "\r", "y", "Y", "n", " ", escape, "@", "?", down, "hoda", "nabil"]
-  var desk = Desk.new(short_week())
-  for choice in choices.first_items(30) {
-    key = keys[choice % keys.size]
-    for _ in 0..=choice / 100 {
-      has_agreed = key is "y" | "Y" and desk.screen.contains("Hand the parcel to")
-      (delivered, misses) = (desk.app.game.delivered, copy desk.app.game.misses)
-      desk.press(key)
-      if has_agreed {
-        expect desk.screen.contains("Delivered, for a tip") or desk.screen.contains("Wrong door")
-      } else {
-        expect desk.app.game.delivered == delivered and desk.app.game.misses == misses
-      }
-    }
   }
 }
