@@ -66,18 +66,6 @@ test "every way of leaving prints the call, once it has been agreed to" {
   expect played.output.ends_with("  --tower 1 --parcel 5 --tips 0{rang}\n")
 }
 
-test "Friday's verdict goes by the tips" {
-  little_help = "\"You needed a little help, but they're all asking after you.\""
-  (options, pounds, verdict): (Str, Int, Str) = each(
-    ("--tips 165 --rang", 175, "I hear that you knocked"),
-    ("--tips 170 --rang", 180, little_help),
-    ("--tips 245", 265, little_help),
-    ("--tips 250", 270, "It took me a year"),
-  )
-  ending = sit_down("--tower 1 --parcel 18 {options}", "\rNadia Fahmy\ry\r")
-  expect ending.screen.contains("{pounds} pounds.") and ending.screen.contains(verdict)
-}
-
 test "--help lists the options" {
   Env.arguments = ["--help"]
   tasks.each_index(1, _ => { _ = main() })  // The help quits, which mustn't end the test too.

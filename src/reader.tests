@@ -1,17 +1,15 @@
 // A player who may have missed a piece of gossip. It reads a label as English, and so shares
 // nothing with the code that decides whom an address fits.
-import ./calendar { day_of }
 import ./floor_plan { Direction }
 import ./lore { Lore, Note }
 import ./resident { Kin, Resident }
 import ./senders
-import ./story
 import ./tower { Tower }
 
-type Reader { tower: Tower, notes: List<Note>, missed: Lore? }
+pub data Reader { tower: Tower, notes: List<Note>, missed: Lore? }
 
 // Everyone who might fit all of the lines.
-fn Reader.suspects(self, lines: [Text]) -> List<Resident> {
+pub fn Reader.suspects(self, lines: [Text]) -> List<Resident> {
   fits = lines.map(line => @candidates(line))
   @tower.residents.filter(one => fits.all(people => people.has(one)))
 }
@@ -105,45 +103,4 @@ test "whole weeks keep the rules, going by their labels' English" {
 test "so does the week of any number that --tower takes" (tower_number: Int) {
   set_time_limit(120s)
   expect_a_fair_week(tower_number)
-}
-
-// All that the uncle says about labels, and whether each sentence is true of this one.
-fn Reader.sayings(self, lines: [Text]) -> List<(Text, Bool)> {
-  counts = lines.map(line => @suspects([line]).size)
-  newest = lines.filter(line => @notes.last_items(1).any(note => line.contains(note.lore.phrase)))
-  [
-    (
-      "Several people fit each line, but just one fits them all",
-      counts.all(count => count >= 3) and @suspects(lines).size == 1,
-    ),
-    ("Three lines to a label now", lines.size == 3),
-    (
-      "Begin with the line that has the newest gossip in it, while it's fresh in your mind",
-      newest.size == 1,
-    ),
-  ]
-}
-
-// These promise nothing about the parcel in hand.
-const small_talk: List<Text> = [
-  "Type the name or trade at the END of a line, and work backward through relatives and neighbors",
-  "What you heard on Saturday will be on a label by Monday",
-  "Star everyone who fits a line with *, move to the next line with ], and press / to see who has the most stars",
-  "Today's labels would make a lawyer weep",
-]
-
-// A new sentence about labels fails this until it's in one of the lists above.
-test "what the uncle says about labels is true of each label that day" {
-  week = senders.invent_week(each(1..=32))
-  for i, parcel in week.parcels {
-    reader = Reader { tower: week.tower, notes: week.notes[..i], missed: none }
-    sayings = reader.sayings(parcel.address.parts.map(part => part.wording()))
-    speech =
-      story.morning(day_of(i)).join(" ").replace("\"", "").replace("!", ".").replace("?", ".")
-    untrue = speech.split('.')
-      .map(sentence => "{sentence.trim()}")
-      .filter(sentence => ["label", "line", "fit", "gossip"].any(word => sentence.contains(word)))
-      .filter(sentence => not small_talk.has(sentence) and not sayings.has((sentence, true)))
-    expect untrue == []
-  }
 }

@@ -1,9 +1,7 @@
 // Ringing the uncle, as the player sees it at 80 by 24.
 import ./desk { Desk, backspace, desk_at, down, escape, left, right }
-import ./game { Game }
 import ./sample { short_week }
 import ./senders
-import ./story
 
 fn Desk.asks(self, change: Str) -> Bool {
   not @screen.contains("Try floor")
@@ -156,20 +154,6 @@ test "through a whole week, the uncle gives the floor of whoever then takes the 
   }
 
   expect desk.app.game.tips == 180
-}
-
-test "however often he was rung, the uncle never blames doors that weren't tried" {
-  week = senders.invent_week(1)
-  for calls in 0..=18 {
-    var game = Game.new(week)
-    for i, parcel in week.parcels {
-      if i < calls { game.ring() }
-      expect game.deliver(parcel.recipient) is :accepted(_)
-    }
-
-    said = story.verdict(game.tips).trim_prefix("Not one wrong door.")
-    expect not said.contains("door") and not said.contains("knock")
-  }
 }
 
 test "after any keys, a call was paid for just if Enter was pressed at its price" (

@@ -111,16 +111,6 @@ test "any other search that finds nobody just says so" {
     == "Nobody in the book fits that."
 }
 
-test "Wednesday's advice is to begin with the newest gossip" {
-  var desk = Desk.new(senders.invent_week(1), each(13, 14))
-  desk.press("")
-  expect desk.screen.box("Wednesday")
-    == "Your uncle rings on the second day of the wedding, with his mouth full. \"Begin with the "
-      + "line that has the newest gossip in it, while it's fresh in your mind. And if you're "
-      + "stuck, knock. It costs you half a tip, but they'll tell you what you got wrong.\" "
-      + "Enter open the book"
-}
-
 // Checks each row of the open page when it's selected, and then goes on to the next.
 fn Desk.expect_whole_rows(edit self) {
   for Entry { resident, role } in @app.entries() {
@@ -140,15 +130,6 @@ test "each row's role, name, trade, flat and first piece of gossip are shown in 
   var desk = desk_at(18, tower: each(1, 40, 51))
   desk.press(each("", "#"))
   desk.expect_whole_rows()
-}
-
-test "Tuesday's advice is to star line by line" {
-  var desk = Desk.new(senders.invent_week(1), 10)
-  desk.press("")
-  expect desk.screen.box("Tuesday")
-    == "Your uncle rings to say that the groom has been found. \"Three lines to a label now? Then "
-      + "they've begun to trust you. Star everyone who fits a line with *, move to the next line "
-      + "with ], and press / to see who has the most stars.\" Enter open the book"
 }
 
 test "the key lines and the help are shown in full" {

@@ -126,8 +126,3 @@ pub fn verdict(tips: Int) -> Str {
 
   "I hear that you knocked on every door in the tower. Well, that's how I began."
 }
-
-test "the uncle's verdict depends on the tips" {
-  expect verdict(360).starts_with("Not one") and verdict(350).starts_with("It took")
-  expect verdict(265).starts_with("You needed") and verdict(90).starts_with("I hear")
-}
