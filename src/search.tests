@@ -1,5 +1,6 @@
 import ./address { Landmark, Part }
 import ./book as pages
+import ./desk { desk_at, screen_after }
 import ./floor_plan { all_flats }
 import ./lore { Lore }
 import ./names
@@ -271,4 +272,46 @@ test "in tower 1, a bond finds its two people, and following it finds nobody" {
   expect whole.at_parcel(9).finds("Sara tawla partner") == ["Sara Lotfy"]
   expect whole.at_parcel(14).finds("the sworn enemy of the florist") == []
   expect whole.at_parcel(14).finds("the pickle partner of the teacher") == []
+}
+
+// The words on the card after a search that finds nobody, in tower 1.
+fn empty_card(parcel: Size, query: Str) -> Text {
+  var desk = desk_at(parcel)
+  desk.press("{query}\r")
+  expect desk.app.entries().is_empty() and desk.app.dialog is none
+
+  // The card has no title, but it's the second box on its rows.
+  rows = desk.screen.text.lines().filter_map(line => line.split_text("││").get(1))
+  rows.flat_map(row => row.cut_text("│").0.words().list()).join(" ")
+}
+
+test "a search with a tie that finds nobody says what to do, even under the tallest label" {
+  (parcel, query) = each(
+    (5, "the tawla partner of Sara"),
+    (5, "PARTNER OF s"),
+    (5, "the mother of Karim"),
+    (9, "tawla partner Sara"),
+    (9, "tawla partners of Sara"),
+    (9, "sworn enemy florist"),
+    (9, "Enemys zzz"),
+    (14, "the sworn enemy of the florist"),
+    (14, "the pickle partner of the teacher"),
+    (18, "the sister of"),
+  )
+  expect empty_card(parcel, query)
+    == "Nobody in the book fits that. "
+      + "Type just the end of the line, then press → for relatives and partners."
+}
+
+test "any other search that finds nobody just says so" {
+  expect empty_card(5, each("zzz", "the officer", "roof", "zzz partner"))
+    == "Nobody in the book fits that."
+}
+
+test "the advice about ties is only for a search that finds nobody" {
+  expect screen_after("son of adel").contains("Type just")
+  expect not screen_after("of adel").contains("Type just")
+
+  empty_flat = screen_after("of adel-")
+  expect empty_flat.contains("Nobody in the book") and not empty_flat.contains("Type just")
 }

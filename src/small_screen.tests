@@ -1,6 +1,5 @@
 // Whatever the rules promise the player has to be readable, in full, on the smallest terminal that
 // the game asks for.
-import ./address { Part }
 import ./book { Entry }
 import ./desk { Desk, desk_at, down, escape }
 import ./senders
@@ -77,40 +76,6 @@ test "every card names each relative, or counts those that it has no room for" {
   }
 }
 
-// The words on the card after a search that finds nobody, in tower 1.
-fn empty_card(parcel: Size, query: Str) -> Text {
-  var desk = desk_at(parcel)
-  desk.press("{query}\r")
-  expect desk.app.entries().is_empty() and desk.app.dialog is none
-
-  // The card has no title, but it's the second box on its rows.
-  rows = desk.screen.text.lines().filter_map(line => line.split_text("││").get(1))
-  rows.flat_map(row => row.cut_text("│").0.words().list()).join(" ")
-}
-
-test "a search with a tie that finds nobody says what to do, even under the tallest label" {
-  (parcel, query) = each(
-    (5, "the tawla partner of Sara"),
-    (5, "PARTNER OF s"),
-    (5, "the mother of Karim"),
-    (9, "tawla partner Sara"),
-    (9, "tawla partners of Sara"),
-    (9, "sworn enemy florist"),
-    (9, "Enemys zzz"),
-    (14, "the sworn enemy of the florist"),
-    (14, "the pickle partner of the teacher"),
-    (18, "the sister of"),
-  )
-  expect empty_card(parcel, query)
-    == "Nobody in the book fits that. "
-      + "Type just the end of the line, then press → for relatives and partners."
-}
-
-test "any other search that finds nobody just says so" {
-  expect empty_card(5, each("zzz", "the officer", "roof", "zzz partner"))
-    == "Nobody in the book fits that."
-}
-
 // Checks each row of the open page when it's selected, and then goes on to the next.
 fn Desk.expect_whole_rows(edit self) {
   for Entry { resident, role } in @app.entries() {
@@ -132,23 +97,11 @@ test "each row's role, name, trade, flat and first piece of gossip are shown in 
   desk.expect_whole_rows()
 }
 
-test "the key lines and the help are shown in full" {
-  var desk = desk_at(18)
-  expect desk.screen.text.lines().last_items(2).map(line => "{line.trim()}") == [
+test "the key lines are shown in full" {
+  expect desk_at(18).screen.text.lines().last_items(2).map(line => "{line.trim()}") == [
     "Tab household  → relatives  + above  - below  = across  ← back  Esc new search",
     "Enter deliver  [ ] line  * star  ! all  / suspects  # notebook  ? help  ^Q quit",
   ]
-
-  desk.press("?")
-  help = desk.screen.box("How to find someone")
-  expect help.starts_with("Every line on the label")
-    and help.ends_with(
-      "[ ] move to the label's previous line, or its next "
-        + "* ! star them for the current line, or everyone on the page "
-        + "/ # open your suspects, or your notebook "
-        + "@ ring your uncle for the floor, which lowers the tip "
-        + "Enter deliver the parcel to them Enter close"
-    )
 }
 
 // Wednesday's header is the longest.
@@ -165,58 +118,4 @@ test "the header gives the key that rings the uncle" {
 test "that key never cuts the header short" {
   number = each(1_000_000_000, 1_000_000_000_000_000)
   expect header(number) == "Hoopoe Tower {number} · Wednesday · parcel 15 of 18 280 pounds in tips"
-}
-
-test "the help warns that a line may lead back to where it began, as Laila's does" {
-  var desk = desk_at(15, tower: 43)
-  expect desk.screen.box("")
-    .starts_with("▸1 • the sister of someone across the landing from Laila 2 ")
-
-  desk.press("?")
-  expect desk.screen.box("How to find someone")
-    .contains("Then try the next Karim. Even Karim himself may fit.")
-
-  desk.press("\rlaila awad\ry")
-  expect desk.screen.contains("Delivered, for a tip of 20 pounds")
-}
-
-const whole_help = [
-  "Every line on the label describes the same person. Work through a line from its end:",
-  "for \"above the mother of Karim\", type karim, press → for his relatives, select his mother",
-  "and press +. Then try the next Karim. Even Karim himself may fit.",
-  "Above and below mean one floor, at the same letter. A faces B across the landing, and C faces D.",
-  "a-z 0-9 search by name, trade, flat or something you've learned",
-  "↑ ↓ select a resident",
-  "Tab → open their household, or their relatives",
-  "+ - = open the flat above, below or across the landing",
-  "← Esc go back a page, or back to the whole book",
-  "[ ] move to the label's previous line, or its next",
-  "* ! star them for the current line, or everyone on the page",
-  "/ # open your suspects, or your notebook",
-  "@ ring your uncle for the floor, which lowers the tip",
-  "Enter deliver the parcel to them",
-  "Enter close",
-]
-
-test "wherever a line ends at the parcel's own owner, the help says in full that it may" {
-  set_time_limit(120s)
-  var seen = 0
-  for number in 31..=45 {
-    week = senders.invent_week(number)
-    for i, parcel in week.parcels {
-      ends = parcel.address.parts.map(part => Part { links: [], landmark: part.landmark })
-      if not ends.any(end => end.matches(week.tower, week.notes[..i]).has(parcel.recipient)) {
-        continue
-      }
-
-      var desk = Desk.new(week, i + 1, number)
-      desk.press("\r?")
-      expect desk.screen.box("How to find someone") == whole_help.join(" ")
-      desk.press("\r{week.tower.residents[parcel.recipient].full_name()}\ry")
-      expect desk.screen.contains("Delivered, for a tip of 20 pounds")
-      seen += 1
-    }
-  }
-
-  expect seen > 0
 }

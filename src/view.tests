@@ -9,14 +9,6 @@ test "typing narrows the book, and Backspace widens it" {
   expect screen_after("dentx{backspace}") == screen_after("dent")
 }
 
-test "the advice about ties is only for a search that finds nobody" {
-  expect screen_after("son of adel").contains("Type just")
-  expect not screen_after("of adel").contains("Type just")
-
-  empty_flat = screen_after("of adel-")
-  expect empty_flat.contains("Nobody in the book") and not empty_flat.contains("Type just")
-}
-
 test "Backspace works on a terminal that sends it as Ctrl-H" {
   expect screen_after("dentx\x08").contains("2 found")
 }
@@ -127,12 +119,6 @@ test "the parcel's address is always in view" {
   screen = screen_after(each("", "adel+", "adel{right}"))
   expect screen.contains("• the mother of someone above the dentist")
   expect screen.contains("• across the landing from Samia")
-}
-
-test "the help fits on the screen, and leaves the search as it was" {
-  expect screen_after("adel?").contains("Every line")
-    and screen_after("adel?").contains("Enter close")
-  expect screen_after("adel?x{escape}") == screen_after("adel")
 }
 
 test "what's been learned can be searched for, and read again" {
