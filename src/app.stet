@@ -1,9 +1,9 @@
 // The state of the interface, and what the player can do to it.
-import ./address { Link }
 import ./book { Entry, Page, lists, lists_bonds, lists_gossip, lists_kin, lists_suspects }
 import ./calendar { parcels_per_day }
 import ./floor_plan { Direction, Flat, Floor }
 import ./game { Game, Miss }
+import ./label { Link }
 import ./lore { Note }
 import ./resident { Resident, ResidentId }
 import ./stars { Star, Stars, is_toggled }
@@ -58,7 +58,7 @@ pub type App {
 
 // Line 0 is current even when the week is over, and there's no label.
 fn is_a_line(game: Game, line: Size) -> Bool {
-  line == 0 or not game.is_over() and line < game.address().parts.size
+  line == 0 or not game.is_over() and line < game.label().lines.size
 }
 
 fn is_on_label(game: Game, star: Star) -> Bool {
@@ -143,13 +143,13 @@ pub fn App.open_relatives(edit self) {
 }
 
 pub fn App.open_neighbors(edit self, direction: Direction) {
-  // The page lists just the people whom an address would call above, below or across from them. It
+  // The page lists just the people whom a label would call above, below or across from them. It
   // stays shut only if there's no such flat.
   claim if (old self).selected() is some(one) {
     if any flat: Flat { flat.lies(direction, one.flat) } {
-      if @entries() returns lines {
+      if @entries() returns page {
         every other in @game.tower().residents {
-          lists(lines, other, "") == Link.lives(direction).holds(other, one, @game.notebook())
+          lists(page, other, "") == Link.lives(direction).holds(other, one, @game.notebook())
         }
       }
     } else {
@@ -164,8 +164,8 @@ pub fn App.open_neighbors(edit self, direction: Direction) {
 }
 
 pub fn App.open_notebook(edit self) {
-  claim if not @game.notebook().is_empty() and @entries() returns lines {
-    lists_gossip(lines, @game.tower(), @game.notebook())
+  claim if not @game.notebook().is_empty() and @entries() returns page {
+    lists_gossip(page, @game.tower(), @game.notebook())
   }
 
   if @game.notebook().is_empty() {
@@ -185,7 +185,7 @@ pub fn App.open_suspects(edit self) {
 
 // Goes down the label by this many lines, or up it, wrapping around.
 pub fn App.move_line(edit self, step: Int) {
-  @line = (@line + step).floor_mod(@game.address().parts.size)
+  @line = (@line + step).floor_mod(@game.label().lines.size)
   @notice.clear()
 }
 
@@ -283,7 +283,7 @@ pub fn App.deliver(edit self, one: Resident) {
   spec before = old @game
 
   // The player is told what really happened: the tip that was added and the note that was earned.
-  claim if before.address().fits(before.tower(), before.notebook(), one.id) {
+  claim if before.label().fits(before.tower(), before.notebook(), one.id) {
     @dialog is some(:accepted(owner, note, earned))
       and owner == one
       and @game.tips == before.tips + earned
@@ -293,7 +293,7 @@ pub fn App.deliver(edit self, one: Resident) {
   } else {
     @dialog is some(:refused(miss))
       and miss.resident == one.id
-      and miss.is_true_of(before.address(), before.tower(), before.notebook())
+      and miss.is_true_of(before.label(), before.tower(), before.notebook())
       and @game.delivered == before.delivered
       and @line == old @line
       and every star: Star {

@@ -1,6 +1,6 @@
 // The residents' book, with the player's notes in its margins: which people are on each page.
-import ./address { Link }
 import ./floor_plan { Flat }
+import ./label { Link }
 import ./lore { Lore, Note, notes_about, tells_about, tells_of }
 import ./resident { Kin, Resident, ResidentId }
 import ./search { Query }
@@ -9,15 +9,15 @@ import ./tower { Tower }
 
 pub type Page = search(Text) | household(Flat) | relatives(ResidentId) | notebook | suspects
 
-// A line on a page. Among relatives and in the notebook, `role` says why this person is there.
+// A row on a page. Among relatives and in the notebook, `role` says why this person is there.
 pub data Entry { resident: Resident, role: Text = "" }
 
-// Whether a page has a line for this person in this role.
+// Whether a page has a row for this person in this role.
 pub spec fn lists(entries: [Entry], one: Resident, role: Str) -> Bool {
   any entry in entries { entry.resident == one and entry.role == role }
 }
 
-// Under each family word are just the people whom an address would call that, as in "the son of".
+// Under each family word are just the people whom a label would call that, as in "the son of".
 pub spec fn lists_kin(entries: [Entry], tower: Tower, notes: [Note], of: Resident) -> Bool {
   every one in tower.residents {
     every kin: Kin {

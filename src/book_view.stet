@@ -36,7 +36,7 @@ fn page(edit app: App) {
     ui.with_size((columns, _) => {
       width = columns - scroll_bar_width
       app.select(
-        ui.list("page", entries.size, app.place.row, row => entry_line(app, entries[row], width))
+        ui.list("page", entries.size, app.place.row, row => entry_row(app, entries[row], width))
       )
     })
   })
@@ -63,7 +63,7 @@ fn search_line(query: Str, count: Size) {
   })
 }
 
-fn entry_line(app: App, entry: Entry, width: Int) {
+fn entry_row(app: App, entry: Entry, width: Int) {
   one = entry.resident
   role = if entry.role.is_empty() { "" } else { entry.role.pad_end(9) }
   name = one.full_name().pad_end(15)
@@ -85,7 +85,7 @@ fn entry_line(app: App, entry: Entry, width: Int) {
 // A column for each line of the label, with the player's star or what a wrong door said.
 fn margin(app: App, one: Resident) -> List<Run> {
   miss = app.game.miss_at(one.id)
-  var columns = List.filled_by(app.game.address().parts.size, line => {
+  var columns = List.filled_by(app.game.label().lines.size, line => {
     match miss.map(tried => tried.fitted[line]) {
       some(true) => Run { text: "✓", style: styles.right }
       some(false) => Run { text: "✗", style: styles.wrong }
@@ -139,22 +139,22 @@ fn card(app: App, selected: Resident?) {
     }
 
     ui.separator()
-    relative_lines(app, app.entries_on(:relatives(one.id)))
+    relative_rows(app, app.entries_on(:relatives(one.id)))
   })
 }
 
 // A large family may not fit. The last row then counts the rest, beside the key that lists them.
-fn relative_lines(app: App, relatives: [Entry]) {
+fn relative_rows(app: App, relatives: [Entry]) {
   ui.with_size((_, rows) => {
     named = if relatives.size <= rows { relatives.size } else { max(rows - 1, 0) }
-    for entry in relatives[..named] { relative_line(app, entry) }
+    for entry in relatives[..named] { relative_row(app, entry) }
     if named < relatives.size {
       ui.label("→ {relatives.size - named} more", style: styles.key)
     }
   })
 }
 
-fn relative_line(app: App, entry: Entry) {
+fn relative_row(app: App, entry: Entry) {
   relative = entry.resident
   name = Run { text: "{relative.name.pad_end(9)}{relative.flat.number().pad_start(3)}" }
   ui.styled_text(

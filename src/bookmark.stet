@@ -48,7 +48,7 @@ pub proof fn resuming_gives_the_same_game(left: App, week: Week) {
   spec resumed = bookmark.open(week)
   claim resumed.tower_number == left.tower_number
   claim resumed.game.plays(week) and resumed.game.delivered == left.game.delivered
-  claim resumed.game.address() == left.game.address()
+  claim resumed.game.label() == left.game.label()
   claim resumed.game.notebook() == left.game.notebook()
   claim resumed.game.tips == left.game.tips
   claim resumed.game.next_tip() == left.game.next_tip()

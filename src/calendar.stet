@@ -1,8 +1,8 @@
-// The six days that the uncle is away, and how roundabout each day's addresses are.
+// The six days that the uncle is away, and how roundabout each day's labels are.
 
 pub const parcels_per_day = 3
 
-// `links` says how many links each part of an address has. The first part mentions the latest note,
+// `links` says how many links each line of a label has. The first line mentions the latest note,
 // and with `recalls`, the second mentions an older one.
 pub table Day | title: Str  | links: List<Size> | recalls: Bool {
   saturday    | "Saturday"  | [1, 1]            | false

@@ -1,29 +1,29 @@
-// Lists the parts that a sender might write, with whom each fits.
-import ./address { Landmark, Link, Part }
+// Lists the lines that a sender might write, with whom each fits.
 import ./floor_plan { Direction }
+import ./label { Landmark, Line, Link }
 import ./lore { Lore, Note }
 import ./names
 import ./resident { Kin, ResidentId, Tie }
 import ./tower { Tower }
 import ./week { most_fits, several }
 
-pub data Clue { part: Part, fits: List<ResidentId> }
+pub data Clue { line: Line, fits: List<ResidentId> }
 
 // The clues with this many links that need only the book.
 pub fn from_book(tower: Tower, link_count: Size) -> List<Clue> {
-  parts = book_landmarks().map(landmark => Part { links: [], landmark })
-  lengthen(tower, [], parts, link_count)
+  lines = book_landmarks().map(landmark => Line { links: [], landmark })
+  lengthen(tower, [], lines, link_count)
 }
 
 // The clues with this many links that mention this note.
 pub fn from_note(tower: Tower, note: Note, link_count: Size) -> List<Clue> {
-  parts: List<Part> = if note.lore.subject is :bond {
-    book_landmarks().map(landmark => Part { links: [:bond(note.lore)], landmark })
+  lines: List<Line> = if note.lore.subject is :bond {
+    book_landmarks().map(landmark => Line { links: [:bond(note.lore)], landmark })
   } else {
-    [Part { links: [], landmark: :known_for(note.lore) }]
+    [Line { links: [], landmark: :known_for(note.lore) }]
   }
 
-  lengthen(tower, [note], parts, link_count)
+  lengthen(tower, [note], lines, link_count)
 }
 
 fn book_landmarks() -> List<Landmark> {
@@ -31,22 +31,22 @@ fn book_landmarks() -> List<Landmark> {
     + names.trades.map(trade => Landmark.trade(trade))
 }
 
-// Puts links in front of the parts, in every natural way, until they have `link_count`.
-fn lengthen(tower: Tower, notes: [Note], parts: [Part], link_count: Size) -> List<Clue> {
+// Puts links in front of the lines, in every natural way, until they have `link_count`.
+fn lengthen(tower: Tower, notes: [Note], lines: [Line], link_count: Size) -> List<Clue> {
   links = Kin.all.map(kin => Link.kin(kin)) + Direction.all.map(direction => Link.lives(direction))
-  var unfinished = parts.map(part => Clue { part, fits: part.matches(tower, notes) })
+  var unfinished = lines.map(line => Clue { line, fits: line.matches(tower, notes) })
   var finished = List<Clue>()
   while unfinished.pop() is some(clue) {
-    if clue.part.links.size >= link_count {
+    if clue.line.links.size >= link_count {
       if several <= clue.fits.size <= most_fits { finished.push(clue) }
       continue
     }
 
     for link in links {
-      if clue.part.links.first() is some(next) and not is_natural(link, next) { continue }
+      if clue.line.links.first() is some(next) and not is_natural(link, next) { continue }
       fits = link.follow_back(tower, notes, clue.fits)
       if fits.is_empty() { continue }
-      unfinished.push(Clue { part: Part { ..clue.part, links: [link] + clue.part.links }, fits })
+      unfinished.push(Clue { line: Line { ..clue.line, links: [link] + clue.line.links }, fits })
     }
   }
 

@@ -1,11 +1,11 @@
 import ./sample { laila, mona, samia, small_tower }
 
-fn wordings(clues: [Clue]) -> List<Text> { clues.map(clue => clue.part.wording()) }
+fn wordings(clues: [Clue]) -> List<Text> { clues.map(clue => clue.line.wording()) }
 
 test "a clue fits several people, and says truly who they are" {
   tower = small_tower()
   for clue in from_book(tower, each(1..=3)) {
-    expect clue.fits.size >= 3 and clue.fits == clue.part.matches(tower, [])
+    expect clue.fits.size >= 3 and clue.fits == clue.line.matches(tower, [])
   }
 
   expect wordings(from_book(tower, 1)).has("above the dentist")

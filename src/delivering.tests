@@ -86,14 +86,14 @@ test "after any keys, a parcel is handed over just when y or Y is pressed at a d
   }
 }
 
-test "a wrong delivery shows which part failed, then and afterward" {
+test "a wrong delivery shows which line failed, then and afterward" {
   screen = screen_after(each("mona\ry", "mona\ry\r", "mona\ry\r{escape}2b{down}"))
   expect screen.contains("✓ the mother of someone above the dentist")
   expect screen.contains("✗ across the landing from Samia")
   expect screen_after("mona\ry\r{escape}").contains("✓✗ Mona Ghali")
 }
 
-test "the right delivery tells some lore, which the next address uses" {
+test "the right delivery tells some lore, which the next label uses" {
   expect not screen_after("hoda").contains("pigeon")
   expect screen_after("hoda\ry").contains("Samia Riad (3B), Mona Ghali (2B) and Laila Habib (1B)")
   expect not screen_after("hoda\ry").contains("• the son of the pigeon keeper")

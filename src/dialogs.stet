@@ -81,7 +81,7 @@ fn refused(edit app: App, miss: Miss) {
   one = app.game.tower().residents[miss.resident]
   box("Wrong door", () => {
     ui.text("\"Not for me,\" says {one.full_name()}, and goes through the label with you:")
-    ui.column(() => parcel_view.address_lines(app, miss))
+    ui.column(() => parcel_view.label_lines(app, miss))
     if is_dismissed("take it back down") { app.close_dialog() }
   })
 }

@@ -1,6 +1,6 @@
 // The player's way through the week. Nothing here knows about the screen.
-import ./address { Address }
 import ./floor_plan { Floor }
+import ./label { Label }
 import ./lore { Note }
 import ./resident { ResidentId }
 import ./tower { Tower }
@@ -8,7 +8,7 @@ import ./week { Parcel, Week, is_fair_by_the_rules }
 
 pub const best_tip = 20  // pounds
 
-// A wrong delivery. `fitted` says, for each part of the address, whether it fits that resident.
+// A wrong delivery. `fitted` says, for each line of the label, whether it fits that resident.
 pub data Miss { resident: ResidentId, fitted: List<Bool> }
 
 pub type Outcome = accepted(Note) | refused(Miss)
@@ -32,13 +32,13 @@ pub type Game {
   claim every miss in @misses {
     @delivered < @week.parcels.size
       and miss.resident < @week.tower.residents.size
-      and miss.is_true_of(@week.parcels[@delivered].address, @week.tower, @week.notes[..@delivered])
+      and miss.is_true_of(@week.parcels[@delivered].label, @week.tower, @week.notes[..@delivered])
   }
 
-pub spec fn Miss.is_true_of(self, address: Address, tower: Tower, notes: [Note]) -> Bool {
+pub spec fn Miss.is_true_of(self, label: Label, tower: Tower, notes: [Note]) -> Bool {
   @fitted.has(false)
-    and @fitted.size == address.parts.size
-    and every i, part in address.parts { @fitted[i] == part.fits(tower, notes, @resident) }
+    and @fitted.size == label.lines.size
+    and every i, line in label.lines { @fitted[i] == line.fits(tower, notes, @resident) }
 }
 
 pub spec fn Game.plays(self, week: Week) -> Bool { identical(@week.value, week) }
@@ -99,11 +99,11 @@ pub fn Game.miss_at(self, id: ResidentId) -> Miss? {
   @misses.first_where(miss => miss.resident == id)
 }
 
-// The address on the parcel in hand.
-pub fn Game.address(self) -> read Address {
+// The label on the parcel in hand.
+pub fn Game.label(self) -> read Label {
   require not @is_over()
 
-  @week.parcels[@delivered].address
+  @week.parcels[@delivered].label
 }
 
 // Word gets around about each wrong door, and about a call to the uncle.
@@ -144,7 +144,7 @@ pub fn Game.uncles_answer(self) -> Floor? {
   // He never sends the player to a floor other than that of whoever would take the parcel.
   claim if result is some(floor) {
     every id: ResidentId {
-      if @address().fits(@tower(), @notebook(), id) { @tower().residents[id].flat.floor == floor }
+      if @label().fits(@tower(), @notebook(), id) { @tower().residents[id].flat.floor == floor }
     }
   }
 
@@ -156,19 +156,19 @@ pub fn Game.deliver(edit self, id: ResidentId) -> Outcome {
   require not @is_over(), id < @tower().residents.size
   spec before = old self
 
-  // Whoever fits the address takes the parcel, and nobody else does.
-  claim (result is :accepted(_)) == before.address().fits(before.tower(), before.notebook(), id)
+  // Whoever fits the label takes the parcel, and nobody else does.
+  claim (result is :accepted(_)) == before.label().fits(before.tower(), before.notebook(), id)
   claim if result is :accepted(note) {
     @delivered == before.delivered + 1
       and @notebook() == before.notebook() + [note]
       and every heard in before.notebook() { heard.lore != note.lore }
   }
 
-  // A refusal costs no progress, names at least one part, and is right about each.
+  // A refusal costs no progress, names at least one line, and is right about each.
   claim if result is :refused(miss) {
     @delivered == before.delivered
       and miss.resident == id
-      and miss.is_true_of(before.address(), before.tower(), before.notebook())
+      and miss.is_true_of(before.label(), before.tower(), before.notebook())
   }
 
   // Only a delivery earns a tip, and the next parcel begins with no wrong doors and no call.
@@ -196,7 +196,7 @@ pub fn Game.deliver(edit self, id: ResidentId) -> Outcome {
     return :accepted(@week.notes[@delivered - 1])
   }
 
-  fitted = @address().parts.map(part => part.matches(@tower(), @notebook()).has(id))
+  fitted = @label().lines.map(line => line.matches(@tower(), @notebook()).has(id))
   miss = Miss { resident: id, fitted }
   if @misses.find_where(earlier => earlier.resident == id) is some(at) { @misses.remove(at) }
   @misses.push(miss)
@@ -210,7 +210,7 @@ pub proof fn one_resident_fits(game: Game, id: ResidentId) {
 
   spec recipient = game.week.parcels[game.delivered].recipient
   claim recipient < game.tower().residents.size
-  claim game.address().fits(game.tower(), game.notebook(), id) == (id == recipient)
+  claim game.label().fits(game.tower(), game.notebook(), id) == (id == recipient)
 }
 
 // The week's rules hold of the very label and notebook that the player has.
@@ -219,7 +219,7 @@ pub proof fn parcel_in_hand_is_fair(game: Game) {
 
   spec recipient = game.week.parcels[game.delivered].recipient
   claim is_fair_by_the_rules(game.tower(), game.notebook(), Parcel {
-    address: game.address(),
+    label: game.label(),
     recipient,
   })
 

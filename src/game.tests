@@ -4,12 +4,12 @@ test "each delivery earns a note and brings the next parcel" {
   var game = Game.new(short_week())
   expect game.notebook().is_empty()
   expect game.deliver(hoda) == :accepted(sample.notes()[0])
-  expect game.notebook() == sample.notes()[..1] and game.address() == sample.parcels()[1].address
+  expect game.notebook() == sample.notes()[..1] and game.label() == sample.parcels()[1].label
   expect game.deliver(nabil) == :accepted(sample.notes()[1])
   expect game.is_over()
 }
 
-test "a wrong delivery says which parts failed" {
+test "a wrong delivery says which lines failed" {
   var game = Game.new(short_week())
   expect game.deliver(mona) == :refused(Miss { resident: mona, fitted: [true, false] })
   expect game.deliver(dina) == :refused(Miss { resident: dina, fitted: [false, true] })

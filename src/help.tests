@@ -1,6 +1,6 @@
 // The help, and what it warns of.
-import ./address { Part }
 import ./desk { Desk, desk_at, escape, screen_after }
+import ./label { Line }
 import ./senders
 
 const whole_help = [
@@ -41,16 +41,16 @@ test "a line may end at the parcel's own owner, who still takes it" {
     week = senders.invent_week(number)
     for i, parcel in week.parcels {
       owner = week.tower.residents[parcel.recipient]
-      for part in parcel.address.parts {
-        ending = Part { links: [], landmark: part.landmark }
+      for line in parcel.label.lines {
+        ending = Line { links: [], landmark: line.landmark }
         if not ending.matches(week.tower, week.notes[..i]).has(owner.id) { continue }
 
         var desk = Desk.new(week, i + 1, number)
         desk.press("\r")
-        expect desk.screen.box("").contains(part.wording())
+        expect desk.screen.box("").contains(line.wording())
         desk.press("?\r{owner.full_name()}\ry")
         expect desk.screen.contains("Delivered, for a tip of 20 pounds")
-        deliveries.push((part.wording(), owner.full_name()))
+        deliveries.push((line.wording(), owner.full_name()))
       }
     }
   }

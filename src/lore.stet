@@ -9,7 +9,7 @@ pub type Subject =
   | bond           // two people, whom it ties as if they were relatives
   | teller         // whoever tells it
 
-// In the order that they're heard. `keyword` goes in the book's margin, `phrase` goes in addresses,
+// In the order that they're heard. `keyword` goes in the book's margin, `phrase` goes in labels,
 // and the % in `story` stands for the people or the flat.
 //
 // A bond's phrase has to end with its noun and "of". The search takes that noun from here, and
@@ -71,7 +71,7 @@ pub fn notes_about(notes: [Note], id: ResidentId) -> List<Note> {
   notes.filter(note => note.people.has(id))
 }
 
-// Addresses go by `people`, while the player goes by the story. The story of a flat names just the
+// Labels go by `people`, while the player goes by the story. The story of a flat names just the
 // flat, and that of a nickname or a bond is worded for one person or for two.
 pub spec fn Note.agrees_with_story(self, tower: Tower) -> Bool {
   residents = tower.residents

@@ -9,7 +9,7 @@ test "a note names its people, or their flat" {
   expect Note { lore: :flood, people: [mona, little_karim] }.text(tower).contains("ran in 2B for")
 }
 
-test "each story teaches the word that addresses use for it" {
+test "each story teaches the word that labels use for it" {
   lore = each(Lore.all)
   expect lore.story.count("%") == 1 and lore.phrase.contains(lore.keyword)
   expect lore.subject is :teller or lore.story.contains(lore.keyword.trim_suffix("y"))

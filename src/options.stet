@@ -45,7 +45,7 @@ pub fn read_bookmark(options: Options, tower_number: Int, week: Week) -> Bookmar
     tower: tower_number,
     parcel: options.parcel,
     tips: options.tips,
-    stars: read_stars(options.stars, week.tower, parcel.address.parts.size),
+    stars: read_stars(options.stars, week.tower, parcel.label.lines.size),
     has_rung: options.rang,
     wrong_doors: read_wrong_doors(options.wrong, week.tower, parcel.recipient),
   }

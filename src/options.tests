@@ -14,7 +14,7 @@ test "a bookmark reads back as it was written" (
   (in_hand, people) = (week.parcels[parcel - 1], week.tower.residents.size)
   stars = guesses.map(((id, line)) => Star {
     resident: id % people,
-    line: line % in_hand.address.parts.size,
+    line: line % in_hand.label.lines.size,
   })
 
   bookmark = Bookmark {

@@ -1,4 +1,4 @@
-// The parcel in hand, and its address.
+// The parcel in hand, and its label.
 import extra/term_ui as ui
 import extra/tui { Style }
 import ./app { App }
@@ -8,7 +8,7 @@ import ./key_line
 import ./story
 import ./styles
 
-// If the selected resident has turned this parcel down, the label shows again which parts failed.
+// If the selected resident has turned this parcel down, the label shows again which lines failed.
 pub fn show(app: App) {
   game = app.game
   selected = app.selected()
@@ -21,7 +21,7 @@ pub fn show(app: App) {
 
   miss: Miss? = if selected is some(one) { game.miss_at(one.id) } else { none }
   title = "{story.parcels[game.delivered].title}, for someone who is"
-  ui.panel(title, border_style: styles.lit, () => address_lines(app, miss))
+  ui.panel(title, border_style: styles.lit, () => label_lines(app, miss))
 }
 
 // The key lines are full, and a third would cost the book a row. So this key is in the header's
@@ -36,9 +36,9 @@ fn ring_key() {
   })
 }
 
-// A numbered line for each part, with a tick or a cross if there's a wrong delivery to explain.
-pub fn address_lines(app: App, miss: Miss?) {
-  for i, part in app.game.address().parts {
+// The label's lines, each numbered, with a tick or a cross if there's a wrong delivery to explain.
+pub fn label_lines(app: App, miss: Miss?) {
+  for i, line in app.game.label().lines {
     (sign, style): (Str, Style) = match miss.map(tried => tried.fitted[i]) {
       none => ("•", styles.strong)
       some(true) => ("✓", styles.right)
@@ -49,7 +49,7 @@ pub fn address_lines(app: App, miss: Miss?) {
     ui.row(gap: 1, () => {
       ui.label("{pointer}{i + 1}", style: number_style, width: :fixed(2))
       ui.label(sign, style: style, width: :fixed(1))
-      ui.text(part.wording(), style: style, width: :fill)
+      ui.text(line.wording(), style: style, width: :fill)
     })
   }
 }

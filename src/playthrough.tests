@@ -1,5 +1,5 @@
 // A player who has only the screen and the keys. It reads each label as English and looks people up
-// in the book, so it shares nothing with the code that writes or judges addresses.
+// in the book, so it shares nothing with the code that writes or judges labels.
 import ./desk { Desk, escape, right }
 import ./senders
 
@@ -33,7 +33,7 @@ fn Player.label(self) -> List<Text> {
     .replace("✗", "•")
     .split_text("•")
     .list()[1..]
-    .map(part => part.words().list().join(" "))
+    .map(line => line.words().list().join(" "))
 }
 
 fn Player.rows(self) -> List<Row> {

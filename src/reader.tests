@@ -1,5 +1,5 @@
 // A player who may have missed a piece of gossip. It reads a label as English, and so shares
-// nothing with the code that decides whom an address fits.
+// nothing with the code that decides whom a label fits.
 import ./floor_plan { Direction }
 import ./lore { Lore, Note }
 import ./resident { Kin, Resident }
@@ -51,7 +51,7 @@ test "each label leaves a choice without the latest gossip, and one resident wit
   tower = week.tower
   for i in 1..18 {
     parcel = week.parcels[i]
-    lines = parcel.address.parts.map(part => part.wording())
+    lines = parcel.label.lines.map(line => line.wording())
     informed = Reader { tower, notes: week.notes[..i], missed: none }
     expect informed.suspects(lines) == [tower.residents[parcel.recipient]]
 
@@ -65,7 +65,7 @@ fn expect_a_fair_week(tower_number: Int) {
   var owners = List<Resident>()
   for i, parcel in week.parcels {
     reader = Reader { tower: week.tower, notes: week.notes[..i], missed: none }
-    lines = parcel.address.parts.map(part => part.wording())
+    lines = parcel.label.lines.map(line => line.wording())
     for at, line in lines {
       expect 3 <= reader.suspects([line]).size <= 12
       expect reader.suspects(lines[..at] + lines[at + 1..]).size >= 2

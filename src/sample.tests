@@ -3,8 +3,8 @@
 //     3A  Hoda and Nabil, with Karim and Dina     3B  Samia, Nabil's widowed mother
 //     2A  Adel, a dentist and Nabil's brother     2B  Mona, with another Karim
 //     1A  empty                                   1B  Laila, a dentist
-import ./address { Address, Landmark, Link, Part }
 import ./floor_plan { Door, Flat, Floor }
+import ./label { Label, Landmark, Line, Link }
 import ./lore { Note }
 import ./resident { Age, Couple, Resident, Sex }
 import ./tower { Tower }
@@ -50,17 +50,17 @@ pub fn residents() -> List<Resident> {
 
 pub fn small_tower() -> Tower { Tower.of(residents()) else panic("the sample is sound") }
 
-pub fn part(take links: List<Link>, take landmark: Landmark) -> Part { Part { links, landmark } }
+pub fn line(take links: List<Link>, take landmark: Landmark) -> Line { Line { links, landmark } }
 
 // Fits everyone in 3A.
-pub fn across_from_samia() -> Part { part([:lives(:across)], :name("Samia")) }
+pub fn across_from_samia() -> Line { line([:lives(:across)], :name("Samia")) }
 
 pub fn parcels() -> List<Parcel> {
-  mothers = part([:kin(:mother), :lives(:above)], :trade("dentist"))  // Hoda, Samia and Mona
-  sons = part([:kin(:son)], :known_for(:pigeons))  // Nabil, Adel and little Karim
+  mothers = line([:kin(:mother), :lives(:above)], :trade("dentist"))  // Hoda, Samia and Mona
+  sons = line([:kin(:son)], :known_for(:pigeons))  // Nabil, Adel and little Karim
   [
-    Parcel { address: Address { parts: [mothers, across_from_samia()] }, recipient: hoda },
-    Parcel { address: Address { parts: [sons, across_from_samia()] }, recipient: nabil },
+    Parcel { label: Label { lines: [mothers, across_from_samia()] }, recipient: hoda },
+    Parcel { label: Label { lines: [sons, across_from_samia()] }, recipient: nabil },
   ]
 }
 

@@ -79,5 +79,5 @@ fn index_words(one: Resident, notes: [Note]) -> List<Text> {
 
 fn split(text: Str) -> List<Text> { text.words().map(word => word.lower_ascii()) }
 
-// Addresses are full of these.
+// Labels are full of these.
 fn is_ignored(word: Str) -> Bool { word is "the" | "of" }

@@ -1,7 +1,7 @@
-import ./address { Landmark, Part }
 import ./book as pages
 import ./desk { desk_at, screen_after }
 import ./floor_plan { all_flats }
+import ./label { Landmark, Line }
 import ./lore { Lore }
 import ./names
 import ./sample { hoda, laila, samia, small_tower }
@@ -55,7 +55,7 @@ test "a whole word finds no other word" {
   for word in words { expect words.count(other => other.starts_with(word)) == 1 }
 }
 
-test "lore is found by the words that addresses use, once it's been heard" {
+test "lore is found by the words that labels use, once it's been heard" {
   book = sample_book()
   expect book.finds("the countess") == ["Hoda Zaki"]
   expect book.finds("the sworn enemy of") == ["Laila Habib", "Samia Riad"]
@@ -68,9 +68,9 @@ test "typing the end of any line finds just the people whom it means" {
     + names.trades.map(trade => Landmark.trade(trade))
     + Lore.all.map(lore => Landmark.known_for(lore))
   for landmark in landmarks {
-    part = Part { links: [], landmark }
-    typed = part.wording().trim_prefix("someone in ")
-    meant = part.matches(book.tower, book.notes)
+    line = Line { links: [], landmark }
+    typed = line.wording().trim_prefix("someone in ")
+    meant = line.matches(book.tower, book.notes)
     expect book.finds(typed) == book.everyone(one => meant.has(one.id))
   }
 }
@@ -80,9 +80,9 @@ test "typing more of a line never finds someone whom those words don't fit" {
   week = senders.invent_week(each(1..=8))
   for i, parcel in week.parcels {
     book = Book { tower: week.tower, notes: week.notes[..i] }
-    for part in parcel.address.parts {
-      for start in 0..part.links.size {
-        ending = Part { links: part.links[start..], landmark: part.landmark }
+    for line in parcel.label.lines {
+      for start in 0..line.links.size {
+        ending = Line { links: line.links[start..], landmark: line.landmark }
         ids = ending.matches(book.tower, book.notes)
         fitting = book.everyone(one => ids.has(one.id))
         expect book.finds(ending.wording()).all(name => fitting.has(name))
@@ -215,7 +215,7 @@ fn shown_words(one: Resident, heard: [Note]) -> List<Text> {
     .map(word => "{word}")
 }
 
-test "nobody is found as their own partner or enemy, by any word or part of one" {
+test "nobody is found as their own partner or enemy, by any word or piece of one" {
   book = whole_book(each(1..=3))
   for note in book.notes.filter(note => note.lore.subject is :bond) {
     for id in note.people {

@@ -1,9 +1,9 @@
-// Writes the week's addresses. This only searches, and `Week.of` judges what it finds.
+// Writes the week's labels. This only searches, and `Week.of` judges what it finds.
 import random { Rng }
-import ./address { Address, Part }
 import ./calendar { Day, day_of, parcel_count }
 import ./census
 import ./clues { Clue }
+import ./label { Label, Line }
 import ./lore { Lore, Note }
 import ./resident { Resident, ResidentId }
 import ./tower { Tower }
@@ -55,12 +55,12 @@ fn find_week(take tower: Tower, take rng: Rng) -> Week? {
     else panic("the search wrote an unfair parcel")
 }
 
-// The first address is always like "the mother of Karim, above the dentist".
+// The first label is always like "the mother of Karim, above the dentist".
 fn Search.first_parcel(edit self) -> Parcel? {
   short = @book_clues[1]
-  relatives = short.filter(clue => clue.part.links[0] is :kin(_) and clue.part.landmark is :name(_))
+  relatives = short.filter(clue => clue.line.links[0] is :kin(_) and clue.line.landmark is :name(_))
   neighbors =
-    short.filter(clue => clue.part.links[0] is :lives(_) and clue.part.landmark is :trade(_))
+    short.filter(clue => clue.line.links[0] is :lives(_) and clue.line.landmark is :trade(_))
   @combine(relatives, [neighbors])
 }
 
@@ -103,11 +103,11 @@ fn Search.cast(edit self, lore: Lore) -> Note {
   Note { lore, people: people.map(one => one.id) }
 }
 
-// Looks for an address made of one of `leads` and one clue from each pool.
+// Looks for a label made of one of `leads` and one clue from each pool.
 fn Search.combine(edit self, take leads: List<Clue>, pools: [List<Clue>]) -> Parcel? {
   @rng.shuffle(edit leads)
   for lead in leads {
-    // In an address of three parts, any two have to leave at least two people.
+    // In a label of three lines, any two have to leave at least two people.
     partners = pools.map(pool => pool.filter(clue => {
       clue.fits.count(id => lead.fits.has(id)) >= pools.size
     }))
@@ -116,10 +116,10 @@ fn Search.combine(edit self, take leads: List<Clue>, pools: [List<Clue>]) -> Par
       chosen = [copy lead] + partners.filter_map(pool => @rng.choice(pool))
       if chosen.size <= pools.size { break }
       recipient = only_fit(chosen) else continue
-      parts = chosen.map(clue => clue.part)
-      if not is_varied(parts) or not @may_receive(recipient) { continue }
-      address = Address { parts: parts.sorted_by(is_place) }
-      if @needs_new_note(address) { return Parcel { address, recipient } }
+      lines = chosen.map(clue => clue.line)
+      if not is_varied(lines) or not @may_receive(recipient) { continue }
+      label = Label { lines: lines.sorted_by(is_place) }
+      if @needs_new_note(label) { return Parcel { label, recipient } }
     }
   }
 
@@ -132,8 +132,8 @@ fn Search.may_receive(self, id: ResidentId) -> Bool {
 
 // The note that's being cast isn't in `notes` yet, so they must leave a choice of residents. No
 // note comes before the first parcel.
-fn Search.needs_new_note(self, address: Address) -> Bool {
-  @parcels.is_empty() or address.matches(@tower, @notes).size > 1
+fn Search.needs_new_note(self, label: Label) -> Bool {
+  @parcels.is_empty() or label.matches(@tower, @notes).size > 1
 }
 
 // The one resident whom all of the clues fit, provided that every clue is needed to say so.
@@ -150,16 +150,16 @@ fn common_fits(chosen: [Clue]) -> List<ResidentId> {
   chosen[0].fits.filter(id => chosen.all(clue => clue.fits.has(id)))
 }
 
-// An address should take the player both through a family and around the floors, and its parts
+// A label should take the player both through a family and around the floors, and its lines
 // shouldn't echo each other.
-fn is_varied(parts: [Part]) -> Bool {
-  links = parts.flat_map(part => part.links)
+fn is_varied(lines: [Line]) -> Bool {
+  links = lines.flat_map(line => line.links)
   links.any(link => link is :kin(_))
     and links.any(link => link is :lives(_))
-    and parts.all(part => {
-      parts.count(other => other.landmark == part.landmark or other.links[0] == part.links[0]) == 1
+    and lines.all(line => {
+      lines.count(other => other.landmark == line.landmark or other.links[0] == line.links[0]) == 1
     })
 }
 
-// An address says who someone is before it says where.
-fn is_place(part: Part) -> Bool { part.links[0] is :lives(_) }
+// A label says who someone is before it says where.
+fn is_place(line: Line) -> Bool { line.links[0] is :lives(_) }

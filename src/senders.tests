@@ -2,25 +2,24 @@ import codec
 import sha256
 import ./resident { Kin }
 
-fn link_count(parcel: Parcel) -> Int { parcel.address.parts.sum(part => part.links.size) }
+fn link_count(parcel: Parcel) -> Int { parcel.label.lines.sum(line => line.links.size) }
 
-test "a week's addresses go to different people, and grow more roundabout" {
+test "a week's labels go to different people, and grow more roundabout" {
   week = invent_week(each(1, 2, 3, 4, 5, 0, -1, Int.max_value()))
   expect week.parcels.size == 18 and week.notes.map(note => note.lore) == Lore.all
   expect Set.of(week.parcels.map(parcel => parcel.recipient)).size == 18
   expect week.parcels.map(link_count) == [2, 2, 2, 3, 3, 3, 4, 4, 4, 5, 5, 5, 6, 6, 6, 7, 7, 7]
 
   // The last parcel also looks back to an older note.
-  expect Lore.all.count(lore => week.parcels[17].address.parts.any(part => part.mentions(lore)))
-    == 2
+  expect Lore.all.count(lore => week.parcels[17].label.lines.any(line => line.mentions(lore))) == 2
 }
 
 // A player returns to a game by its tower's number, so a change to the search would strand them.
-test "a tower's number always gives the same addresses" {
+test "a tower's number always gives the same labels" {
   week = invent_week(1)
-  expect week.parcels[0].address.parts.map(part => part.wording())
+  expect week.parcels[0].label.lines.map(line => line.wording())
     == ["the daughter of Rania", "above the mechanic"]
-  expect week.parcels[17].address.parts.map(part => part.wording()) == [
+  expect week.parcels[17].label.lines.map(line => line.wording()) == [
     "the sister of someone above the oud player",
     "the daughter of someone across the landing from Sara",
     "below the daughter of someone across the landing from the Sphinx",
@@ -42,7 +41,7 @@ fn fingerprint(tower_number: Int) -> Text {
   }
 
   for i, parcel in week.parcels {
-    for part in parcel.address.parts { text.add("{part.wording()}\n") }
+    for line in parcel.label.lines { text.add("{line.wording()}\n") }
     text.add("{week.tower.residents[parcel.recipient].full_name()}\n")
     text.add("{week.notes[i].text(week.tower)}\n")
   }

@@ -11,15 +11,15 @@ test "each label, its marks and its gossip are shown in full" {
   tower = week.tower
   for i, parcel in week.parcels {
     var desk = Desk.new(week, i + 1, number)
-    parts = parcel.address.parts
+    lines = parcel.label.lines
     desk.press("\r")
     expect desk.screen.box("")
-      == "▸" + List.filled_by(parts.size, at => "{at + 1} • {parts[at].wording()}").join(" ")
+      == "▸" + List.filled_by(lines.size, at => "{at + 1} • {lines[at].wording()}").join(" ")
 
-    fits = parts.map(part => part.matches(tower, week.notes[..i]))
+    fits = lines.map(line => line.matches(tower, week.notes[..i]))
     stranger = fits[i % fits.size].filter(id => id != parcel.recipient)[0]
-    marked = List.filled_by(parts.size, at => {
-      "{at + 1} {if fits[at].has(stranger) { "✓" } else { "✗" }} {parts[at].wording()}"
+    marked = List.filled_by(lines.size, at => {
+      "{at + 1} {if fits[at].has(stranger) { "✓" } else { "✗" }} {lines[at].wording()}"
     })
 
     desk.press("{tower.residents[stranger].full_name()}\ry")

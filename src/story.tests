@@ -54,7 +54,7 @@ test "what the uncle says about labels is true of each label that day" {
   week = senders.invent_week(each(1..=32))
   for i, parcel in week.parcels {
     reader = Reader { tower: week.tower, notes: week.notes[..i], missed: none }
-    sayings = reader.sayings(parcel.address.parts.map(part => part.wording()))
+    sayings = reader.sayings(parcel.label.lines.map(line => line.wording()))
     speech = morning(day_of(i)).join(" ").replace("\"", "").replace("!", ".").replace("?", ".")
     untrue = speech.split('.')
       .map(sentence => "{sentence.trim()}")

@@ -61,7 +61,7 @@ fn desk(edit app: App) {
   handle_keys(edit app)
 }
 
-// Shows the last few pages, since it's easy to lose one's place in a long line of an address.
+// Shows the last few pages, since it's easy to lose one's place in a long line of a label.
 fn status_line(app: App) {
   if not app.notice.is_empty() { return ui.label(" {app.notice}", style: styles.lit) }
   pages = app.trail.last_items(pages_shown - 1).map(visit => visit.place.page) + [app.place.page]

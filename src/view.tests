@@ -115,7 +115,7 @@ test "the keys do nothing when nobody is selected" {
   expect screen_after("zz\t{right}+-=") == screen_after("zz")
 }
 
-test "the parcel's address is always in view" {
+test "the parcel's label is always in view" {
   screen = screen_after(each("", "adel+", "adel{right}"))
   expect screen.contains("• the mother of someone above the dentist")
   expect screen.contains("• across the landing from Samia")

@@ -1,18 +1,18 @@
 // A tower, its parcels and what each delivery teaches. A Week can only be made from fair parcels.
-import ./address { Address, Part, same_gossip_same_fits }
+import ./label { Label, Line, same_gossip_same_fits }
 import ./lore { Lore, Note, is_heard, tells_of }
 import ./resident { ResidentId }
 import ./tower { Tower }
 
-// How many people have to fit each part of an address.
+// How many people have to fit each line of a label.
 pub const several = 3
 
-// A part that fits more people than this is a chore to go through.
+// A line that fits more people than this is a chore to go through.
 pub const most_fits = 12
 
 pub const youngest_recipient = 18
 
-pub data Parcel { address: Address, recipient: ResidentId }
+pub data Parcel { label: Label, recipient: ResidentId }
 
 // Delivering a parcel earns the note at the same position. So parcel i arrives when the player has
 // `notes[..i]`, and it's judged by just those.
@@ -35,38 +35,37 @@ spec fn keeps_the_rules(tower: Tower, parcels: [Parcel], notes: [Note]) -> Bool 
 
 // For a parcel that arrives when the player has these notes.
 pub spec fn is_fair_by_the_rules(tower: Tower, notes: [Note], parcel: Parcel) -> Bool {
-  address = parcel.address
-  fits_only(tower, notes, address, parcel.recipient)
+  label = parcel.label
+  fits_only(tower, notes, label, parcel.recipient)
     and tower.residents[parcel.recipient].age >= 18
-    and (every part in address.parts { 3 <= part.fit_count(tower, notes) <= 12 })
-    and (every i in 0..address.parts.size { is_needed(tower, notes, address, i) })
-    and (every part in address.parts { asks_only_what_was_told(notes, part) })
-    and (notes.size == 0 or fits_two(tower, notes[..notes.size - 1], address))
+    and (every line in label.lines { 3 <= line.fit_count(tower, notes) <= 12 })
+    and (every i in 0..label.lines.size { is_needed(tower, notes, label, i) })
+    and (every line in label.lines { asks_only_what_was_told(notes, line) })
+    and (notes.size == 0 or fits_two(tower, notes[..notes.size - 1], label))
 }
 
-spec fn fits_only(tower: Tower, notes: [Note], address: Address, recipient: ResidentId) -> Bool {
-  address.fits(tower, notes, recipient) and every id in 0..tower.residents.size {
-    id == recipient or not address.fits(tower, notes, id)
-  }
+spec fn fits_only(tower: Tower, notes: [Note], label: Label, recipient: ResidentId) -> Bool {
+  label.fits(tower, notes, recipient)
+    and every id in 0..tower.residents.size { id == recipient or not label.fits(tower, notes, id) }
 }
 
-// This part is all that rules someone out.
-spec fn is_needed(tower: Tower, notes: [Note], address: Address, at: Int) -> Bool {
+// This line is all that rules someone out.
+spec fn is_needed(tower: Tower, notes: [Note], label: Label, at: Int) -> Bool {
   any id in 0..tower.residents.size {
-    every i, part in address.parts { part.fits(tower, notes, id) == (i != at) }
+    every i, line in label.lines { line.fits(tower, notes, id) == (i != at) }
   }
 }
 
-spec fn fits_two(tower: Tower, notes: [Note], address: Address) -> Bool {
+spec fn fits_two(tower: Tower, notes: [Note], label: Label) -> Bool {
   any one in 0..tower.residents.size {
     any other in 0..one {
-      address.fits(tower, notes, one) and address.fits(tower, notes, other)
+      label.fits(tower, notes, one) and label.fits(tower, notes, other)
     }
   }
 }
 
-spec fn asks_only_what_was_told(notes: [Note], part: Part) -> Bool {
-  (if part.landmark is :known_for(lore) { tells_of(notes, lore) }) and every link in part.links {
+spec fn asks_only_what_was_told(notes: [Note], line: Line) -> Bool {
+  (if line.landmark is :known_for(lore) { tells_of(notes, lore) }) and every link in line.links {
     if link is :bond(lore) { tells_of(notes, lore) }
   }
 }
@@ -88,42 +87,42 @@ pub fn Week.of(take tower: Tower, take parcels: List<Parcel>, take notes: List<N
 fn is_fair(tower: Tower, notes: [Note], parcel: Parcel) -> Bool {
   claim result == is_fair_by_the_rules(tower, notes, parcel)
 
-  address = parcel.address
-  address.matches(tower, notes) == [parcel.recipient]
+  label = parcel.label
+  label.matches(tower, notes) == [parcel.recipient]
     and tower.residents[parcel.recipient].age >= youngest_recipient
-    and address.parts.all(part => several <= part.matches(tower, notes).size <= most_fits)
-    and (every at in 0..address.parts.size { needs_part(tower, notes, address, at) })
-    and mentions_only_heard_lore(notes, address)
-    and needs_latest_note(tower, notes, address)
+    and label.lines.all(line => several <= line.matches(tower, notes).size <= most_fits)
+    and (every at in 0..label.lines.size { needs_line(tower, notes, label, at) })
+    and mentions_only_heard_lore(notes, label)
+    and needs_latest_note(tower, notes, label)
 }
 
-fn needs_part(tower: Tower, notes: [Note], address: Address, at: Size) -> Bool {
-  claim result == is_needed(tower, notes, address, at)
+fn needs_line(tower: Tower, notes: [Note], label: Label, at: Size) -> Bool {
+  claim result == is_needed(tower, notes, label, at)
 
-  fits = address.parts.map(part => part.matches(tower, notes))
+  fits = label.lines.map(line => line.matches(tower, notes))
   any id in 0..tower.residents.size {
     every i, fitting in fits { fitting.has(id) == (i != at) }
   }
 }
 
-fn mentions_only_heard_lore(notes: [Note], address: Address) -> Bool {
-  claim result == every part in address.parts { asks_only_what_was_told(notes, part) }
+fn mentions_only_heard_lore(notes: [Note], label: Label) -> Bool {
+  claim result == every line in label.lines { asks_only_what_was_told(notes, line) }
 
-  Lore.all.all(lore => is_heard(notes, lore) or not address.parts.any(part => part.mentions(lore)))
+  Lore.all.all(lore => is_heard(notes, lore) or not label.lines.any(line => line.mentions(lore)))
 }
 
 // Someone who had all but the latest note would be left with a choice of residents.
-fn needs_latest_note(tower: Tower, notes: [Note], address: Address) -> Bool {
-  claim result == (notes.is_empty() or fits_two(tower, notes[..notes.size - 1], address))
+fn needs_latest_note(tower: Tower, notes: [Note], label: Label) -> Bool {
+  claim result == (notes.is_empty() or fits_two(tower, notes[..notes.size - 1], label))
 
-  notes.is_empty() or address.matches(tower, notes[..notes.size - 1]).size > 1
+  notes.is_empty() or label.matches(tower, notes[..notes.size - 1]).size > 1
 }
 
 // The player never has to guess at gossip that's yet to come: each line of a label fits the same
 // people when it arrives as it does for someone who has heard all of the week's gossip.
-pub proof fn later_gossip_changes_nothing(week: Week, i: Size, part: Part, id: ResidentId) {
-  require i < week.parcels.size, week.parcels[i].address.parts.has(part)
-  claim part.fits(week.tower, week.notes[..i], id) == part.fits(week.tower, week.notes, id)
+pub proof fn later_gossip_changes_nothing(week: Week, i: Size, line: Line, id: ResidentId) {
+  require i < week.parcels.size, week.parcels[i].label.lines.has(line)
+  claim line.fits(week.tower, week.notes[..i], id) == line.fits(week.tower, week.notes, id)
 
-  same_gossip_same_fits(week.tower, week.notes[..i], week.notes, id, part.links, part.landmark)
+  same_gossip_same_fits(week.tower, week.notes[..i], week.notes, id, line.links, line.landmark)
 }

@@ -1,8 +1,8 @@
 import random
-import ./address { Part }
 import ./census
+import ./label { Line }
 import ./sample {
-  across_from_samia, dina, hoda, karim, laila, mona, nabil, part, samia, short_week, small_tower,
+  across_from_samia, dina, hoda, karim, laila, line, mona, nabil, samia, short_week, small_tower,
 }
 
 fn is_refused(change: fn(edit List<Parcel>, edit List<Note>)) -> Bool {
@@ -13,38 +13,38 @@ fn is_refused(change: fn(edit List<Parcel>, edit List<Note>)) -> Bool {
 
 test "fair parcels make a week" { expect short_week().parcels.size == 2 }
 
-test "an address has to fit its recipient and nobody else" {
+test "a label has to fit its recipient and nobody else" {
   expect is_refused((edit parcels, edit _) => parcels[0].recipient = dina)
-  expect is_refused((edit parcels, edit _) => parcels[0].address.parts.truncate(1))
+  expect is_refused((edit parcels, edit _) => parcels[0].label.lines.truncate(1))
 }
 
-test "no part may fit just one or two people" {
+test "no line may fit just one or two people" {
   expect is_refused((edit parcels, edit _) => {
-    parcels[0].address.parts[0] = part([:kin(:mother)], :name("Karim"))
+    parcels[0].label.lines[0] = line([:kin(:mother)], :name("Karim"))
   })
 }
 
-test "every part has to be needed" {
+test "every line has to be needed" {
   expect is_refused((edit parcels, edit _) => {
-    parcels[0].address.parts.push(part([:lives(:above)], :trade("dentist")))
+    parcels[0].label.lines.push(line([:lives(:above)], :trade("dentist")))
   })
 }
 
-// A parcel for the one pigeon keeper who fits `line`.
-fn for_pigeon_keeper(recipient: ResidentId, take line: Part) -> Parcel {
-  Parcel { address: Address { parts: [part([], :known_for(:pigeons)), line] }, recipient }
+// A parcel for the one pigeon keeper who fits `other`.
+fn for_pigeon_keeper(recipient: ResidentId, take other: Line) -> Parcel {
+  Parcel { label: Label { lines: [line([], :known_for(:pigeons)), other] }, recipient }
 }
 
-test "a part may fit twelve people, but not thirteen" {
+test "a line may fit twelve people, but not thirteen" {
   (name, count) = each(("Mona", 12), ("Amal", 13))
   tower = census.invent_tower(random.stream(1, 0))
-  line = part([:lives(:above)], :name(name))
-  fits = line.matches(tower, [])
+  above = line([:lives(:above)], :name(name))
+  fits = above.matches(tower, [])
   expect fits.size == count
 
   recipient = fits.filter(id => tower.residents[id].age >= 18)[0]
   people = [recipient] + tower.ids().filter(id => not fits.has(id))[..2]
-  expect is_fair(tower, [Note { lore: :pigeons, people }], for_pigeon_keeper(recipient, line))
+  expect is_fair(tower, [Note { lore: :pigeons, people }], for_pigeon_keeper(recipient, above))
     == (count == 12)
 }
 
@@ -65,29 +65,29 @@ test "nobody gets two parcels" {
   })
 }
 
-test "an address can't mention lore before it's heard" {
+test "a label can't mention lore before it's heard" {
   expect is_refused((edit parcels, edit _) => parcels.swap(0, 1))
   expect is_refused((edit _, edit notes) => notes.swap(0, 1))
 }
 
-test "unheard lore spoils an address that would otherwise be fair" {
+test "unheard lore spoils a label that would otherwise be fair" {
   // Each fits all three mothers, just as the line that it replaces does.
   mothers = each(
-    part([:kin(:mother)], :known_for(:countess)),
-    part([:kin(:mother), :bond(:tawla)], :trade("dentist")),
-    part([:kin(:mother)], :known_for(:pigeons)),  // what this very parcel earns
+    line([:kin(:mother)], :known_for(:countess)),
+    line([:kin(:mother), :bond(:tawla)], :trade("dentist")),
+    line([:kin(:mother)], :known_for(:pigeons)),  // what this very parcel earns
   )
   expect mothers.matches(small_tower(), []) == [hoda, samia, mona]
-  expect is_refused((edit parcels, edit _) => parcels[0].address.parts[0] = mothers)
+  expect is_refused((edit parcels, edit _) => parcels[0].label.lines[0] = mothers)
 }
 
-test "an address has to need the latest note" {
+test "a label has to need the latest note" {
   expect is_refused((edit parcels, edit _) => parcels[1] = parcels[0])
 
-  // This one mentions the pigeons, but its other parts already leave only Hoda.
+  // This one mentions the pigeons, but its other lines already leave only Hoda.
   expect is_refused((edit parcels, edit _) => {
     parcels[1] = parcels[0]
-    parcels[1].address.parts.push(part([:lives(:across)], :known_for(:pigeons)))
+    parcels[1].label.lines.push(line([:lives(:across)], :known_for(:pigeons)))
   })
 
   // Those two also give Hoda a second parcel. Here only the note makes the difference.
@@ -115,13 +115,13 @@ type Puzzle { tower: Tower, notes: List<Note>, parcel: Parcel }
 fn puzzle(
   tower_number: Int,
   gossip: [(Lore, Str)],
-  take parts: List<Part>,
+  take lines: List<Line>,
   recipient: Str,
 ) -> Puzzle {
   tower = census.invent_tower(random.stream(tower_number, 0))
   notes = gossip.map(((lore, full_names)) => Note { lore, people: ids_of(tower, full_names) })
-  parcel = Parcel { address: Address { parts }, recipient: ids_of(tower, recipient)[0] }
-  expect parcel.address.matches(tower, notes) == [parcel.recipient]
+  parcel = Parcel { label: Label { lines }, recipient: ids_of(tower, recipient)[0] }
+  expect parcel.label.matches(tower, notes) == [parcel.recipient]
   Puzzle { tower, notes, parcel }
 }
 
@@ -133,7 +133,7 @@ fn ids_of(tower: Tower, full_names: Str) -> List<ResidentId> {
 
 // Who is left for a player who missed the latest gossip.
 fn Puzzle.suspects(self) -> List<Text> {
-  @parcel.address.matches(@tower, @notes[..@notes.size - 1])
+  @parcel.label.matches(@tower, @notes[..@notes.size - 1])
     .map(id => @tower.residents[id].full_name())
 }
 
@@ -144,9 +144,9 @@ test "a label is unfair if only one of those left is anybody's mother" {
     1,
     [(:cats, "Laila Badr, Farida Wahba, Amal Kamel")],
     [
-      part([:kin(:mother), :lives(:above)], :known_for(:cats)),
-      part([:lives(:above), :kin(:father)], :trade("tailor")),
-      part([:lives(:below)], :trade("plumber")),
+      line([:kin(:mother), :lives(:above)], :known_for(:cats)),
+      line([:lives(:above), :kin(:father)], :trade("tailor")),
+      line([:lives(:below)], :trade("plumber")),
     ],
     "Amal Kamel",
   )
@@ -159,7 +159,7 @@ test "a label is unfair if only one of those left is anybody's sister" {
   label = puzzle(
     6,
     [(:pigeons, "Youssef Farag, Ashraf Badr, Hany Rizk")],
-    [part([:kin(:sister)], :known_for(:pigeons)), part([:lives(:across)], :trade("butcher"))],
+    [line([:kin(:sister)], :known_for(:pigeons)), line([:lives(:across)], :trade("butcher"))],
     "Mariam Rizk",
   )
 
@@ -171,7 +171,7 @@ test "a label is unfair if only one of those left lives above anybody" {
   label = puzzle(
     27,
     [(:countess, "Dina Helmy")],
-    [part([:kin(:husband)], :trade("translator")), part([:lives(:above)], :known_for(:countess))],
+    [line([:kin(:husband)], :trade("translator")), line([:lives(:above)], :known_for(:countess))],
     "Raouf Ramzy",
   )
 
@@ -184,9 +184,9 @@ test "a label is unfair if the words before a tie, and older gossip, leave one p
     10,
     [(:zamalek, "Sameh Selim, Mariam Yassin, Emad Bahgat"), (:pickles, "Hala Yassin, Rania Riad")],
     [
-      part([:kin(:son), :bond(:pickles)], :name("Rania")),
-      part([:kin(:brother), :lives(:across)], :known_for(:zamalek)),
-      part([:kin(:husband), :lives(:across)], :name("Dina")),
+      line([:kin(:son), :bond(:pickles)], :name("Rania")),
+      line([:kin(:brother), :lives(:across)], :known_for(:zamalek)),
+      line([:kin(:husband), :lives(:across)], :name("Dina")),
     ],
     "Hany Hafez",
   )
@@ -199,7 +199,7 @@ test "a label is fair if only the latest gossip tells its candidates apart" {
   label = puzzle(
     1,
     [(:pigeons, "Youssef Badr, Sara Yassin, Soheir Rushdy")],
-    [part([:kin(:son)], :name("Soheir")), part([:lives(:across)], :known_for(:pigeons))],
+    [line([:kin(:son)], :name("Soheir")), line([:lives(:across)], :known_for(:pigeons))],
     "Medhat Sabry",
   )
 

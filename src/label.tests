@@ -6,11 +6,11 @@ const notes: List<Note> = [
 ]
 
 fn read_out(take links: List<Link>, take landmark: Landmark) -> (Text, List<ResidentId>) {
-  part = Part { links, landmark }
-  (part.wording(), part.matches(small_tower(), notes))
+  line = Line { links, landmark }
+  (line.wording(), line.matches(small_tower(), notes))
 }
 
-test "a part is worded as it's meant" {
+test "a line is worded as it's meant" {
   expect read_out([:kin(:mother)], :name("Karim")) == ("the mother of Karim", [hoda, mona])
   expect read_out([:lives(:above)], :trade("dentist"))
     == ("above the dentist", [hoda, nabil, karim, dina, mona, little_karim])
@@ -41,13 +41,13 @@ test "the words around lore that hasn't been heard still count" {
   expect read_out([:kin(:mother), :bond(:tawla)], :trade("dentist")).1 == [hoda, samia, mona]
 }
 
-test "an address fits only those whom every part fits" {
-  address = Address {
-    parts: [
-      Part { links: [:kin(:mother)], landmark: :name("Karim") },
-      Part { links: [:lives(:across)], landmark: :trade("dentist") },
+test "a label fits only those whom every line fits" {
+  label = Label {
+    lines: [
+      Line { links: [:kin(:mother)], landmark: :name("Karim") },
+      Line { links: [:lives(:across)], landmark: :trade("dentist") },
     ],
   }
 
-  expect address.matches(small_tower(), []) == [mona]
+  expect label.matches(small_tower(), []) == [mona]
 }

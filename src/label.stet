@@ -1,4 +1,4 @@
-// What an address says, and whom it fits, as read by a player who has the book and some notes. Lore
+// What a label says, and whom it fits, as read by a player who has the book and some notes. Lore
 // that isn't in those notes might be about anyone at all, and every other word still counts.
 import ./floor_plan { Direction }
 import ./lore { Lore, Note, is_heard, is_known_for, tells_about, tells_of }
@@ -8,14 +8,14 @@ import ./tower { Tower }
 // How one person stands to the next: as their mother, in the flat above theirs, or as their enemy.
 pub type Link = kin(Kin) | lives(Direction) | bond(Lore)
 
-// The person whom a part of an address ends at.
+// The person whom a line ends at.
 pub type Landmark = name(Text) | trade(Text) | known_for(Lore)
 
 // "Above the mother of Karim" has two links, in that order, and the landmark Karim.
-pub data Part { links: List<Link>, landmark: Landmark }
+pub data Line { links: List<Link>, landmark: Landmark }
 
-// Every part describes the recipient.
-pub data Address { parts: List<Part> }
+// Every line describes the recipient.
+pub data Label { lines: List<Line> }
 
 // What a link means. These specs call none of the game's code, so a slip there can't change them.
 pub spec fn Link.holds(self, one: Resident, other: Resident, notes: [Note]) -> Bool {
@@ -37,7 +37,7 @@ spec fn Landmark.describes(self, one: Resident, notes: [Note]) -> Bool {
   }
 }
 
-// What a part means: a chain of residents leads from this one, link by link, to the landmark.
+// What a line means: a chain of residents leads from this one, link by link, to the landmark.
 spec fn leads_to(tower: Tower, notes: [Note], id: Int, links: [Link], landmark: Landmark) -> Bool {
   people = tower.residents
   if not 0 <= id < people.size { return false }
@@ -48,16 +48,16 @@ spec fn leads_to(tower: Tower, notes: [Note], id: Int, links: [Link], landmark: 
   }
 }
 
-pub spec fn Part.fits(self, tower: Tower, notes: [Note], id: Int) -> Bool {
+pub spec fn Line.fits(self, tower: Tower, notes: [Note], id: Int) -> Bool {
   leads_to(tower, notes, id, @links, @landmark)
 }
 
-pub spec fn Part.fit_count(self, tower: Tower, notes: [Note]) -> Int {
+pub spec fn Line.fit_count(self, tower: Tower, notes: [Note]) -> Int {
   range_list(0, tower.residents.size).count(id => @fits(tower, notes, id))
 }
 
-pub spec fn Address.fits(self, tower: Tower, notes: [Note], id: Int) -> Bool {
-  0 <= id < tower.residents.size and every part in @parts { part.fits(tower, notes, id) }
+pub spec fn Label.fits(self, tower: Tower, notes: [Note], id: Int) -> Bool {
+  0 <= id < tower.residents.size and every line in @lines { line.fits(tower, notes, id) }
 }
 
 spec fn agree_on(lore: Lore, a: [Note], b: [Note]) -> Bool {
@@ -65,7 +65,7 @@ spec fn agree_on(lore: Lore, a: [Note], b: [Note]) -> Bool {
     and every id: ResidentId { tells_about(a, lore, id) == tells_about(b, lore, id) }
 }
 
-// Whom a part fits depends only on the gossip that it mentions.
+// Whom a line fits depends only on the gossip that it mentions.
 pub proof fn same_gossip_same_fits(
   tower: Tower,
   a: [Note],
@@ -92,8 +92,8 @@ pub proof fn same_gossip_same_fits(
   }
 }
 
-// The residents whom this part fits, going only by the book and these notes.
-pub fn Part.matches(self, tower: Tower, notes: [Note]) -> List<ResidentId> {
+// The residents whom this line fits, going only by the book and these notes.
+pub fn Line.matches(self, tower: Tower, notes: [Note]) -> List<ResidentId> {
   claim every id: ResidentId { result.has(id) == @fits(tower, notes, id) }
   claim result.size == @fit_count(tower, notes)
 
@@ -115,14 +115,14 @@ pub fn Part.matches(self, tower: Tower, notes: [Note]) -> List<ResidentId> {
   found
 }
 
-// The residents whom every part fits.
-pub fn Address.matches(self, tower: Tower, notes: [Note]) -> List<ResidentId> {
+// The residents whom every line fits.
+pub fn Label.matches(self, tower: Tower, notes: [Note]) -> List<ResidentId> {
   claim every id: ResidentId { result.has(id) == @fits(tower, notes, id) }
   claim result.all_distinct(id => id)
 
   var found = tower.ids()
-  for part in @parts {
-    fitting = part.matches(tower, notes)
+  for line in @lines {
+    fitting = line.matches(tower, notes)
     found.retain(id => fitting.has(id))
   }
 
@@ -172,12 +172,12 @@ fn Landmark.fits(self, one: Resident, notes: [Note]) -> Bool {
   }
 }
 
-pub fn Part.mentions(self, lore: Lore) -> Bool {
+pub fn Line.mentions(self, lore: Lore) -> Bool {
   @landmark == :known_for(lore) or @links.has(:bond(lore))
 }
 
-// The part as a sender writes it.
-pub fn Part.wording(self) -> Text {
+// The line as a sender writes it.
+pub fn Line.wording(self) -> Text {
   var text = ""
   for i, link in @links {
     match link {
