@@ -3,8 +3,8 @@ import ./book { Entry, Page, lists, lists_bonds, lists_gossip, lists_kin, lists_
 import ./calendar { parcels_per_day }
 import ./floor_plan { Direction, Flat, Floor }
 import ./game { Game, Miss }
+import ./gossip { Note }
 import ./label { Link }
-import ./lore { Note }
 import ./resident { Resident, ResidentId }
 import ./stars { Star, Stars, is_toggled }
 

@@ -1,7 +1,7 @@
 // The residents' book, with the player's notes in its margins: which people are on each page.
 import ./floor_plan { Flat }
+import ./gossip { Gossip, Note, notes_about, tells_about, tells_of }
 import ./label { Link }
-import ./lore { Lore, Note, notes_about, tells_about, tells_of }
 import ./resident { Kin, Resident, ResidentId }
 import ./search { Query }
 import ./stars { Stars, has_a_star, is_starred, star_count }
@@ -29,10 +29,10 @@ pub spec fn lists_kin(entries: [Entry], tower: Tower, notes: [Note], of: Residen
 // The same goes for a bond such as "the tawla partner of", once it's been heard.
 pub spec fn lists_bonds(entries: [Entry], tower: Tower, notes: [Note], of: Resident) -> Bool {
   every one in tower.residents {
-    every lore: Lore {
-      if lore.subject is :bond {
-        lists(entries, one, lore.keyword)
-          == (tells_of(notes, lore) and Link.bond(lore).holds(one, of, notes))
+    every gossip: Gossip {
+      if gossip.subject is :bond {
+        lists(entries, one, gossip.keyword)
+          == (tells_of(notes, gossip) and Link.bond(gossip).holds(one, of, notes))
       }
     }
   }
@@ -41,8 +41,8 @@ pub spec fn lists_bonds(entries: [Entry], tower: Tower, notes: [Note], of: Resid
 // Under each piece of gossip are just the people whom it's about, and nobody if it's yet to come.
 pub spec fn lists_gossip(entries: [Entry], tower: Tower, notes: [Note]) -> Bool {
   every one in tower.residents {
-    every lore: Lore {
-      lists(entries, one, lore.keyword) == tells_about(notes, lore, one.id)
+    every gossip: Gossip {
+      lists(entries, one, gossip.keyword) == tells_about(notes, gossip, one.id)
     }
   }
 }
@@ -82,7 +82,7 @@ pub fn entries(
   }
 
   claim if page is :relatives(id) { lists_kin(result, tower, notes, tower.residents[id]) }
-  claim if page is :relatives(id) and notes.all_distinct(note => note.lore) {
+  claim if page is :relatives(id) and notes.all_distinct(note => note.gossip) {
     lists_bonds(result, tower, notes, tower.residents[id])
   }
 
@@ -121,8 +121,8 @@ fn bonds(tower: Tower, notes: [Note], id: ResidentId) -> List<Entry> {
   claim every entry in result { tower.residents.has(entry.resident) }
   claim every entry in result {
     entry.resident.id != id and any note in notes {
-      note.lore.subject is :bond
-        and entry.role == note.lore.keyword
+      note.gossip.subject is :bond
+        and entry.role == note.gossip.keyword
         and note.people.has(id)
         and note.people.has(entry.resident.id)
     }
@@ -130,21 +130,21 @@ fn bonds(tower: Tower, notes: [Note], id: ResidentId) -> List<Entry> {
 
   claim every note in notes {
     every one in tower.residents {
-      if note.lore.subject is :bond
+      if note.gossip.subject is :bond
           and one.id != id
           and note.people.has(id)
           and note.people.has(one.id) {
-        lists(result, one, note.lore.keyword)
+        lists(result, one, note.gossip.keyword)
       }
     }
   }
 
-  shared = notes_about(notes, id).filter(note => note.lore.subject is :bond)
+  shared = notes_about(notes, id).filter(note => note.gossip.subject is :bond)
   both_ends = shared.flat_map(note => note_entries(tower, note))
 
   prove every note in shared {
     every one in tower.residents {
-      if note.people.has(one.id) { lists(both_ends, one, note.lore.keyword) }
+      if note.people.has(one.id) { lists(both_ends, one, note.gossip.keyword) }
     }
   }
 
@@ -154,14 +154,14 @@ fn bonds(tower: Tower, notes: [Note], id: ResidentId) -> List<Entry> {
 fn note_entries(tower: Tower, note: Note) -> List<Entry> {
   claim every entry in result { tower.residents.has(entry.resident) }
   claim every entry in result {
-    entry.role == note.lore.keyword and note.people.has(entry.resident.id)
+    entry.role == note.gossip.keyword and note.people.has(entry.resident.id)
   }
 
   claim every one in tower.residents {
-    if note.people.has(one.id) { lists(result, one, note.lore.keyword) }
+    if note.people.has(one.id) { lists(result, one, note.gossip.keyword) }
   }
 
-  note.people.map(id => Entry { resident: tower.residents[id], role: note.lore.keyword })
+  note.people.map(id => Entry { resident: tower.residents[id], role: note.gossip.keyword })
 }
 
 // Wrong doors come last, since they have no stars. The sort is stable, so ties keep the book's

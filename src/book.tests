@@ -1,8 +1,8 @@
 import ./sample { hoda, laila, samia, small_tower }
 
 const notes: List<Note> = [
-  Note { lore: :countess, people: [hoda] },
-  Note { lore: :feud, people: [samia, laila] },
+  Note { gossip: :countess, people: [hoda] },
+  Note { gossip: :feud, people: [samia, laila] },
 ]
 
 fn listed(page: Page) -> Text {

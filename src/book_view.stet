@@ -3,7 +3,7 @@ import extra/term_ui as ui
 import extra/tui { Run }
 import ./app { App }
 import ./book { Entry }
-import ./lore { notes_about }
+import ./gossip { notes_about }
 import ./resident { Resident }
 import ./search { Query }
 import ./stars { Star, is_starred }
@@ -69,14 +69,14 @@ fn entry_row(app: App, entry: Entry, width: Int) {
   name = one.full_name().pad_end(15)
   age = "{one.age}".pad_start(2)
   trade = (one.trade else "").pad_end(10)
-  heard = notes_about(app.game.notebook(), one.id).map(note => " {note.lore.keyword}")
+  heard = notes_about(app.game.notebook(), one.id).map(note => " {note.gossip.keyword}")
   gossip = if role.is_empty() { heard[..] } else { [] }
   var runs = margin(app, one)
   runs.push(Run { text: "{role}{name} {age} {trade} {one.flat.number().pad_start(3)}" })
   for i, piece in gossip {
     // If the first piece fills the row, the ellipsis for a second would cut into it.
     if i == 1 and runs.sum(run => run.text.char_count()) == width { break }
-    runs.push(Run { text: piece, style: styles.lore })
+    runs.push(Run { text: piece, style: styles.gossip })
   }
 
   ui.styled_text(runs, wraps: false)
@@ -128,14 +128,14 @@ fn card(app: App, selected: Resident?) {
   ui.panel(one.full_name(), width: :fixed(card_width), () => {
     notes = notes_about(app.game.notebook(), one.id)
     if app.place.page is :notebook {
-      for note in notes.reversed() { ui.text(note.text(app.game.tower()), style: styles.lore) }
+      for note in notes.reversed() { ui.text(note.text(app.game.tower()), style: styles.gossip) }
       return
     }
 
     ui.label("{sex_and_age(one)}, flat {one.flat.number()}")
     if one.trade is some(trade) { ui.label(trade, style: styles.strong) }
     for note in notes {
-      ui.label(note.lore.phrase.trim_suffix(" of"), style: styles.lore)
+      ui.label(note.gossip.phrase.trim_suffix(" of"), style: styles.gossip)
     }
 
     ui.separator()

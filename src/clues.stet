@@ -1,7 +1,7 @@
 // Lists the lines that a sender might write, with whom each fits.
 import ./floor_plan { Direction }
+import ./gossip { Gossip, Note }
 import ./label { Landmark, Line, Link }
-import ./lore { Lore, Note }
 import ./names
 import ./resident { Kin, ResidentId, Tie }
 import ./tower { Tower }
@@ -17,10 +17,10 @@ pub fn from_book(tower: Tower, link_count: Size) -> List<Clue> {
 
 // The clues with this many links that mention this note.
 pub fn from_note(tower: Tower, note: Note, link_count: Size) -> List<Clue> {
-  lines: List<Line> = if note.lore.subject is :bond {
-    book_landmarks().map(landmark => Line { links: [:bond(note.lore)], landmark })
+  lines: List<Line> = if note.gossip.subject is :bond {
+    book_landmarks().map(landmark => Line { links: [:bond(note.gossip)], landmark })
   } else {
-    [Line { links: [], landmark: :known_for(note.lore) }]
+    [Line { links: [], landmark: :known_for(note.gossip) }]
   }
 
   lengthen(tower, [note], lines, link_count)

@@ -20,10 +20,10 @@ test "a clue doesn't double back or pad itself out" {
 }
 
 test "a note's clues all mention it" {
-  pigeons = Note { lore: :pigeons, people: [samia, mona, laila] }
+  pigeons = Note { gossip: :pigeons, people: [samia, mona, laila] }
   expect wordings(from_note(small_tower(), pigeons, 1)).has("the son of the pigeon keeper")
 
-  feud = Note { lore: :feud, people: [samia, laila] }
+  feud = Note { gossip: :feud, people: [samia, laila] }
   expect wordings(from_note(small_tower(), feud, 2)).sorted() == [
     "across the landing from the sworn enemy of Laila",
     "across the landing from the sworn enemy of the dentist",

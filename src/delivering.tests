@@ -93,7 +93,7 @@ test "a wrong delivery shows which line failed, then and afterward" {
   expect screen_after("mona\ry\r{escape}").contains("✓✗ Mona Ghali")
 }
 
-test "the right delivery tells some lore, which the next label uses" {
+test "the right delivery tells some gossip, which the next label uses" {
   expect not screen_after("hoda").contains("pigeon")
   expect screen_after("hoda\ry").contains("Samia Riad (3B), Mona Ghali (2B) and Laila Habib (1B)")
   expect not screen_after("hoda\ry").contains("• the son of the pigeon keeper")

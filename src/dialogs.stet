@@ -5,8 +5,8 @@ import ./app { App, Dialog }
 import ./calendar { day_of }
 import ./floor_plan { Floor }
 import ./game { Miss }
+import ./gossip { Note }
 import ./key_line
-import ./lore { Note }
 import ./parcel_view
 import ./resident { Resident }
 import ./story
@@ -92,7 +92,7 @@ fn accepted(edit app: App, one: Resident, note: Note, tip: Size) {
     ui.text("{contents.title}. {one.full_name()} {contents.thanks}")
     ui.column(() => {
       ui.label("Before you go, you learn something for your notebook:", style: styles.faint)
-      ui.text(note.text(app.game.tower()), style: styles.lore)
+      ui.text(note.text(app.game.tower()), style: styles.gossip)
     })
 
     if is_dismissed("go on") { app.close_dialog() }

@@ -1,7 +1,7 @@
 // The player's way through the week. Nothing here knows about the screen.
 import ./floor_plan { Floor }
+import ./gossip { Note }
 import ./label { Label }
-import ./lore { Note }
 import ./resident { ResidentId }
 import ./tower { Tower }
 import ./week { Parcel, Week, is_fair_by_the_rules }
@@ -161,7 +161,7 @@ pub fn Game.deliver(edit self, id: ResidentId) -> Outcome {
   claim if result is :accepted(note) {
     @delivered == before.delivered + 1
       and @notebook() == before.notebook() + [note]
-      and every heard in before.notebook() { heard.lore != note.lore }
+      and every heard in before.notebook() { heard.gossip != note.gossip }
   }
 
   // A refusal costs no progress, names at least one line, and is right about each.
@@ -223,5 +223,5 @@ pub proof fn parcel_in_hand_is_fair(game: Game) {
     recipient,
   })
 
-  claim game.notebook().size == game.delivered and game.notebook().all_distinct(note => note.lore)
+  claim game.notebook().size == game.delivered and game.notebook().all_distinct(note => note.gossip)
 }

@@ -1,15 +1,15 @@
-// What a label says, and whom it fits, as read by a player who has the book and some notes. Lore
+// What a label says, and whom it fits, as read by a player who has the book and some notes. Gossip
 // that isn't in those notes might be about anyone at all, and every other word still counts.
 import ./floor_plan { Direction }
-import ./lore { Lore, Note, is_heard, is_known_for, tells_about, tells_of }
+import ./gossip { Gossip, Note, is_heard, is_known_for, tells_about, tells_of }
 import ./resident { Kin, Resident, ResidentId }
 import ./tower { Tower }
 
 // How one person stands to the next: as their mother, in the flat above theirs, or as their enemy.
-pub type Link = kin(Kin) | lives(Direction) | bond(Lore)
+pub type Link = kin(Kin) | lives(Direction) | bond(Gossip)
 
 // The person whom a line ends at.
-pub type Landmark = name(Text) | trade(Text) | known_for(Lore)
+pub type Landmark = name(Text) | trade(Text) | known_for(Gossip)
 
 // "Above the mother of Karim" has two links, in that order, and the landmark Karim.
 pub data Line { links: List<Link>, landmark: Landmark }
@@ -22,10 +22,10 @@ pub spec fn Link.holds(self, one: Resident, other: Resident, notes: [Note]) -> B
   match self {
     :kin(kin) => one.is_the(kin, other)
     :lives(direction) => one.flat.lies(direction, other.flat)
-    :bond(lore) => not tells_of(notes, lore)
+    :bond(gossip) => not tells_of(notes, gossip)
       or one.id != other.id
-        and tells_about(notes, lore, one.id)
-        and tells_about(notes, lore, other.id)
+        and tells_about(notes, gossip, one.id)
+        and tells_about(notes, gossip, other.id)
   }
 }
 
@@ -33,7 +33,7 @@ spec fn Landmark.describes(self, one: Resident, notes: [Note]) -> Bool {
   match self {
     :name(name) => one.name == name
     :trade(trade) => one.trade is some(own) and own == trade
-    :known_for(lore) => not tells_of(notes, lore) or tells_about(notes, lore, one.id)
+    :known_for(gossip) => not tells_of(notes, gossip) or tells_about(notes, gossip, one.id)
   }
 }
 
@@ -60,9 +60,9 @@ pub spec fn Label.fits(self, tower: Tower, notes: [Note], id: Int) -> Bool {
   0 <= id < tower.residents.size and every line in @lines { line.fits(tower, notes, id) }
 }
 
-spec fn agree_on(lore: Lore, a: [Note], b: [Note]) -> Bool {
-  tells_of(a, lore) == tells_of(b, lore)
-    and every id: ResidentId { tells_about(a, lore, id) == tells_about(b, lore, id) }
+spec fn agree_on(gossip: Gossip, a: [Note], b: [Note]) -> Bool {
+  tells_of(a, gossip) == tells_of(b, gossip)
+    and every id: ResidentId { tells_about(a, gossip, id) == tells_about(b, gossip, id) }
 }
 
 // Whom a line fits depends only on the gossip that it mentions.
@@ -74,9 +74,9 @@ pub proof fn same_gossip_same_fits(
   links: [Link],
   landmark: Landmark,
 ) {
-  require if landmark is :known_for(lore) { agree_on(lore, a, b) }
+  require if landmark is :known_for(gossip) { agree_on(gossip, a, b) }
   require every link in links {
-    if link is :bond(lore) { agree_on(lore, a, b) }
+    if link is :bond(gossip) { agree_on(gossip, a, b) }
   }
 
   decreases links.size
@@ -155,10 +155,10 @@ fn Link.joins(self, one: Resident, other: Resident, notes: [Note]) -> Bool {
   match self {
     :kin(kin) => one.is_kin(kin, other)
     :lives(direction) => other.flat.toward(direction) == one.flat
-    :bond(lore) if not is_heard(notes, lore) => true
-    :bond(lore) => one.id != other.id
-      and is_known_for(notes, lore, one.id)
-      and is_known_for(notes, lore, other.id)
+    :bond(gossip) if not is_heard(notes, gossip) => true
+    :bond(gossip) => one.id != other.id
+      and is_known_for(notes, gossip, one.id)
+      and is_known_for(notes, gossip, other.id)
   }
 }
 
@@ -168,12 +168,12 @@ fn Landmark.fits(self, one: Resident, notes: [Note]) -> Bool {
   match self {
     :name(name) => one.name == name
     :trade(trade) => one.trade == trade
-    :known_for(lore) => not is_heard(notes, lore) or is_known_for(notes, lore, one.id)
+    :known_for(gossip) => not is_heard(notes, gossip) or is_known_for(notes, gossip, one.id)
   }
 }
 
-pub fn Line.mentions(self, lore: Lore) -> Bool {
-  @landmark == :known_for(lore) or @links.has(:bond(lore))
+pub fn Line.mentions(self, gossip: Gossip) -> Bool {
+  @landmark == :known_for(gossip) or @links.has(:bond(gossip))
 }
 
 // The line as a sender writes it.
@@ -183,16 +183,19 @@ pub fn Line.wording(self) -> Text {
     match link {
       :kin(kin) => text.add("the {kin.name} of ")
       :lives(direction) => text.add("{if i > 0 { "someone " } else { "" }}{direction.phrase} ")
-      :bond(lore) => text.add("{lore.phrase} ")
+      :bond(gossip) => text.add("{gossip.phrase} ")
     }
   }
 
   match @landmark {
     :name(name) => text.add(name)
     :trade(trade) => text.add("the {trade}")
-    :known_for(lore) => {
-      if lore.subject is :flat and @links.last() is not some(:lives(_)) { text.add("someone in ") }
-      text.add(lore.phrase)
+    :known_for(gossip) => {
+      if gossip.subject is :flat and @links.last() is not some(:lives(_)) {
+        text.add("someone in ")
+      }
+
+      text.add(gossip.phrase)
     }
   }
 

@@ -1,8 +1,8 @@
 import ./sample { adel, dina, hoda, karim, laila, little_karim, mona, nabil, samia, small_tower }
 
 const notes: List<Note> = [
-  Note { lore: :flood, people: [mona, little_karim] },
-  Note { lore: :feud, people: [samia, laila] },
+  Note { gossip: :flood, people: [mona, little_karim] },
+  Note { gossip: :feud, people: [samia, laila] },
 ]
 
 fn read_out(take links: List<Link>, take landmark: Landmark) -> (Text, List<ResidentId>) {
@@ -20,7 +20,7 @@ test "a line is worded as it's meant" {
     == ("the brother of someone across the landing from Samia", [karim, adel])
 }
 
-test "lore can be a landmark or a link" {
+test "gossip can be a landmark or a link" {
   expect read_out([:lives(:above)], :known_for(:flood)) == ("above the flooded flat", [samia])
   expect read_out([:kin(:son)], :known_for(:flood))
     == ("the son of someone in the flooded flat", [little_karim])
@@ -29,13 +29,14 @@ test "lore can be a landmark or a link" {
   expect read_out([:bond(:feud)], :name("Samia")).1 == [laila]
 }
 
-test "lore that hasn't been heard might be about anyone" {
+test "gossip that hasn't been heard might be about anyone" {
   everyone = small_tower().ids()
-  expect read_out([], :known_for(each(Lore.countess, Lore.pigeons, Lore.afreet))).1 == everyone
+  expect read_out([], :known_for(each(Gossip.countess, Gossip.pigeons, Gossip.afreet))).1
+    == everyone
   expect read_out([:bond(:tawla)], :name("Samia")).1 == everyone
 }
 
-test "the words around lore that hasn't been heard still count" {
+test "the words around gossip that hasn't been heard still count" {
   expect read_out([:lives(:above)], :known_for(:countess)).1
     == [hoda, nabil, karim, dina, samia, mona, little_karim]
   expect read_out([:kin(:mother), :bond(:tawla)], :trade("dentist")).1 == [hoda, samia, mona]

@@ -1,12 +1,12 @@
 // A player who may have missed a piece of gossip. It reads a label as English, and so shares
 // nothing with the code that decides whom a label fits.
 import ./floor_plan { Direction }
-import ./lore { Lore, Note }
+import ./gossip { Gossip, Note }
 import ./resident { Kin, Resident }
 import ./senders
 import ./tower { Tower }
 
-pub data Reader { tower: Tower, notes: List<Note>, missed: Lore? }
+pub data Reader { tower: Tower, notes: List<Note>, missed: Gossip? }
 
 // Everyone who might fit all of the lines.
 pub fn Reader.suspects(self, lines: [Text]) -> List<Resident> {
@@ -18,12 +18,12 @@ pub fn Reader.suspects(self, lines: [Text]) -> List<Resident> {
 fn Reader.candidates(self, line: Str) -> List<Resident> {
   text = line.trim_prefix("someone ").trim_prefix("in ")
   people = @tower.residents
-  if @missed is some(lore) and text.starts_with(lore.phrase) { return people }
+  if @missed is some(gossip) and text.starts_with(gossip.phrase) { return people }
 
   for note in @notes {
     named = note.people.map(id => people[id])
-    if text == note.lore.phrase { return named }
-    if text.strip_prefix("{note.lore.phrase} ") is some(rest) {
+    if text == note.gossip.phrase { return named }
+    if text.strip_prefix("{note.gossip.phrase} ") is some(rest) {
       return @candidates(rest)
         .filter(one => named.has(one))
         .flat_map(one => named.filter(partner => partner != one))
@@ -55,7 +55,7 @@ test "each label leaves a choice without the latest gossip, and one resident wit
     informed = Reader { tower, notes: week.notes[..i], missed: none }
     expect informed.suspects(lines) == [tower.residents[parcel.recipient]]
 
-    uninformed = Reader { tower, notes: week.notes[..i - 1], missed: week.notes[i - 1].lore }
+    uninformed = Reader { tower, notes: week.notes[..i - 1], missed: week.notes[i - 1].gossip }
     expect uninformed.suspects(lines).size >= 2
   }
 }
@@ -90,7 +90,7 @@ fn expect_the_days_difficulty(parcel: Size, lines: [Text], notes: [Note]) {
   // The gossip that's mentioned, by how many deliveries ago it's heard.
   ages = List
     .filled_by(notes.size, i => i)
-    .filter(i => label.contains(notes[i].lore.phrase))
+    .filter(i => label.contains(notes[i].gossip.phrase))
     .map(i => parcel - i)
   expect ages.all(age => age >= 1) and ages.has(1) == (parcel > 0)
   expect ages.any(age => age > 1) == (day is "Monday" | "Wednesday" | "Thursday")

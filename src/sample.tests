@@ -4,8 +4,8 @@
 //     2A  Adel, a dentist and Nabil's brother     2B  Mona, with another Karim
 //     1A  empty                                   1B  Laila, a dentist
 import ./floor_plan { Door, Flat, Floor }
+import ./gossip { Note }
 import ./label { Label, Landmark, Line, Link }
-import ./lore { Note }
 import ./resident { Age, Couple, Resident, Sex }
 import ./tower { Tower }
 import ./week { Parcel, Week }
@@ -65,7 +65,10 @@ pub fn parcels() -> List<Parcel> {
 }
 
 pub fn notes() -> List<Note> {
-  [Note { lore: :pigeons, people: [samia, mona, laila] }, Note { lore: :supper, people: [nabil] }]
+  [
+    Note { gossip: :pigeons, people: [samia, mona, laila] },
+    Note { gossip: :supper, people: [nabil] },
+  ]
 }
 
 pub fn short_week() -> Week {

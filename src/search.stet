@@ -1,11 +1,11 @@
 // The search's small language: what the player can type into the book, and whom it finds.
-import ./lore { Lore, Note, notes_about }
+import ./gossip { Gossip, Note, notes_about }
 import ./resident { Resident }
 import ./tower { Tower }
 
 // "partner" and "enemy", each with and without an added "s".
 const bond_words: List<Text> =
-  Lore.all.filter_map(lore => lore.bond_noun()).flat_map(noun => ["{noun}", "{noun}s"])
+  Gossip.all.filter_map(gossip => gossip.bond_noun()).flat_map(noun => ["{noun}", "{noun}s"])
 
 // What the player has typed, split into lowercase words.
 pub type Query { pub readonly words: List<Text> }
@@ -70,7 +70,7 @@ fn first_term(words: [Text]) -> (Term?, Size) {
 // The words that a resident is found by. Those of a trade or of gossip have an "s" added, so that
 // both "pigeon" and "pigeons" begin one.
 fn index_words(one: Resident, notes: [Note]) -> List<Text> {
-  gossip = notes_about(notes, one.id).map(note => note.lore.phrase).join(" ")
+  gossip = notes_about(notes, one.id).map(note => note.gossip.phrase).join(" ")
   plurals = split("{one.trade else ""} {gossip}")
     .filter(word => not is_ignored(word))
     .map(word => "{word}s")

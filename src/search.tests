@@ -1,8 +1,8 @@
 import ./book as pages
 import ./desk { desk_at, screen_after }
 import ./floor_plan { all_flats }
+import ./gossip { Gossip }
 import ./label { Landmark, Line }
-import ./lore { Lore }
 import ./names
 import ./sample { hoda, laila, samia, small_tower }
 import ./senders
@@ -33,8 +33,8 @@ fn whole_book(tower: Int) -> Book {
 
 fn sample_book() -> Book {
   notes: List<Note> = [
-    Note { lore: :countess, people: [hoda] },
-    Note { lore: :feud, people: [samia, laila] },
+    Note { gossip: :countess, people: [hoda] },
+    Note { gossip: :feud, people: [samia, laila] },
   ]
   Book { tower: small_tower(), notes }
 }
@@ -50,12 +50,12 @@ test "each word narrows the book by name, trade or flat" {
 }
 
 test "a whole word finds no other word" {
-  keywords = Lore.all.map(lore => "{lore.keyword}")
+  keywords = Gossip.all.map(gossip => "{gossip.keyword}")
   words = split((names.women + names.men + names.families + names.trades + keywords).join(" "))
   for word in words { expect words.count(other => other.starts_with(word)) == 1 }
 }
 
-test "lore is found by the words that labels use, once it's been heard" {
+test "gossip is found by the words that labels use, once it's been heard" {
   book = sample_book()
   expect book.finds("the countess") == ["Hoda Zaki"]
   expect book.finds("the sworn enemy of") == ["Laila Habib", "Samia Riad"]
@@ -66,7 +66,7 @@ test "typing the end of any line finds just the people whom it means" {
   book = whole_book(each(1..=3))
   landmarks = (names.women + names.men).map(name => Landmark.name(name))
     + names.trades.map(trade => Landmark.trade(trade))
-    + Lore.all.map(lore => Landmark.known_for(lore))
+    + Gossip.all.map(gossip => Landmark.known_for(gossip))
   for landmark in landmarks {
     line = Line { links: [], landmark }
     typed = line.wording().trim_prefix("someone in ")
@@ -135,9 +135,9 @@ test "a trade is also found with an added \"s\", but a name or a flat isn't" {
 test "a label's word for some gossip is also found with an added \"s\", once it's been heard" {
   book = whole_book(each(1..=3))
   for i, note in book.notes {
-    for word in note.lore.phrase.words().filter(word => word != "the" and word != "of") {
+    for word in note.gossip.phrase.words().filter(word => word != "the" and word != "of") {
       for heard in [i, i + 1] {
-        sharing = book.notes[..heard].filter(other => other.lore.phrase.words().has(word))
+        sharing = book.notes[..heard].filter(other => other.gossip.phrase.words().has(word))
         expect book.at_parcel(heard + 1).finds("{word}s")
           == book.everyone(one => sharing.any(other => other.people.has(one.id)))
       }
@@ -148,8 +148,8 @@ test "a label's word for some gossip is also found with an added \"s\", once it'
 test "of a story's words, just the label's are searched, with or without an added \"s\"" {
   book = whole_book(1)
   for note in book.notes {
-    labels_words = note.lore.phrase.lower_ascii().words().map(word => "{word}")
-    for written in note.lore.story.words() {
+    labels_words = note.gossip.phrase.lower_ascii().words().map(word => "{word}")
+    for written in note.gossip.story.words() {
       word = written.trim_chars(ascii_set(".,")).lower_ascii()
       finds = Book { tower: book.tower, notes: [note] }.finds(word)
       if labels_words.any(own => word == own or word == "{own}s") {
@@ -195,7 +195,7 @@ test "a floor can be listed by itself" {
 }
 
 // Ways to type a bond such as "the tawla partner of", in full or in a hurry.
-fn spellings(bond: Lore) -> List<Text> {
+fn spellings(bond: Gossip) -> List<Text> {
   ["the", kind, noun, "of"] = bond.phrase.words().list() else panic("a bond has four words")
   [
     copy bond.phrase,
@@ -209,7 +209,7 @@ fn spellings(bond: Lore) -> List<Text> {
 
 // The words that the book shows for a resident.
 fn shown_words(one: Resident, heard: [Note]) -> List<Text> {
-  gossip = notes_about(heard, one.id).map(note => note.lore.phrase).join(" ")
+  gossip = notes_about(heard, one.id).map(note => note.gossip.phrase).join(" ")
   "{one.full_name()} {one.trade else ""} {one.flat.number()} {gossip}".words()
     .filter(word => word != "the" and word != "of")
     .map(word => "{word}")
@@ -217,11 +217,11 @@ fn shown_words(one: Resident, heard: [Note]) -> List<Text> {
 
 test "nobody is found as their own partner or enemy, by any word or piece of one" {
   book = whole_book(each(1..=3))
-  for note in book.notes.filter(note => note.lore.subject is :bond) {
+  for note in book.notes.filter(note => note.gossip.subject is :bond) {
     for id in note.people {
       one = book.tower.residents[id]
       for word in shown_words(one, book.notes) {
-        for bond in spellings(note.lore) {
+        for bond in spellings(note.gossip) {
           for query in ["{bond} {word}", "{bond} {word.first_bytes(1)}"] {
             expect not book.finds(query).has(one.full_name())
           }
@@ -235,7 +235,7 @@ test "nobody is found as their own partner or enemy, by any word or piece of one
 // and a tawla partner here, so each word alone finds her.
 test "a search finds nobody just when it goes on past \"partner\" or \"enemy\"" {
   var book = sample_book()
-  book.notes.push(Note { lore: :tawla, people: [hoda, laila] })
+  book.notes.push(Note { gossip: :tawla, people: [hoda, laila] })
   words: List<Text> = ["", "Partner", "partners", "enemy", "Enemys", "partn", "OF", "the", "laila"]
   first = each(words)
   var queries: List<Text> = [first]

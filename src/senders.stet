@@ -3,13 +3,13 @@ import random { Rng }
 import ./calendar { Day, day_of, parcel_count }
 import ./census
 import ./clues { Clue }
+import ./gossip { Gossip, Note }
 import ./label { Label, Line }
-import ./lore { Lore, Note }
 import ./resident { Resident, ResidentId }
 import ./tower { Tower }
 import ./week { Parcel, Week, youngest_recipient }
 
-const youngest_in_lore = 30
+const youngest_in_gossip = 30
 
 // How long to search before trying other people for a note, and before trying another tower.
 const tries_per_clue = 60
@@ -43,13 +43,13 @@ fn find_week(take tower: Tower, take rng: Rng) -> Week? {
   var search = Search { tower, rng, book_clues }
   first = try search.first_parcel()
   search.parcels.push(first)
-  for lore in Lore.all[..parcel_count - 1] {
-    (note, parcel) = try search.note_and_parcel(lore)
+  for gossip in Gossip.all[..parcel_count - 1] {
+    (note, parcel) = try search.note_and_parcel(gossip)
     search.notes.push(note)
     search.parcels.push(parcel)
   }
 
-  last_note = search.cast(Lore.all[parcel_count - 1])
+  last_note = search.cast(Gossip.all[parcel_count - 1])
   search.notes.push(last_note)
   Week.of(search.tower, search.parcels, search.notes)
     else panic("the search wrote an unfair parcel")
@@ -64,8 +64,8 @@ fn Search.first_parcel(edit self) -> Parcel? {
   @combine(relatives, [neighbors])
 }
 
-// Decides whom the lore is about, along with the next parcel, which has to need it.
-fn Search.note_and_parcel(edit self, lore: Lore) -> (Note, Parcel)? {
+// Decides whom the gossip is about, along with the next parcel, which has to need it.
+fn Search.note_and_parcel(edit self, gossip: Gossip) -> (Note, Parcel)? {
   day = day_of(@parcels.size)
   var pools = day.links[1..].map(count => @book_clues[count])
   if day.recalls {
@@ -73,7 +73,7 @@ fn Search.note_and_parcel(edit self, lore: Lore) -> (Note, Parcel)? {
   }
 
   for _ in 0..tries_per_note {
-    note = @cast(lore)
+    note = @cast(gossip)
     if @combine(clues.from_note(@tower, note, day.links[0]), pools) is some(parcel) {
       return (note, parcel)
     }
@@ -82,17 +82,17 @@ fn Search.note_and_parcel(edit self, lore: Lore) -> (Note, Parcel)? {
   none
 }
 
-// Picks the people for a piece of lore, from the adults who aren't yet known for anything.
-fn Search.cast(edit self, lore: Lore) -> Note {
+// Picks the people for a piece of gossip, from the adults who aren't yet known for anything.
+fn Search.cast(edit self, gossip: Gossip) -> Note {
   var free = @tower.residents.filter(one => {
-    one.age >= youngest_in_lore and not @notes.any(note => note.people.has(one.id))
+    one.age >= youngest_in_gossip and not @notes.any(note => note.people.has(one.id))
   })
 
   @rng.shuffle(edit free)
 
-  first = free.pop() else panic("there are more adults than the lore needs")
+  first = free.pop() else panic("there are more adults than the gossip needs")
   elsewhere = free.filter(one => one.flat != first.flat)
-  people: List<Resident> = match lore.subject {
+  people: List<Resident> = match gossip.subject {
     :nickname(sex) => copy free.filter(one => one.sex == sex)[..1]
     :habit => [first] + elsewhere[..2]
     :bond => [first, elsewhere[0]]
@@ -100,7 +100,7 @@ fn Search.cast(edit self, lore: Lore) -> Note {
     :teller => [@tower.residents[@parcels[@parcels.size - 1].recipient]]
   }
 
-  Note { lore, people: people.map(one => one.id) }
+  Note { gossip, people: people.map(one => one.id) }
 }
 
 // Looks for a label made of one of `leads` and one clue from each pool.

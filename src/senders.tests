@@ -6,12 +6,13 @@ fn link_count(parcel: Parcel) -> Int { parcel.label.lines.sum(line => line.links
 
 test "a week's labels go to different people, and grow more roundabout" {
   week = invent_week(each(1, 2, 3, 4, 5, 0, -1, Int.max_value()))
-  expect week.parcels.size == 18 and week.notes.map(note => note.lore) == Lore.all
+  expect week.parcels.size == 18 and week.notes.map(note => note.gossip) == Gossip.all
   expect Set.of(week.parcels.map(parcel => parcel.recipient)).size == 18
   expect week.parcels.map(link_count) == [2, 2, 2, 3, 3, 3, 4, 4, 4, 5, 5, 5, 6, 6, 6, 7, 7, 7]
 
   // The last parcel also looks back to an older note.
-  expect Lore.all.count(lore => week.parcels[17].label.lines.any(line => line.mentions(lore))) == 2
+  expect Gossip.all.count(gossip => week.parcels[17].label.lines.any(line => line.mentions(gossip)))
+    == 2
 }
 
 // A player returns to a game by its tower's number, so a change to the search would strand them.

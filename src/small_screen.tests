@@ -80,7 +80,7 @@ test "every card names each relative, or counts those that it has no room for" {
 fn Desk.expect_whole_rows(edit self) {
   for Entry { resident, role } in @app.entries() {
     heard = @app.game.notebook().first_where(note => note.people.has(resident.id))
-    gossip = if role.is_empty() { heard?.lore.keyword else "" } else { "" }
+    gossip = if role.is_empty() { heard?.gossip.keyword else "" } else { "" }
     trade = resident.trade else ""
     whole = "{role} {resident.full_name()} {resident.age} {trade} {resident.flat.number()} {gossip}"
     expect @screen.rows()

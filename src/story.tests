@@ -27,7 +27,7 @@ test "Wednesday's advice is to begin with the newest gossip" {
 // All that the uncle says about labels, and whether each sentence is true of this one.
 fn Reader.sayings(self, lines: [Text]) -> List<(Text, Bool)> {
   counts = lines.map(line => @suspects([line]).size)
-  newest = lines.filter(line => @notes.last_items(1).any(note => line.contains(note.lore.phrase)))
+  newest = lines.filter(line => @notes.last_items(1).any(note => line.contains(note.gossip.phrase)))
   [
     (
       "Several people fit each line, but just one fits them all",

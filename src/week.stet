@@ -1,6 +1,6 @@
 // A tower, its parcels and what each delivery teaches. A Week can only be made from fair parcels.
+import ./gossip { Gossip, Note, is_heard, tells_of }
 import ./label { Label, Line, same_gossip_same_fits }
-import ./lore { Lore, Note, is_heard, tells_of }
 import ./resident { ResidentId }
 import ./tower { Tower }
 
@@ -28,7 +28,7 @@ pub type Week {
 spec fn keeps_the_rules(tower: Tower, parcels: [Parcel], notes: [Note]) -> Bool {
   notes.size == parcels.size
     and (every i in 0..parcels.size { is_fair_by_the_rules(tower, notes[..i], parcels[i]) })
-    and (every i in 0..notes.size { not tells_of(notes[..i], notes[i].lore) })
+    and (every i in 0..notes.size { not tells_of(notes[..i], notes[i].gossip) })
     and (every note in notes { note.agrees_with_story(tower) })
     and parcels.all_distinct(parcel => parcel.recipient)
 }
@@ -65,9 +65,10 @@ spec fn fits_two(tower: Tower, notes: [Note], label: Label) -> Bool {
 }
 
 spec fn asks_only_what_was_told(notes: [Note], line: Line) -> Bool {
-  (if line.landmark is :known_for(lore) { tells_of(notes, lore) }) and every link in line.links {
-    if link is :bond(lore) { tells_of(notes, lore) }
-  }
+  (if line.landmark is :known_for(gossip) { tells_of(notes, gossip) })
+    and every link in line.links {
+      if link is :bond(gossip) { tells_of(notes, gossip) }
+    }
 }
 
 // Returns none unless every parcel is fair and goes to someone new, and every note is new and is
@@ -77,7 +78,10 @@ pub fn Week.of(take tower: Tower, take parcels: List<Parcel>, take notes: List<N
 
   if notes.size != parcels.size or not notes.all(note => note.is_well_cast(tower)) { return none }
   for i, parcel in parcels {
-    if not is_fair(tower, notes[..i], parcel) or is_heard(notes[..i], notes[i].lore) { return none }
+    if not is_fair(tower, notes[..i], parcel) or is_heard(notes[..i], notes[i].gossip) {
+      return none
+    }
+
     if parcels[..i].any(earlier => earlier.recipient == parcel.recipient) { return none }
   }
 
@@ -92,7 +96,7 @@ fn is_fair(tower: Tower, notes: [Note], parcel: Parcel) -> Bool {
     and tower.residents[parcel.recipient].age >= youngest_recipient
     and label.lines.all(line => several <= line.matches(tower, notes).size <= most_fits)
     and (every at in 0..label.lines.size { needs_line(tower, notes, label, at) })
-    and mentions_only_heard_lore(notes, label)
+    and mentions_only_heard_gossip(notes, label)
     and needs_latest_note(tower, notes, label)
 }
 
@@ -105,10 +109,12 @@ fn needs_line(tower: Tower, notes: [Note], label: Label, at: Size) -> Bool {
   }
 }
 
-fn mentions_only_heard_lore(notes: [Note], label: Label) -> Bool {
+fn mentions_only_heard_gossip(notes: [Note], label: Label) -> Bool {
   claim result == every line in label.lines { asks_only_what_was_told(notes, line) }
 
-  Lore.all.all(lore => is_heard(notes, lore) or not label.lines.any(line => line.mentions(lore)))
+  Gossip.all.all(
+    gossip => is_heard(notes, gossip) or not label.lines.any(line => line.mentions(gossip))
+  )
 }
 
 // Someone who had all but the latest note would be left with a choice of residents.

@@ -44,7 +44,7 @@ test "a line may fit twelve people, but not thirteen" {
 
   recipient = fits.filter(id => tower.residents[id].age >= 18)[0]
   people = [recipient] + tower.ids().filter(id => not fits.has(id))[..2]
-  expect is_fair(tower, [Note { lore: :pigeons, people }], for_pigeon_keeper(recipient, above))
+  expect is_fair(tower, [Note { gossip: :pigeons, people }], for_pigeon_keeper(recipient, above))
     == (count == 12)
 }
 
@@ -53,7 +53,7 @@ test "a parcel may go to someone of eighteen, but not seventeen" {
   var residents = sample.residents()
   residents[karim].age = age
   tower = Tower.of(residents) else panic("the sample is sound")
-  pigeons = Note { lore: :pigeons, people: [karim, mona, laila] }
+  pigeons = Note { gossip: :pigeons, people: [karim, mona, laila] }
   expect is_fair(tower, [pigeons], for_pigeon_keeper(karim, across_from_samia())) == (age == 18)
 }
 
@@ -65,12 +65,12 @@ test "nobody gets two parcels" {
   })
 }
 
-test "a label can't mention lore before it's heard" {
+test "a label can't mention gossip before it's heard" {
   expect is_refused((edit parcels, edit _) => parcels.swap(0, 1))
   expect is_refused((edit _, edit notes) => notes.swap(0, 1))
 }
 
-test "unheard lore spoils a label that would otherwise be fair" {
+test "unheard gossip spoils a label that would otherwise be fair" {
   // Each fits all three mothers, just as the line that it replaces does.
   mothers = each(
     line([:kin(:mother)], :known_for(:countess)),
@@ -97,7 +97,7 @@ test "a label has to need the latest note" {
 
 test "each delivery has to earn a new note" {
   expect is_refused((edit _, edit notes) => notes[1] = Note {
-    lore: :pigeons,
+    gossip: :pigeons,
     people: [mona, nabil],
   })
 
@@ -105,8 +105,8 @@ test "each delivery has to earn a new note" {
 }
 
 test "a note can't leave out someone in the flat that it names" {
-  expect is_refused((edit _, edit notes) => notes[1] = Note { lore: :flood, people: [mona] })
-  expect not is_refused((edit _, edit notes) => notes[1] = Note { lore: :flood, people: [laila] })
+  expect is_refused((edit _, edit notes) => notes[1] = Note { gossip: :flood, people: [mona] })
+  expect not is_refused((edit _, edit notes) => notes[1] = Note { gossip: :flood, people: [laila] })
 }
 
 // A label in a full-size tower, with the gossip that it mentions, the latest last.
@@ -114,12 +114,12 @@ type Puzzle { tower: Tower, notes: List<Note>, parcel: Parcel }
 
 fn puzzle(
   tower_number: Int,
-  gossip: [(Lore, Str)],
+  heard: [(Gossip, Str)],
   take lines: List<Line>,
   recipient: Str,
 ) -> Puzzle {
   tower = census.invent_tower(random.stream(tower_number, 0))
-  notes = gossip.map(((lore, full_names)) => Note { lore, people: ids_of(tower, full_names) })
+  notes = heard.map(((gossip, full_names)) => Note { gossip, people: ids_of(tower, full_names) })
   parcel = Parcel { label: Label { lines }, recipient: ids_of(tower, recipient)[0] }
   expect parcel.label.matches(tower, notes) == [parcel.recipient]
   Puzzle { tower, notes, parcel }

@@ -3,20 +3,20 @@ import ./sample { adel, hoda, laila, little_karim, mona, small_tower }
 
 test "a note names its people, or their flat" {
   tower = small_tower()
-  expect Note { lore: :countess, people: [hoda] }.text(tower).starts_with("Hoda Zaki (3A) spent")
-  expect Note { lore: :pigeons, people: [adel, mona, laila] }.text(tower)
+  expect Note { gossip: :countess, people: [hoda] }.text(tower).starts_with("Hoda Zaki (3A) spent")
+  expect Note { gossip: :pigeons, people: [adel, mona, laila] }.text(tower)
     .starts_with("Adel Fahmy (2A), Mona Ghali (2B) and Laila Habib (1B) keep pigeons")
-  expect Note { lore: :flood, people: [mona, little_karim] }.text(tower).contains("ran in 2B for")
+  expect Note { gossip: :flood, people: [mona, little_karim] }.text(tower).contains("ran in 2B for")
 }
 
 test "each story teaches the word that labels use for it" {
-  lore = each(Lore.all)
-  expect lore.story.count("%") == 1 and lore.phrase.contains(lore.keyword)
-  expect lore.subject is :teller or lore.story.contains(lore.keyword.trim_suffix("y"))
+  gossip = each(Gossip.all)
+  expect gossip.story.count("%") == 1 and gossip.phrase.contains(gossip.keyword)
+  expect gossip.subject is :teller or gossip.story.contains(gossip.keyword.trim_suffix("y"))
 }
 
-fn is_well_cast(lore: Lore, take people: List<ResidentId>) -> Bool {
-  Note { lore, people }.is_well_cast(small_tower())
+fn is_well_cast(gossip: Gossip, take people: List<ResidentId>) -> Bool {
+  Note { gossip, people }.is_well_cast(small_tower())
 }
 
 test "a note is about just the people that its story names" {
@@ -30,10 +30,10 @@ test "a note is about just the people that its story names" {
 }
 
 test "a bond's noun is no other word in the book" {
-  others = Lore.all.filter(lore => lore.subject is not :bond).map(lore => "{lore.phrase}")
+  others = Gossip.all.filter(gossip => gossip.subject is not :bond).map(gossip => "{gossip.phrase}")
   words = (names.women + names.men + names.families + names.trades + others).join(" ").lower_ascii()
-  for lore in Lore.all {
-    expect (lore.bond_noun() is not none) == (lore.subject is :bond)
-    if lore.bond_noun() is some(noun) { expect not words.words().has(noun) }
+  for gossip in Gossip.all {
+    expect (gossip.bond_noun() is not none) == (gossip.subject is :bond)
+    if gossip.bond_noun() is some(noun) { expect not words.words().has(noun) }
   }
 }
