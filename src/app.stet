@@ -2,7 +2,7 @@
 import ./book { Entry, Page, lists, lists_bonds, lists_gossip, lists_kin, lists_suspects }
 import ./calendar { parcels_per_day }
 import ./floor_plan { Direction, Flat, Floor }
-import ./game { Game, Miss }
+import ./game { Game, WrongDoor }
 import ./gossip { Note }
 import ./label { Link }
 import ./resident { Resident, ResidentId }
@@ -21,7 +21,7 @@ pub type Dialog =
   | morning
   | help
   | knock(Resident)
-  | refused(Miss)
+  | refused(WrongDoor)
   | accepted(Resident, Note, tip: Size)
   | call_price
   | uncle(Floor)
@@ -73,18 +73,18 @@ pub fn App.new(tower_number: Int, take game: Game, take guesses: Stars = Set()) 
       == ((old guesses).has(star) and not (old game).was_refused_by(star.resident))
   }
 
-  guesses.retain(star => game.miss_at(star.resident) is none)
+  guesses.retain(star => game.wrong_door_at(star.resident) is none)
   App { tower_number, game, stars: guesses }
 }
 
 pub fn App.entries_on(self, page: Page) -> List<Entry> {
-  book.entries(@game.tower(), @game.notebook(), @stars, @game.wrong_doors(), page)
+  book.entries(@game.tower(), @game.notebook(), @stars, @game.wrong_door_ids(), page)
 }
 
 pub fn App.entries(self) -> List<Entry> {
   // However the player came to the suspects, and whatever has changed since, they're up to date.
   claim if @place.page is :suspects {
-    lists_suspects(result, @game.tower(), @stars, @game.wrong_doors())
+    lists_suspects(result, @game.tower(), @stars, @game.wrong_door_ids())
   }
 
   @entries_on(@place.page)
@@ -201,7 +201,7 @@ pub fn App.toggle_star(edit self) {
   }
 
   one = @selected() else return
-  if @game.miss_at(one.id) is not none {
+  if @game.wrong_door_at(one.id) is not none {
     @notice = "{one.full_name()} has already told you which lines fit. No need to guess."
     return
   }
@@ -239,7 +239,7 @@ pub fn App.toggle_page_stars(edit self) {
     return
   }
 
-  untried = people.keys().filter(id => @game.miss_at(id) is none)
+  untried = people.keys().filter(id => @game.wrong_door_at(id) is none)
   prove every id: ResidentId {
     untried.has(id)
       == (not @game.was_refused_by(id) and any entry in listed { entry.resident.id == id })
@@ -291,9 +291,9 @@ pub fn App.deliver(edit self, one: Resident) {
       and @stars.is_empty()
       and @line == 0
   } else {
-    @dialog is some(:refused(miss))
-      and miss.resident == one.id
-      and miss.is_true_of(before.label(), before.tower(), before.notebook())
+    @dialog is some(:refused(wrong_door))
+      and wrong_door.resident == one.id
+      and wrong_door.is_true_of(before.label(), before.tower(), before.notebook())
       and @game.delivered == before.delivered
       and @line == old @line
       and every star: Star {
@@ -303,8 +303,8 @@ pub fn App.deliver(edit self, one: Resident) {
 
   tip = @game.next_tip()
   match @game.deliver(one.id) {
-    :refused(miss) => {
-      @dialog = :refused(miss)
+    :refused(wrong_door) => {
+      @dialog = :refused(wrong_door)
       @stars.retain(star => star.resident != one.id)
       @keep_selected(one.id)
     }
@@ -333,7 +333,7 @@ pub fn App.ring(edit self) {
   // The player gets an answer, pays the price that was given, and loses nothing else.
   claim @dialog is some(:uncle(_)) and @game.next_tip() == (old @game).tip_with_call()
   claim @game.tips == old @game.tips and @game.delivered == old @game.delivered
-  claim @game.misses == old @game.misses and @place == old @place and @trail == old @trail
+  claim @game.wrong_doors == old @game.wrong_doors and @place == old @place and @trail == old @trail
 
   @game.ring()
   @pick_up_phone()

@@ -84,9 +84,9 @@ fn entry_row(app: App, entry: Entry, width: Int) {
 
 // A column for each line of the label, with the player's star or what a wrong door said.
 fn margin(app: App, one: Resident) -> List<Run> {
-  miss = app.game.miss_at(one.id)
+  wrong_door = app.game.wrong_door_at(one.id)
   var columns = List.filled_by(app.game.label().lines.size, line => {
-    match miss.map(tried => tried.fitted[line]) {
+    match wrong_door.map(tried => tried.fitted[line]) {
       some(true) => Run { text: "✓", style: styles.right }
       some(false) => Run { text: "✗", style: styles.wrong }
       none if app.stars.has(Star { resident: one.id, line }) => Run {
@@ -103,7 +103,7 @@ fn margin(app: App, one: Resident) -> List<Run> {
 
 // The card has room for just one mark beside a relative.
 fn mark(app: App, one: Resident) -> Run {
-  if app.game.miss_at(one.id) is not none { return Run { text: "✗", style: styles.wrong } }
+  if app.game.wrong_door_at(one.id) is not none { return Run { text: "✗", style: styles.wrong } }
   if is_starred(app.stars, one.id) {
     Run { text: "*", style: styles.star }
   } else {

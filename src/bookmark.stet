@@ -24,7 +24,7 @@ pub fn Bookmark.of(app: App) -> Bookmark {
     tips: app.game.tips,
     stars: app.stars,
     has_rung: app.game.has_rung,
-    wrong_doors: app.game.wrong_doors(),
+    wrong_doors: app.game.wrong_door_ids(),
   }
 }
 
@@ -52,7 +52,7 @@ pub proof fn resuming_gives_the_same_game(left: App, week: Week) {
   claim resumed.game.notebook() == left.game.notebook()
   claim resumed.game.tips == left.game.tips
   claim resumed.game.next_tip() == left.game.next_tip()
-  claim resumed.game.misses == left.game.misses
+  claim resumed.game.wrong_doors == left.game.wrong_doors
   claim resumed.game.uncles_answer() == left.game.uncles_answer()
   claim resumed.stars == left.stars
 }

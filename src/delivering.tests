@@ -75,18 +75,18 @@ test "after any keys, a parcel is handed over just when y or Y is pressed at a d
     key = keys[choice % keys.size]
     for _ in 0..=choice / 100 {
       has_agreed = key is "y" | "Y" and desk.screen.contains("Hand the parcel to")
-      (delivered, misses) = (desk.app.game.delivered, copy desk.app.game.misses)
+      (delivered, tried) = (desk.app.game.delivered, copy desk.app.game.wrong_doors)
       desk.press(key)
       if has_agreed {
         expect desk.screen.contains("Delivered, for a tip") or desk.screen.contains("Wrong door")
       } else {
-        expect desk.app.game.delivered == delivered and desk.app.game.misses == misses
+        expect desk.app.game.delivered == delivered and desk.app.game.wrong_doors == tried
       }
     }
   }
 }
 
-test "a wrong delivery shows which line failed, then and afterward" {
+test "a wrong door shows which line failed, then and afterward" {
   screen = screen_after(each("mona\ry", "mona\ry\r", "mona\ry\r{escape}2b{down}"))
   expect screen.contains("✓ the mother of someone above the dentist")
   expect screen.contains("✗ across the landing from Samia")

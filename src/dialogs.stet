@@ -4,7 +4,7 @@ import extra/tui { Run, Style }
 import ./app { App, Dialog }
 import ./calendar { day_of }
 import ./floor_plan { Floor }
-import ./game { Miss }
+import ./game { WrongDoor }
 import ./gossip { Note }
 import ./key_line
 import ./parcel_view
@@ -30,7 +30,7 @@ pub fn show(edit app: App, dialog: Dialog) {
     :morning => morning(edit app)
     :help => help(edit app)
     :knock(one) => knock(edit app, one)
-    :refused(miss) => refused(edit app, miss)
+    :refused(wrong_door) => refused(edit app, wrong_door)
     :accepted(one, note, tip) => accepted(edit app, one, note, tip)
     :call_price => call_price(edit app)
     :uncle(floor) => uncle(edit app, floor)
@@ -77,11 +77,11 @@ fn knock(edit app: App, one: Resident) {
   })
 }
 
-fn refused(edit app: App, miss: Miss) {
-  one = app.game.tower().residents[miss.resident]
+fn refused(edit app: App, wrong_door: WrongDoor) {
+  one = app.game.tower().residents[wrong_door.resident]
   box("Wrong door", () => {
     ui.text("\"Not for me,\" says {one.full_name()}, and goes through the label with you:")
-    ui.column(() => parcel_view.label_lines(app, miss))
+    ui.column(() => parcel_view.label_lines(app, wrong_door))
     if is_dismissed("take it back down") { app.close_dialog() }
   })
 }

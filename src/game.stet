@@ -8,18 +8,19 @@ import ./week { Parcel, Week, is_fair_by_the_rules }
 
 pub const best_tip = 20  // pounds
 
-// A wrong delivery. `fitted` says, for each line of the label, whether it fits that resident.
-pub data Miss { resident: ResidentId, fitted: List<Bool> }
+// Someone who turned the parcel down. `fitted` says, for each line of the label, whether it fits
+// them.
+pub data WrongDoor { resident: ResidentId, fitted: List<Bool> }
 
-pub type Outcome = accepted(Note) | refused(Miss)
+pub type Outcome = accepted(Note) | refused(WrongDoor)
 
 // The week is private, so that the screen can't give away a recipient or a note that's yet to come.
 pub type Game {
   week: Frozen<Week>,
   pub readonly delivered: Size,
   pub readonly tips: Size,
-  // The wrong deliveries of the parcel in hand, the latest last.
-  pub readonly misses: List<Miss> = [],
+  // The wrong doors of the parcel in hand, the latest last.
+  pub readonly wrong_doors: List<WrongDoor> = [],
   // Whether the player has rung the uncle about the parcel in hand.
   pub readonly has_rung: Bool = false,
 }
@@ -27,15 +28,15 @@ pub type Game {
   claim @tips <= 20 * @delivered
   claim every method { identical(@week, old @week) }
   claim if @has_rung { @delivered < @week.parcels.size }
-  claim @misses.all_distinct(miss => miss.resident)
+  claim @wrong_doors.all_distinct(door => door.resident)
   // The label shows a wrong door's marks again later, so they have to stay true.
-  claim every miss in @misses {
+  claim every door in @wrong_doors {
     @delivered < @week.parcels.size
-      and miss.resident < @week.tower.residents.size
-      and miss.is_true_of(@week.parcels[@delivered].label, @week.tower, @week.notes[..@delivered])
+      and door.resident < @week.tower.residents.size
+      and door.is_true_of(@week.parcels[@delivered].label, @week.tower, @week.notes[..@delivered])
   }
 
-pub spec fn Miss.is_true_of(self, label: Label, tower: Tower, notes: [Note]) -> Bool {
+pub spec fn WrongDoor.is_true_of(self, label: Label, tower: Tower, notes: [Note]) -> Bool {
   @fitted.has(false)
     and @fitted.size == label.lines.size
     and every i, line in label.lines { @fitted[i] == line.fits(tower, notes, @resident) }
@@ -46,7 +47,7 @@ pub spec fn Game.plays(self, week: Week) -> Bool { identical(@week.value, week) 
 pub spec fn Game.has_same_week(self, other: Game) -> Bool { identical(@week, other.week) }
 
 pub spec fn Game.was_refused_by(self, id: ResidentId) -> Bool {
-  any miss in @misses { miss.resident == id }
+  any door in @wrong_doors { door.resident == id }
 }
 
 // The tip as NOTES.md gives it, by how many different wrong doors were tried, and whether the uncle
@@ -78,7 +79,7 @@ pub fn Game.new(
 
   claim result.plays(old week) and result.delivered == delivered and result.tips == tips
   claim result.has_rung == has_rung
-  claim if wrong_doors.all_distinct(id => id) { result.wrong_doors() == wrong_doors }
+  claim if wrong_doors.all_distinct(id => id) { result.wrong_door_ids() == wrong_doors }
 
   var game = Game { week: Frozen.of(week), delivered, tips, has_rung }
   for id in wrong_doors { _ = game.deliver(id) }
@@ -92,11 +93,11 @@ pub fn Game.notebook(self) -> [Note] { @week.notes[..@delivered] }
 pub fn Game.is_over(self) -> Bool { @delivered == @week.parcels.size }
 
 // Who has turned down the parcel in hand, in the order in which each was last tried.
-pub fn Game.wrong_doors(self) -> List<ResidentId> { @misses.map(miss => miss.resident) }
+pub fn Game.wrong_door_ids(self) -> List<ResidentId> { @wrong_doors.map(door => door.resident) }
 
 // What this resident said about the parcel in hand, if they've turned it down.
-pub fn Game.miss_at(self, id: ResidentId) -> Miss? {
-  @misses.first_where(miss => miss.resident == id)
+pub fn Game.wrong_door_at(self, id: ResidentId) -> WrongDoor? {
+  @wrong_doors.first_where(door => door.resident == id)
 }
 
 // The label on the parcel in hand.
@@ -115,16 +116,16 @@ table tip_for(slips: Size) -> Size {
 
 // What the parcel in hand will earn.
 pub fn Game.next_tip(self) -> Size {
-  claim result == tip_after(@misses.size, @has_rung)
+  claim result == tip_after(@wrong_doors.size, @has_rung)
 
-  if @has_rung { @tip_with_call() } else { tip_for(@misses.size) }
+  if @has_rung { @tip_with_call() } else { tip_for(@wrong_doors.size) }
 }
 
 // What it will earn once the uncle has been rung.
 pub fn Game.tip_with_call(self) -> Size {
-  claim result == tip_after(@misses.size, true)
+  claim result == tip_after(@wrong_doors.size, true)
 
-  tip_for(@misses.size + 1)
+  tip_for(@wrong_doors.size + 1)
 }
 
 pub fn Game.ring(edit self) {
@@ -165,16 +166,16 @@ pub fn Game.deliver(edit self, id: ResidentId) -> Outcome {
   }
 
   // A refusal costs no progress, names at least one line, and is right about each.
-  claim if result is :refused(miss) {
+  claim if result is :refused(wrong_door) {
     @delivered == before.delivered
-      and miss.resident == id
-      and miss.is_true_of(before.label(), before.tower(), before.notebook())
+      and wrong_door.resident == id
+      and wrong_door.is_true_of(before.label(), before.tower(), before.notebook())
   }
 
   // Only a delivery earns a tip, and the next parcel begins with no wrong doors and no call.
   claim if result is :accepted(_) {
-    @tips == before.tips + tip_after(before.misses.size, before.has_rung)
-      and @misses.is_empty()
+    @tips == before.tips + tip_after(before.wrong_doors.size, before.has_rung)
+      and @wrong_doors.is_empty()
       and not @has_rung
   }
 
@@ -182,7 +183,8 @@ pub fn Game.deliver(edit self, id: ResidentId) -> Outcome {
   claim if result is :refused(_) {
     @tips == before.tips
       and @has_rung == before.has_rung
-      and @misses.size == before.misses.size + if before.was_refused_by(id) { 0 } else { 1 }
+      and @wrong_doors.size
+        == before.wrong_doors.size + if before.was_refused_by(id) { 0 } else { 1 }
       and every door: ResidentId {
         @was_refused_by(door) == (door == id or before.was_refused_by(door))
       }
@@ -191,16 +193,19 @@ pub fn Game.deliver(edit self, id: ResidentId) -> Outcome {
   if id == @week.parcels[@delivered].recipient {
     @tips += @next_tip()
     @delivered += 1
-    @misses.clear()
+    @wrong_doors.clear()
     @has_rung = false
     return :accepted(@week.notes[@delivered - 1])
   }
 
   fitted = @label().lines.map(line => line.matches(@tower(), @notebook()).has(id))
-  miss = Miss { resident: id, fitted }
-  if @misses.find_where(earlier => earlier.resident == id) is some(at) { @misses.remove(at) }
-  @misses.push(miss)
-  :refused(miss)
+  wrong_door = WrongDoor { resident: id, fitted }
+  if @wrong_doors.find_where(earlier => earlier.resident == id) is some(at) {
+    @wrong_doors.remove(at)
+  }
+
+  @wrong_doors.push(wrong_door)
+  :refused(wrong_door)
 }
 
 // The player is never stuck, and never has to guess: the notebook as it is singles out one

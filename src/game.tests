@@ -9,25 +9,25 @@ test "each delivery earns a note and brings the next parcel" {
   expect game.is_over()
 }
 
-test "a wrong delivery says which lines failed" {
+test "a wrong door says which lines failed" {
   var game = Game.new(short_week())
-  expect game.deliver(mona) == :refused(Miss { resident: mona, fitted: [true, false] })
-  expect game.deliver(dina) == :refused(Miss { resident: dina, fitted: [false, true] })
-  expect game.deliver(laila) == :refused(Miss { resident: laila, fitted: [false, false] })
+  expect game.deliver(mona) == :refused(WrongDoor { resident: mona, fitted: [true, false] })
+  expect game.deliver(dina) == :refused(WrongDoor { resident: dina, fitted: [false, true] })
+  expect game.deliver(laila) == :refused(WrongDoor { resident: laila, fitted: [false, false] })
   expect game.delivered == 0 and game.notebook().is_empty()
 }
 
 test "a wrong door is remembered once, until the parcel is delivered" {
   var game = Game.new(short_week())
   for id in [mona, dina, mona] { _ = game.deliver(id) }
-  expect game.misses.map(miss => miss.resident) == [dina, mona]
+  expect game.wrong_doors.map(door => door.resident) == [dina, mona]
   _ = game.deliver(hoda)
-  expect game.misses.is_empty()
+  expect game.wrong_doors.is_empty()
 }
 
 test "a game that begins later has the earlier notes" {
   var game = Game.new(short_week(), 1)
-  expect game.deliver(adel) == :refused(Miss { resident: adel, fitted: [true, false] })
+  expect game.deliver(adel) == :refused(WrongDoor { resident: adel, fitted: [true, false] })
 }
 
 test "trying the same wrong door again costs nothing" {

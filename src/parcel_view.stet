@@ -3,7 +3,7 @@ import extra/term_ui as ui
 import extra/tui { Style }
 import ./app { App }
 import ./calendar { day_of, parcel_count }
-import ./game { Miss }
+import ./game { WrongDoor }
 import ./key_line
 import ./story
 import ./styles
@@ -19,9 +19,9 @@ pub fn show(app: App) {
     ui.label("{game.tips} pounds in tips")
   })
 
-  miss: Miss? = if selected is some(one) { game.miss_at(one.id) } else { none }
+  wrong_door: WrongDoor? = if selected is some(one) { game.wrong_door_at(one.id) } else { none }
   title = "{story.parcels[game.delivered].title}, for someone who is"
-  ui.panel(title, border_style: styles.lit, () => label_lines(app, miss))
+  ui.panel(title, border_style: styles.lit, () => label_lines(app, wrong_door))
 }
 
 // The key lines are full, and a third would cost the book a row. So this key is in the header's
@@ -36,10 +36,10 @@ fn ring_key() {
   })
 }
 
-// The label's lines, each numbered, with a tick or a cross if there's a wrong delivery to explain.
-pub fn label_lines(app: App, miss: Miss?) {
+// The label's lines, each numbered, with a tick or a cross if there's a wrong door to explain.
+pub fn label_lines(app: App, wrong_door: WrongDoor?) {
   for i, line in app.game.label().lines {
-    (sign, style): (Str, Style) = match miss.map(tried => tried.fitted[i]) {
+    (sign, style): (Str, Style) = match wrong_door.map(tried => tried.fitted[i]) {
       none => ("•", styles.strong)
       some(true) => ("✓", styles.right)
       some(false) => ("✗", styles.wrong)

@@ -287,8 +287,8 @@ test "after any keys, the margin, the suspects and the selection agree with pape
       "!" => if Set.of(page).size <= 12 { paper.toggle(page) }
       "\r" => if selected is some(name) {
         desk.press("y")
-        some(:refused(miss)) = desk.app.dialog else panic("only the owner takes it")
-        paper.wrong_doors[name] = miss.fitted
+        some(:refused(wrong_door)) = desk.app.dialog else panic("only the owner takes it")
+        paper.wrong_doors[name] = wrong_door.fitted
         paper.stars.retain(((of, _)) => of != name)
         desk.press("\r")
       }
