@@ -164,8 +164,8 @@ fn note_entries(tower: Tower, note: Note) -> List<Entry> {
   note.people.map(id => Entry { resident: tower.residents[id], role: note.gossip.keyword })
 }
 
-// Wrong doors come last, since they have no stars. The sort is stable, so ties keep the book's
-// order.
+// Wrong doors come last, since they have no stars. The sort is stable, so those with as many stars
+// keep the book's order.
 fn suspects(tower: Tower, stars: Stars, wrong_doors: [ResidentId]) -> List<Resident> {
   claim result.all_distinct(one => one.id)
   claim every one: Resident {

@@ -6,7 +6,7 @@ pub type Subject =
   | nickname(Sex)  // one person
   | habit          // a few people
   | flat           // a whole household
-  | bond           // two people, whom it ties as if they were relatives
+  | bond           // two people, whom it links as if they were relatives
   | teller         // whoever tells it
 
 // In the order that they're heard. `keyword` goes in the book's margin, `phrase` goes in labels,

@@ -81,7 +81,7 @@ test "a whole week can be solved from the screen" {
   // The screen is tall enough that no page scrolls.
   var player = Player { desk: Desk.new(senders.invent_week(tower), tower: tower, size: (100, 36)) }
   for parcel in 1..=18 {
-    if parcel % 3 == 1 { player.desk.press("\r") }  // the uncle's call
+    if parcel % 3 == 1 { player.desk.press("\r") }  // the morning's message
     expect player.desk.screen.contains("parcel {parcel} of 18")
     label = player.label()
     fits = label.map(line => player.solve(line))

@@ -9,13 +9,13 @@ import ./tower { Tower }
 pub data Reader { tower: Tower, notes: List<Note>, missed: Gossip? }
 
 // Everyone who might fit all of the lines.
-pub fn Reader.suspects(self, lines: [Text]) -> List<Resident> {
-  fits = lines.map(line => @candidates(line))
+pub fn Reader.fitting_all(self, lines: [Text]) -> List<Resident> {
+  fits = lines.map(line => @fitting(line))
   @tower.residents.filter(one => fits.all(people => people.has(one)))
 }
 
 // Everyone who might fit a line, found by working from its end.
-fn Reader.candidates(self, line: Str) -> List<Resident> {
+fn Reader.fitting(self, line: Str) -> List<Resident> {
   text = line.trim_prefix("someone ").trim_prefix("in ")
   people = @tower.residents
   if @missed is some(gossip) and text.starts_with(gossip.phrase) { return people }
@@ -24,7 +24,7 @@ fn Reader.candidates(self, line: Str) -> List<Resident> {
     named = note.people.map(id => people[id])
     if text == note.gossip.phrase { return named }
     if text.strip_prefix("{note.gossip.phrase} ") is some(rest) {
-      return @candidates(rest)
+      return @fitting(rest)
         .filter(one => named.has(one))
         .flat_map(one => named.filter(partner => partner != one))
     }
@@ -32,13 +32,13 @@ fn Reader.candidates(self, line: Str) -> List<Resident> {
 
   for kin in Kin.all {
     if text.strip_prefix("the {kin.name} of ") is some(rest) {
-      return @candidates(rest).flat_map(one => @tower.relatives(one.id, kin))
+      return @fitting(rest).flat_map(one => @tower.relatives(one.id, kin))
     }
   }
 
   for direction in Direction.all {
     if text.strip_prefix("{direction.phrase} ") is some(rest) {
-      flats = @candidates(rest).filter_map(one => one.flat.toward(direction))
+      flats = @fitting(rest).filter_map(one => one.flat.toward(direction))
       return people.filter(one => flats.has(one.flat))
     }
   }
@@ -53,10 +53,10 @@ test "each label leaves a choice without the latest gossip, and one resident wit
     parcel = week.parcels[i]
     lines = parcel.label.lines.map(line => line.wording())
     informed = Reader { tower, notes: week.notes[..i], missed: none }
-    expect informed.suspects(lines) == [tower.residents[parcel.recipient]]
+    expect informed.fitting_all(lines) == [tower.residents[parcel.recipient]]
 
     uninformed = Reader { tower, notes: week.notes[..i - 1], missed: week.notes[i - 1].gossip }
-    expect uninformed.suspects(lines).size >= 2
+    expect uninformed.fitting_all(lines).size >= 2
   }
 }
 
@@ -67,12 +67,12 @@ fn expect_a_fair_week(tower_number: Int) {
     reader = Reader { tower: week.tower, notes: week.notes[..i], missed: none }
     lines = parcel.label.lines.map(line => line.wording())
     for at, line in lines {
-      expect 3 <= reader.suspects([line]).size <= 12
-      expect reader.suspects(lines[..at] + lines[at + 1..]).size >= 2
+      expect 3 <= reader.fitting_all([line]).size <= 12
+      expect reader.fitting_all(lines[..at] + lines[at + 1..]).size >= 2
     }
 
     owner = week.tower.residents[parcel.recipient]
-    expect reader.suspects(lines) == [owner] and owner.age >= 18 and not owners.has(owner)
+    expect reader.fitting_all(lines) == [owner] and owner.age >= 18 and not owners.has(owner)
     owners.push(owner)
     expect_the_days_difficulty(i, lines, week.notes)
   }

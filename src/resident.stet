@@ -24,6 +24,7 @@ pub data Resident {
   parents: Couple? = none,
 }
 
+// A tie is always family. Two people whom gossip links have a bond.
 pub type Tie = spouse | parent | child | sibling
 
 pub table Kin | tie: Tie | sex: Sex {

@@ -245,8 +245,8 @@ test "a search finds nobody just when it goes on past \"partner\" or \"enemy\"" 
 
   for query in queries {
     spaced = " {query.lower_ascii().words().list().join(" ")} "
-    goes_on = [" partner ", " partners ", " enemy ", " enemys "].any(tie => {
-      (spaced.cut_text(tie).1 else "").words().any(word => word != "the" and word != "of")
+    goes_on = [" partner ", " partners ", " enemy ", " enemys "].any(noun => {
+      (spaced.cut_text(noun).1 else "").words().any(word => word != "the" and word != "of")
     })
 
     found = book.finds(query)
@@ -285,7 +285,7 @@ fn empty_card(parcel: Size, query: Str) -> Text {
   rows.flat_map(row => row.cut_text("│").0.words().list()).join(" ")
 }
 
-test "a search with a tie that finds nobody says what to do, even under the tallest label" {
+test "a search with a link that finds nobody says what to do, even under the tallest label" {
   (parcel, query) = each(
     (5, "the tawla partner of Sara"),
     (5, "PARTNER OF s"),
@@ -308,7 +308,7 @@ test "any other search that finds nobody just says so" {
     == "Nobody in the book fits that."
 }
 
-test "the advice about ties is only for a search that finds nobody" {
+test "the advice about links is only for a search that finds nobody" {
   expect screen_after("son of adel").contains("Type just")
   expect not screen_after("of adel").contains("Type just")
 

@@ -165,7 +165,7 @@ test "with nobody to list, the suspects page stays shut and says how to star som
   expect desk.screen.contains(" You have no suspects. Select someone, and press * to star them.")
 }
 
-test "the suspects have the most stars first, and ties in the book's order" {
+test "the suspects have the most stars first, and otherwise the book's order" {
   desk = desk_with_six_suspects()
   expect desk.screen.contains("╭ Suspects ") and desk.screen.listing() == six_suspects
 }

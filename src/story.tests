@@ -26,12 +26,12 @@ test "Wednesday's advice is to begin with the newest gossip" {
 
 // All that the uncle says about labels, and whether each sentence is true of this one.
 fn Reader.sayings(self, lines: [Text]) -> List<(Text, Bool)> {
-  counts = lines.map(line => @suspects([line]).size)
+  counts = lines.map(line => @fitting_all([line]).size)
   newest = lines.filter(line => @notes.last_items(1).any(note => line.contains(note.gossip.phrase)))
   [
     (
       "Several people fit each line, but just one fits them all",
-      counts.all(count => count >= 3) and @suspects(lines).size == 1,
+      counts.all(count => count >= 3) and @fitting_all(lines).size == 1,
     ),
     ("Three lines to a label now", lines.size == 3),
     (

@@ -132,7 +132,7 @@ fn ids_of(tower: Tower, full_names: Str) -> List<ResidentId> {
 }
 
 // Who is left for a player who missed the latest gossip.
-fn Puzzle.suspects(self) -> List<Text> {
+fn Puzzle.candidates(self) -> List<Text> {
   @parcel.label.matches(@tower, @notes[..@notes.size - 1])
     .map(id => @tower.residents[id].full_name())
 }
@@ -151,7 +151,7 @@ test "a label is unfair if only one of those left is anybody's mother" {
     "Amal Kamel",
   )
 
-  expect label.suspects() == ["Amal Kamel"]
+  expect label.candidates() == ["Amal Kamel"]
   expect not label.is_fair()
 }
 
@@ -163,7 +163,7 @@ test "a label is unfair if only one of those left is anybody's sister" {
     "Mariam Rizk",
   )
 
-  expect label.suspects() == ["Mariam Rizk"]
+  expect label.candidates() == ["Mariam Rizk"]
   expect not label.is_fair()
 }
 
@@ -175,11 +175,11 @@ test "a label is unfair if only one of those left lives above anybody" {
     "Raouf Ramzy",
   )
 
-  expect label.suspects() == ["Raouf Ramzy"]
+  expect label.candidates() == ["Raouf Ramzy"]
   expect not label.is_fair()
 }
 
-test "a label is unfair if the words before a tie, and older gossip, leave one person" {
+test "a label is unfair if the words before a bond, and older gossip, leave one person" {
   label = puzzle(
     10,
     [(:zamalek, "Sameh Selim, Mariam Yassin, Emad Bahgat"), (:pickles, "Hala Yassin, Rania Riad")],
@@ -191,7 +191,7 @@ test "a label is unfair if the words before a tie, and older gossip, leave one p
     "Hany Hafez",
   )
 
-  expect label.suspects() == ["Hany Hafez"]
+  expect label.candidates() == ["Hany Hafez"]
   expect not label.is_fair()
 }
 
@@ -203,6 +203,6 @@ test "a label is fair if only the latest gossip tells its candidates apart" {
     "Medhat Sabry",
   )
 
-  expect label.suspects().size == 4
+  expect label.candidates().size == 4
   expect label.is_fair()
 }
