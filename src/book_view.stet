@@ -87,8 +87,7 @@ fn margin(app: App, one: Resident) -> List<Run> {
   wrong_door = app.game.wrong_door_at(one.id)
   var columns = List.filled_by(app.game.label().lines.size, line => {
     match wrong_door.map(tried => tried.fitted[line]) {
-      some(true) => Run { text: "✓", style: styles.right }
-      some(false) => Run { text: "✗", style: styles.wrong }
+      some(fits) => styles.mark(fits)
       none if app.stars.has(Star { resident: one.id, line }) => Run {
         text: "{line + 1}",
         style: styles.star,
@@ -101,9 +100,9 @@ fn margin(app: App, one: Resident) -> List<Run> {
   columns
 }
 
-// The card has room for just one mark beside a relative.
-fn mark(app: App, one: Resident) -> Run {
-  if app.game.wrong_door_at(one.id) is not none { return Run { text: "✗", style: styles.wrong } }
+// The card has room for just one mark beside a relative, so a wrong door gets its cross.
+fn relative_mark(app: App, one: Resident) -> Run {
+  if app.game.wrong_door_at(one.id) is not none { return styles.mark(fits: false) }
   if is_starred(app.stars, one.id) {
     Run { text: "*", style: styles.star }
   } else {
@@ -158,7 +157,7 @@ fn relative_row(app: App, entry: Entry) {
   relative = entry.resident
   name = Run { text: "{relative.name.pad_end(9)}{relative.flat.number().pad_start(3)}" }
   ui.styled_text(
-    [Run { text: entry.role.pad_end(8), style: styles.faint }, mark(app, relative), name],
+    [Run { text: entry.role.pad_end(8), style: styles.faint }, relative_mark(app, relative), name],
     wraps: false,
   )
 }

@@ -1,5 +1,6 @@
 // Knocking at a door and handing a parcel over, as the player sees it.
-import ./desk { Desk, down, escape, screen_after }
+import extra/tui { Style }
+import ./desk { Desk, desk_at, down, escape, screen_after }
 import ./sample { short_week }
 import ./sitting { sit_down }
 
@@ -91,6 +92,24 @@ test "a wrong door shows which line failed, then and afterward" {
   expect screen.contains("✓ the mother of someone above the dentist")
   expect screen.contains("✗ across the landing from Samia")
   expect screen_after("mona\ry\r{escape}").contains("✓✗ Mona Ghali")
+}
+
+// The styles in which a sign is drawn, from the top of the screen down.
+fn Desk.styles_of(self, sign: Str) -> List<Style> {
+  @frame.runs().flat_map(row => row.filter(run => run.text.contains(sign)).map(run => run.style))
+}
+
+test "a tick is green and a cross is red, on the label, in the margin and on a card" {
+  (green, red) = (Style { color: :green }, Style { color: :red, bold: true })
+  var desk = desk_at(5)
+  desk.press("farida fahmy\ry\r")
+
+  // The margin's marks are on the selected row, which is reversed.
+  expect desk.styles_of("✓") == [green, Style { ..green, reverse: true }]
+  expect desk.styles_of("✗") == [red, Style { ..red, reverse: true }]
+
+  desk.press("{escape}samir fahmy")
+  expect desk.styles_of("✓") == [] and desk.styles_of("✗") == [red]
 }
 
 test "the right delivery tells some gossip, which the next label uses" {

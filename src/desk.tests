@@ -1,6 +1,7 @@
 // The game on a screen with no terminal. Every test that presses keys without running main does it
 // here.
 import extra/term_ui as ui
+import extra/tui { Frame }
 import ./app { App }
 import ./game { Game }
 import ./sample { short_week }
@@ -20,7 +21,13 @@ pub const backspace = "\x7f"
 
 const smallest_screen = (80, 24)
 
-pub data Desk { app: App, session: ui.Session, screen: Screen = Screen {} }
+// `screen` is the text of the last `frame`, which also has its colors.
+pub data Desk {
+  app: App,
+  session: ui.Session,
+  frame: Frame = Frame.new((0, 0)),
+  screen: Screen = Screen {},
+}
 
 // A game as it opens, at the morning's message. Parcels count from 1, as they do for `--parcel`.
 pub fn Desk.new(
@@ -55,6 +62,6 @@ pub fn screen_after(keys: Str) -> Screen {
 
 pub fn Desk.press(edit self, keys: Str) {
   @session.send_keys(keys, uses_alt: false)
-  frame = @session.render((edit provider) => with ui.View = edit provider { view.show(edit @app) })
-  @screen = Screen { text: frame.text() }
+  @frame = @session.render((edit provider) => with ui.View = edit provider { view.show(edit @app) })
+  @screen = Screen { text: @frame.text() }
 }

@@ -1,6 +1,6 @@
 // The parcel in hand, and its label.
 import extra/term_ui as ui
-import extra/tui { Style }
+import extra/tui { Run }
 import ./app { App }
 import ./calendar { day_of, parcel_count }
 import ./game { WrongDoor }
@@ -39,17 +39,16 @@ fn ring_key() {
 // The label's lines, each numbered, with a tick or a cross if there's a wrong door to explain.
 pub fn label_lines(app: App, wrong_door: WrongDoor?) {
   for i, line in app.game.label().lines {
-    (sign, style): (Str, Style) = match wrong_door.map(tried => tried.fitted[i]) {
-      none => ("•", styles.strong)
-      some(true) => ("✓", styles.right)
-      some(false) => ("✗", styles.wrong)
+    sign = match wrong_door.map(tried => tried.fitted[i]) {
+      some(fits) => styles.mark(fits)
+      none => Run { text: "•", style: styles.strong }
     }
 
     (pointer, number_style) = if i == app.line { ("▸", styles.key) } else { (" ", styles.faint) }
     ui.row(gap: 1, () => {
       ui.label("{pointer}{i + 1}", style: number_style, width: :fixed(2))
-      ui.label(sign, style: style, width: :fixed(1))
-      ui.text(line.wording(), style: style, width: :fill)
+      ui.label(sign.text, style: sign.style, width: :fixed(1))
+      ui.text(line.wording(), style: sign.style, width: :fill)
     })
   }
 }
