@@ -50,8 +50,10 @@ pub type App {
   claim every method except [toggle_star, toggle_page_stars, toggle_stars, deliver] {
     @stars == old @stars
   }
+  // A wrong door has no stars.
   claim every star in @stars { not @game.was_refused_by(star.resident) }
-  // `--stars` would refuse any other.
+  // The current line is one of the label's, and each star is for a resident and one of those lines.
+  // So `--stars` accepts the stars that are printed on leaving.
   claim is_a_line(@game, @line) and every star in @stars { is_on_label(@game, star) }
   // The floor on the screen was paid for, and is never left over from an earlier parcel.
   claim if @dialog is some(:uncle(floor)) { @game.uncles_answer() == floor }
@@ -215,43 +217,23 @@ pub fn App.toggle_page_stars(edit self) {
     if Set.of(page.map(entry => entry.resident.id)).size > 12 {
       @stars == old @stars
     } else {
-      every star: Star {
-        @stars.has(star)
-          == if star.line == @line
-              and not @game.was_refused_by(star.resident)
-              and any entry in page { entry.resident.id == star.resident } {
-                any entry in page {
-                  not @game.was_refused_by(entry.resident.id)
-                    and not (old @stars).has(Star { resident: entry.resident.id, line: @line })
-                }
-              } else {
-                (old @stars).has(star)
-              }
-      }
+      is_toggled(old @stars, @stars, all_but_wrong_doors(page, @game), @line)
     }
   }
 
-  listed = @entries()
-  people = Set.of(listed.map(entry => entry.resident.id))
-  if people.size > most_starred_at_once {
-    @notice =
-      "There are {people.size} people on this page, and ! stars at most {most_starred_at_once}."
+  // Someone who is listed twice counts once.
+  listed = @entries().map(entry => entry.resident.id)
+  count = Set.of(listed).size
+  if count > most_starred_at_once {
+    @notice = "There are {count} people on this page, and ! stars at most {most_starred_at_once}."
     return
   }
 
-  untried = people.keys().filter(id => @game.wrong_door_at(id) is none)
-  prove every id: ResidentId {
-    untried.has(id)
-      == (not @game.was_refused_by(id) and any entry in listed { entry.resident.id == id })
-  }
+  @toggle_stars(listed.filter(id => @game.wrong_door_at(id) is none))
+}
 
-  prove (any resident in untried { not @stars.has(Star { resident, line: @line }) })
-    == any entry in listed {
-      not @game.was_refused_by(entry.resident.id)
-        and not @stars.has(Star { resident: entry.resident.id, line: @line })
-    }
-
-  @toggle_stars(untried)
+spec fn all_but_wrong_doors(page: [Entry], game: Game) -> [ResidentId] {
+  page.map(entry => entry.resident.id).filter(id => not game.was_refused_by(id))
 }
 
 pub fn App.go_back(edit self) {

@@ -10,7 +10,8 @@ pub spec fn has_a_star(stars: Stars, id: ResidentId) -> Bool {
   any star in stars { star.resident == id }
 }
 
-// Only these people's stars for this line differ. They're all there just if one was missing before.
+// These people all have this line's star if any of them lacked it before, and otherwise none does.
+// Every other star is as it was.
 pub spec fn is_toggled(before: Stars, after: Stars, people: [ResidentId], line: Size) -> Bool {
   every star: Star {
     after.has(star)
