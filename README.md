@@ -1,21 +1,27 @@
 # Parcels for the Tower
 
-Your uncle, the doorman of a Cairo tower, has gone to a wedding and left you his residents' book. Eighteen parcels come in six days, each for someone like *the mother of Karim, above the dentist*. Several people fit each line, and just one fits them all. Every delivery earns a tip and a piece of gossip, which the next address depends on. A wrong door tells you which lines failed.
+This is a puzzle game for the terminal. Your uncle, the doorman of a Cairo tower, has gone to a wedding and left you his residents' book. Eighteen parcels come in six days, and each label describes someone like *the mother of Karim, above the dentist*. Several people fit each line of a label, and just one fits them all. Every delivery earns a tip and a piece of gossip, which the next label depends on. A wrong door tells you which lines failed.
 
-    ╭ A crate of Ismailia mangoes, for someone who is ─────────────────────────────╮
-    │▸1 • the daughter of the grocer                                               │
-    │ 2 • below the Countess                                                       │
-    ╰──────────────────────────────────────────────────────────────────────────────╯
+## Your first parcel
+
+You need a terminal of at least 80 columns by 24 rows. Build the game, and open tower 1:
+
+    stet build
+    tmp/main --tower 1
+
+1. Press `Enter` to put away your uncle's message. The first label says:
+
+       ▸1 • the daughter of Rania
+        2 • above the mechanic
+
+2. Work through a line from its end. Type `mechanic`, and the book narrows to four people.
+3. The first of them lives on the top floor, so press `↓` to select the next, Nevine Labib in 8D.
+4. Press `+` to open the flat above hers, 9D. Everyone there fits line 2.
+5. Press `↓` to select Mona Fahmy. Her card shows that her mother is Rania, so she fits line 1 too.
+6. Press `Enter` to knock, and `y` to hand the parcel over. You get 20 pounds, and learn who keeps pigeons.
+7. Press `Enter` for the next parcel, or `Ctrl-Q` to leave.
 
 ## Playing
-
-It needs a terminal of at least 80 by 24. Build it with `stet build`, and then:
-
-    tmp/main                                  # a new tower
-    tmp/main --tower 1                        # the same tower every time
-    tmp/main --tower 1 --parcel 3 --tips 30   # pick up where you left off
-
-It saves no file. When you leave, it prints the options that bring you back. They include your stars with their lines, as in `--stars Nour-Ghali:1,Soheir-Ghali:12`, `--rang` if you've rung your uncle about the parcel in hand, and any wrong doors that it has been to, as in `--wrong Sara-Lotfy,Farida-Fahmy`.
 
 | Key | What it does |
 |-|-|
@@ -41,69 +47,66 @@ A search matches the beginnings of words, in any case, and each word narrows it 
 - `flat 3A` is the same as `3A`.
 - A whole word of a trade or of gossip may have an "s" added, as in `dentists` or `pigeon keepers`. A person's name may not.
 
-Gossip is found only by the words that labels use for it, once you've heard it. The other words of its story aren't searched, so `roof` doesn't find the pigeon keepers.
+Gossip is found only by the words that labels use for it, once you've heard it. The other words of its story aren't searched, so `roof` doesn't find the pigeon keepers. Some gossip is a bond between two people, such as tawla partners or sworn enemies, and `→` then lists each among the other's relatives.
 
 A line can lead back to where it began, so don't rule out the person whom you started from. *The sister of someone across the landing from Laila* may be that same Laila.
 
-Star everyone who fits a line, move to the next, and then see who has the most stars. The margin shows the lines that you've starred someone for, or the ✓ and ✗ that their door gave you.
+On a longer label, star everyone who fits a line, move to the next, and then see who has the most stars. Stars cost nothing. The margin shows the lines that you've starred someone for, or the ✓ and ✗ that their door gave you.
 
-If you're stuck, ring your uncle. You're told the price first: the call lowers this parcel's tip as one more wrong door would. After that, `@` repeats his answer for free.
+A tip is 20 pounds, 10 after one wrong door, and 5 after more. The same wrong door counts once. If you're stuck, ring your uncle. You're told the price first: the call lowers this parcel's tip as one more wrong door would. After that, `@` repeats his answer for free. A delivery clears the stars, the wrong doors and the call.
 
-## What's proved, checked and tested
+## Leaving and coming back
 
-The proofs are about the game's state, and the key that hands a parcel over. What the other keys do, what's drawn on the screen, and the English of labels, gossip and dialogs are only tested. The proofs don't rule out a crash.
+The game saves no file. When you leave, it prints the options that bring you back, such as `--tower 1 --parcel 3 --tips 30`.
+
+| Option | What it does |
+|-|-|
+| `--tower 1` | Play the same tower every time. Without it, you get one of 9,999 at random |
+| `--parcel 3` | Begin at this parcel, from 1 to 18, with the gossip of those before it |
+| `--tips 30` | Begin with this many pounds, up to 20 for each earlier parcel |
+| `--stars Nour-Ghali:1,Soheir-Ghali:12` | Begin with these people starred for these lines |
+| `--rang` | Begin with your uncle already rung about this parcel |
+| `--wrong Sara-Lotfy,Farida-Fahmy` | Begin with these wrong doors already tried |
+
+## What's proved, and what's only tested
+
+The proofs are about the game's state, and the key that hands a parcel over. They don't rule out a crash.
 
 **Proved**
-- The floor plan agrees from both ends: above and below are opposites, A faces B, and C faces D.
-- Family ties agree from both ends.
-- A parcel is offered to the selected resident. They take it exactly when they fit every line of its label, going by the book and the gossip that you've heard.
-- No key but `y` or `Y` hands a parcel over, so no run of `Enter` presses does, on any screen. That `y` does so at a door, and nowhere else, is only tested.
-- A delivery earns a tip and one new piece of gossip, and reports both truly. It clears the stars, the wrong doors and the call.
-- A wrong door leaves you the parcel and the tips that you've earned. It marks at least one line as failed, and is right about every line.
-- A tip is 20 pounds, 10 after one wrong door, and 5 after more. The same wrong door counts once. A call to your uncle counts as one more, and only once for a parcel.
-- Your uncle's floor is always the owner's, and you get it only after a call about that parcel.
-- When you go to ring him, you're asked first, unless you've already rung about that parcel. Being asked, thinking again and hearing him again are free. That you're never charged for a call without agreeing to it is only tested.
-- A call keeps the tips that you've earned, and your page, search, selection, current line, stars and wrong doors.
-- A search for just "floor" and a number lists everyone who lives on that floor, and nobody else. Splitting what you type into words, and adding other words to such a search, are only tested.
-- A household page lists just the people in that flat. The pages above, below and across, and each role on the relatives page, list just the people whom a label would call that. This includes partners and enemies that you've heard of.
-- The notebook lists just the people whom each piece of your gossip is about.
-- Only you add stars, by starring or with `--stars`. They cost nothing, and it makes no difference who really fits a line.
-- Starring changes just the current line's star, for the selected resident or for everyone on a page of at most 12.
-- A wrong door loses its stars, and gets no more for that parcel. Everyone else keeps theirs.
-- The suspects page lists just the starred and the wrong doors, once each. Their order, and whom the selection follows, are only tested.
-- Resuming keeps your label, notebook, tips, stars, wrong doors with their marks, your uncle's answer, and what the parcel is worth. Printing the options, reading them back and rebuilding the same tower from its number are only tested.
+- Family ties and the floor plan agree from both ends.
+- A resident takes the parcel exactly when they fit every line of its label. A wrong door leaves you the parcel and your tips, and is right about every line.
+- No key but `y` or `Y` hands a parcel over.
+- A delivery earns one new piece of gossip, and the tip of 20, 10 or 5 pounds that's described above.
+- Your uncle's floor is always the owner's, and you get it only after a call. The call costs you nothing but that part of the tip.
+- A search for just "floor" and a number lists just the people on that floor. The pages of a household, neighbors or relatives list just those whom a label would call that, the notebook those whom your gossip is about, and the suspects page the starred and the wrong doors.
+- Starring changes just the stars that you asked for, whoever really fits the line. Playing adds no others, and a wrong door has none.
+- A game that's rebuilt from where you left it has the same label, notebook, tips, stars, wrong doors and call.
 
-**Checked each time a tower is made,** with a proof that no game can begin unless all of these hold. If one didn't, the program would stop before it opened.
+**Checked each time a tower is made.** It's proved that no game can begin unless these hold.
 - Every label fits exactly one resident, who is an adult and gets no other parcel.
 - From 3 to 12 people fit each line, and every line is needed. Children count here, so a line may fit just one adult.
-- A label mentions only gossip that you've already heard, and later gossip never changes whom a line fits.
-- Every label after the first needs the latest gossip. If that gossip could be about anyone, at least two residents would fit the label, though just one of them may be an adult.
-- Gossip about a flat is about its whole household, a nickname is about one person, and a tie is between two.
-- Nobody has two mothers, fathers, wives or husbands, no two people are family in two ways, and no two have the same full name.
+- A label mentions only gossip that you've heard, and every label after the first needs the latest piece.
+- Nobody has two mothers, fathers, wives or husbands, and no two residents have the same full name.
 
 **Only tested**
-- That the search for addresses finds a fair week. slow/every_tower.sh tries all 9,999 towers that can come up at random.
-- That a label's English means what the game takes it to mean. A test player solves two whole weeks from the screen alone. Another reads the labels of 40 towers, with and without the latest gossip, and holds them to the rules for labels above.
-- That each day's labels have their number of lines and links, and use older gossip on the right days.
-- That what the uncle says about a day's labels is true of them, in 32 towers.
-- That typing the name, trade, nickname, habit or named flat that ends a line finds just the people whom it means, that typing more of the line finds nobody whom it doesn't fit, and the rest of the search box.
-- That no search that goes on past "partner" or "enemy" finds the person whom it names there, with or without "of".
-- That labels, marks and gossip are shown in full at 80 by 24, in eight towers, and that each card names or counts all of a resident's relatives, in four.
-- That the help, the key lines, the header and the call's dialogs are shown in full at that size, and so are each row's role, name, trade, flat and first piece of gossip, in the book and the notebook of three towers.
-- That after random keys, the current line, the margin, and the suspects' order and selection agree with a test player's own notes.
-- That leaving at each of the 18 parcels, and running again with the printed options, shows the same label, notebook and tips. Six whole weeks are pinned, so that a change to the search can't strand a player unnoticed.
-- That `--wrong` is printed however you leave, with the door that was last tried at its end, that it brings back the same crosses, marks and tip, and which names it refuses.
-- That `--stars` is printed however you leave, that it brings back every star, even if all the residents have some, and which entries it refuses.
-- That `--rang` is printed however you leave, once you've agreed to a call, and that it brings back the same answer and tip.
-- That Friday's verdict never blames wrong doors after a whole week without one, however often you rang.
-- The keys, the other options, and that a wife keeps her family name.
+- The tests check that a tower can be made at all, and that its number always gives the same game. slow/every_tower.sh tries all 9,999 random towers.
+- They check that the English of labels, gossip and dialogs means what the game takes it to mean. One test player solves two whole weeks from the screen alone, and another reads the labels of 40 towers.
+- They check what each key does, and that you never pay for a call without agreeing to it.
+- They check what's drawn, including the order of a page, and that labels, gossip and the help fit in 80 by 24.
+- They check how a search is split into words, and every search but one for just a floor.
+- They check that the options are printed however you leave, and how they're read back or refused.
 
 ## Where things are
 
 | In src/ | What it has |
 |-|-|
 | floor_plan, resident, tower | The building and its families |
-| lore, address, week, game | The gossip, what an address means, what makes one fair, delivering, and ringing the uncle |
-| names, census, calendar, clues, senders | Inventing a tower and its addresses from a number |
-| book, stars, app | The book's pages, the player's guesses, and the player's way through the book |
+| gossip, label, week, game | The gossip, what a label means, what makes one fair, delivering, and ringing the uncle |
+| names, census, calendar, clues, senders | Inventing a tower and its labels from a number |
+| book, search, stars, app | The book's pages, the search's language, the player's guesses, and the player's way through the book |
 | view, book_view, parcel_view, tower_map, dialogs, key_line, styles, story | The screen and its words |
+| main, options, bookmark | Running the terminal, writing and reading the options, and resuming a game |
+
+A module's tests are beside it, in a .tests file of the same name. Those that span modules are in delivering, ringing, starring, help and small_screen, and the two test players are in playthrough and reader. They share four helpers: desk presses keys, sitting runs main, screen reads what's drawn, and sample is a small tower. test/run.stet tries the built program.
+
+The code uses the screen's words. SPEC.md's "address" is a `Label`, and its "part" is a `Line`. A line is a chain of `Link`s that ends at a `Landmark`, and a link goes through family, the floor plan or a bond. A `Tie` is always family. `Gossip` is the same in every tower, and a `Note` is one piece of it with the people whom it's about.

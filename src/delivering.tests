@@ -2,6 +2,7 @@
 import extra/tui { Style }
 import ./desk { Desk, desk_at, down, escape, screen_after }
 import ./sample { short_week }
+import ./senders
 import ./sitting { sit_down }
 
 test "a delivery is asked about first" {
@@ -122,4 +123,22 @@ test "the right delivery tells some gossip, which the next label uses" {
 test "the last delivery ends the week" {
   screen = screen_after("hoda\ry\rdina\ry\r{escape}nabil\ry\r")
   expect screen.contains("Friday") and screen.contains("30 pounds")
+}
+
+test "the first parcel goes as README.md shows" {
+  var desk = Desk.new(senders.invent_week(1))
+  desk.press("\r")
+  expect desk.screen.box("") == "▸1 • the daughter of Rania 2 • above the mechanic"
+  desk.press("mechanic")
+  expect desk.screen.rows().size == 4 and desk.screen.rows()[0].ends_with("12D")
+  desk.press(down)
+  expect desk.screen.box("Nevine Labib").contains("flat 8D")
+  desk.press("+")
+  expect desk.screen.contains("Household of flat 9D")
+  desk.press(down)
+  expect desk.screen.box("Mona Fahmy").contains("mother Rania")
+  desk.press("\ry")
+  expect desk.screen.box("Delivered, for a tip of 20 pounds").contains("keep pigeons")
+  desk.press("\r")
+  expect desk.screen.contains("parcel 2 of 18")
 }
