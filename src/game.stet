@@ -50,8 +50,8 @@ pub spec fn Game.was_refused_by(self, id: ResidentId) -> Bool {
   any door in @wrong_doors { door.resident == id }
 }
 
-// The tip as NOTES.md gives it, by how many different wrong doors were tried, and whether the uncle
-// was rung.
+// The tip as README.md gives it, by how many different wrong doors were tried, and whether the
+// uncle was rung.
 pub spec fn tip_after(wrong_doors: Int, has_rung: Bool) -> Int {
   if has_rung {
     return if wrong_doors == 0 { 10 } else { 5 }

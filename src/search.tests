@@ -231,7 +231,7 @@ test "nobody is found as their own partner or enemy, by any word or piece of one
   }
 }
 
-// Every query of up to five of these words, against the rule in NOTES.md. Laila is a sworn enemy
+// Every query of up to five of these words, against rule 8 of NOTES.md. Laila is a sworn enemy
 // and a tawla partner here, so each word alone finds her.
 test "a search finds nobody just when it goes on past \"partner\" or \"enemy\"" {
   var book = sample_book()

@@ -23,8 +23,8 @@ pub type Week {
 }
   claim keeps_the_rules(@tower, @parcels, @notes)
 
-// The rules of NOTES.md. These specs share no code and no limit with the checks below, so loosening
-// a check fails the proof.
+// The rules for labels and gossip, in NOTES.md and README.md. These specs share no code and no
+// limit with the checks below, so loosening a check fails the proof.
 spec fn keeps_the_rules(tower: Tower, parcels: [Parcel], notes: [Note]) -> Bool {
   notes.size == parcels.size
     and (every i in 0..parcels.size { is_fair_by_the_rules(tower, notes[..i], parcels[i]) })
