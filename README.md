@@ -77,7 +77,7 @@ The proofs are about the game's state, and the key that hands a parcel over. The
 - A resident takes the parcel exactly when they fit every line of its label. A wrong door leaves you the parcel and your tips, and is right about every line.
 - No key but `y` or `Y` hands a parcel over.
 - A delivery earns one new piece of gossip, and the tip of 20, 10 or 5 pounds that's described above.
-- Your uncle's floor is always the owner's, and you get it only after a call. The call costs you nothing but that part of the tip.
+- Your uncle's floor is always the owner's, and you get it only after a call. A call lowers this parcel's tip as one more wrong door would, and takes nothing that you've earned.
 - A search for just "floor" and a number lists just the people on that floor. The pages of a household, neighbors or relatives list just those whom a label would call that, the notebook those whom your gossip is about, and the suspects page the starred and the wrong doors.
 - Starring changes just the stars that you asked for, whoever really fits the line. Playing adds no others, and a wrong door has none.
 - A game that's rebuilt from where you left it has the same label, notebook, tips, stars, wrong doors and call.
