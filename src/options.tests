@@ -1,33 +1,40 @@
 // How the options are spelled, and which of them are refused.
+import random
 import ./desk { end }
 import ./senders
 import ./sitting { play, refusal, sit_down, wrong_door }
 
-test "a bookmark reads back as it was written" (
-  parcel: ParcelNumber,
-  has_rung: Bool,
-  guesses: List<(u8, u8)>,
-  doors: List<u8>,
-) {
-  set_time_limit(120s)
-  week = senders.invent_week(1)
-  (in_hand, people) = (week.parcels[parcel - 1], week.tower.residents.size)
-  stars = guesses.map(((id, line)) => Star {
-    resident: id % people,
-    line: line % in_hand.label.lines.size,
-  })
+// Each parcel gets bookmarks with from none to 256 stars and wrong doors, so some are repeated.
+test "a bookmark reads back as it was written" {
+  tower = each(1, 2027, -7)
+  week = senders.invent_week(tower)
+  var rng = random.new(tower)
+  people = week.tower.ids()
+  for i, parcel in week.parcels {
+    strangers = people.filter(id => id != parcel.recipient)
+    for count in [0, 1, 2, 4, 16, 256] {
+      stars = List.filled_by(count, _ => Star {
+        resident: rng.below(people.size),
+        line: rng.below(parcel.label.lines.size),
+      })
 
-  bookmark = Bookmark {
-    tower: 1,
-    parcel,
-    tips: 5 * (parcel - 1),
-    stars: Set.of(stars),
-    has_rung,
-    wrong_doors: doors.map(id => Size(id % people)).filter(id => id != in_hand.recipient),
+      bookmark = Bookmark {
+        tower,
+        parcel: i + 1,
+        tips: 5 * i,
+        stars: Set.of(stars),
+        has_rung: rng.below(2) == 0,
+        wrong_doors: List.filled_by(
+          rng.below(count + 1),
+          _ => strangers[rng.below(strangers.size)],
+        ),
+      }
+
+      written = write_bookmark(bookmark, week.tower)
+      options = cli.parse<Options>("parcels", written.words().list())
+      expect read_bookmark(options, tower, week) == bookmark
+    }
   }
-
-  written = write_bookmark(bookmark, week.tower)
-  expect read_bookmark(cli.parse<Options>("parcels", written.words().list()), 1, week) == bookmark
 }
 
 test "the way back is accepted with the most tips and the fewest" {
